@@ -1,0 +1,67 @@
+// Exact geometry on whole numbers. Left and counterclockwise suppose that y points up.
+
+// Within this limit, a few products of differences of coordinates add up to less than 2^127.
+pub const max_coordinate = 1_000_000_000_000_000_000
+
+pub type Coordinate = Int where -max_coordinate <= it <= max_coordinate
+
+pub data Point { x: Coordinate, y: Coordinate }
+
+pub Point is Ordered
+
+// An outline runs counterclockwise, so its inside is on the left of each edge.
+pub data Edge { from: Point, to: Point }
+
+pub fn squared_distance(a: Point, b: Point) -> i128 {
+  i128(b.x - a.x) * i128(b.x - a.x) + i128(b.y - a.y) * i128(b.y - a.y)
+}
+
+pub fn Edge.squared_length(self) -> i128 { squared_distance(@from, @to) }
+
+// How far a point is to the left of the edge's line, times the edge's length. That's also twice the
+// signed area of the triangle that they make.
+pub fn Edge.leftward(self, point: Point) -> i128 {
+  i128(@to.x - @from.x) * i128(point.y - @from.y) - i128(@to.y - @from.y) * i128(point.x - @from.x)
+}
+
+// How far a point is ahead of the edge's start, times the edge's length.
+pub fn Edge.forward(self, point: Point) -> i128 {
+  i128(@to.x - @from.x) * i128(point.x - @from.x) + i128(@to.y - @from.y) * i128(point.y - @from.y)
+}
+
+// Whether a point is on the edge, and isn't one of its ends.
+pub fn Edge.passes_through(self, point: Point) -> Bool {
+  @leftward(point) == 0 and (@from < point < @to or @to < point < @from)
+}
+
+// Whether two edges cross, or one runs into the other. Sharing an end doesn't count.
+pub fn Edge.collides_with(self, other: Edge) -> Bool {
+  (@separates_ends_of(other) and other.separates_ends_of(self))
+    or @passes_through(other.from)
+    or @passes_through(other.to)
+    or other.passes_through(@from)
+    or other.passes_through(@to)
+}
+
+fn Edge.separates_ends_of(self, other: Edge) -> Bool {
+  start = @leftward(other.from)
+  end = @leftward(other.to)
+  start < 0 < end or end < 0 < start
+}
+
+// The triangle that a dig cuts away. Its base is the old edge, and its tip is the inner point.
+pub data Notch { base: Edge, tip: Point }
+
+pub fn Notch.way_in(self) -> Edge { Edge { from: @base.from, to: @tip } }
+
+pub fn Notch.way_out(self) -> Edge { Edge { from: @tip, to: @base.to } }
+
+// Whether a point is in the triangle or on its border. The tip has to be left of the base.
+pub fn Notch.covers(self, point: Point) -> Bool {
+  @base.leftward(point) >= 0 and @way_in().leftward(point) <= 0 and @way_out().leftward(point) <= 0
+}
+
+// Whether either of the new edges collides with another edge.
+pub fn Notch.collides_with(self, edge: Edge) -> Bool {
+  @way_in().collides_with(edge) or @way_out().collides_with(edge)
+}
