@@ -65,3 +65,25 @@ pub fn Notch.covers(self, point: Point) -> Bool {
 pub fn Notch.collides_with(self, edge: Edge) -> Bool {
   @way_in().collides_with(edge) or @way_out().collides_with(edge)
 }
+
+// How far the tip is from the base's line, plus how far it is past the nearer end, if it's past
+// one. Both are times the base's length.
+pub fn Notch.depth(self) -> i128 {
+  ahead = @base.forward(@tip)
+  @base.leftward(@tip) + @base.overshoot(ahead, ahead)
+}
+
+// The gap between the edge and a stretch of its line, which is given in the measure of `forward`.
+pub fn Edge.overshoot(self, start: i128, end: i128) -> i128 {
+  max(0, max(-end, start - @squared_length()))
+}
+
+// Whether the tip is on the inner side of the base, and no farther from it than the base is long.
+pub fn Notch.is_within_reach(self) -> Bool {
+  @base.leftward(@tip) > 0 and @depth() <= @base.squared_length()
+}
+
+// Whether both of the new edges are shorter than the old one.
+pub fn Notch.shortens(self) -> Bool {
+  max(@way_in().squared_length(), @way_out().squared_length()) < @base.squared_length()
+}

@@ -1,0 +1,40 @@
+import ./samples { Cell, at, edge }
+
+test "a rectangle isn't skipped if a notch meets something in it" (
+  a: Cell,
+  b: Cell,
+  c: Cell,
+  d: Cell,
+) {
+  other = edge(c.point(), d.point())
+  for i in 0..121 {
+    notch = Notch { base: edge(a.point(), b.point()), tip: at(i / 11 - 5, i % 11 - 5) }
+    if notch.base.leftward(notch.tip) > 0
+        and (notch.covers(other.from) or notch.collides_with(other)) {
+      expect Bounds.around(other.from, other.to).may_meet(notch)
+    }
+  }
+}
+
+test "a rectangle isn't skipped if it has a good tip" (a: Cell, b: Cell, c: Cell, d: Cell) {
+  base = edge(a.point(), b.point())
+  bounds = Bounds.around(c.point(), d.point())
+  for x in bounds.low.x..=bounds.high.x {
+    for y in bounds.low.y..=bounds.high.y {
+      notch = Notch { base, tip: at(x, y) }
+      if notch.shortens() { expect bounds.may_shorten(base) }
+      if notch.is_within_reach() {
+        expect bounds.least_depth(base) is some(least) and least <= notch.depth()
+      }
+    }
+  }
+}
+
+test "a rectangle that's far away, or behind the base, is skipped" {
+  notch = Notch { base: edge(at(0, 0), at(10, 10)), tip: at(4, 6) }
+  behind = Bounds.around(at(11, -2), at(12, 0))
+  far = Bounds.around(at(-30, 30), at(-20, 40))
+  bounds = each(behind, far)
+  expect not bounds.may_meet(notch) and bounds.least_depth(notch.base) is none
+  expect not far.may_shorten(notch.base)
+}
