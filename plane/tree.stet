@@ -1,0 +1,157 @@
+// A k-d tree that holds all the points, and the outline as a link from each of its points to the
+// next. It finds what's near an edge without looking at the rest.
+import ./bounds { Bounds, union }
+import ./geometry { Coordinate, Edge, Notch, Point }
+
+const leaf_size = 8
+
+// A point on the outline has a next one, and an inner point doesn't.
+data Site { point: Point, next: Point? }
+
+// A line across one axis. The points that are on it belong to the lower half.
+type Cut = at_x(Coordinate) | at_y(Coordinate)
+
+type Content = leaf(List<Site>) | halves(Cut, Tree, Tree)
+
+// `inner` surrounds the inner points, and `edges` surrounds the edges that start in this tree.
+pub type Tree { content: Content, inner: Bounds?, edges: Bounds? }
+
+// Makes a tree in which every point is an inner one. The points have to be distinct.
+pub fn Tree.of(points: [Point]) -> Tree {
+  var inner: Bounds? = none
+  for point in points { inner = union(inner, Bounds.around(point, point)) }
+
+  if points.size > leaf_size and inner is some(bounds) {
+    cut = Cut.halving(bounds)
+    lower = Tree.of(points.filter(point => cut.is_lower(point)))
+    upper = Tree.of(points.filter(point => not cut.is_lower(point)))
+    Tree { content: :halves(cut, lower, upper), inner, edges: none }
+  } else {
+    Tree { content: :leaf(points.map(point => Site { point, next: none })), inner, edges: none }
+  }
+}
+
+// Each cut halves a side of under 2^61, so a path down the tree has at most 122 of them.
+fn Cut.halving(bounds: Bounds) -> Cut {
+  Bounds { low, high } = bounds
+  if high.x - low.x >= high.y - low.y {
+    :at_x((low.x + high.x).floor_div(2))
+  } else {
+    :at_y((low.y + high.y).floor_div(2))
+  }
+}
+
+fn Cut.is_lower(self, point: Point) -> Bool {
+  match self {
+    :at_x(x) => point.x <= x
+    :at_y(y) => point.y <= y
+  }
+}
+
+// Adds an edge from one of the tree's points, in place of any that already starts there.
+pub fn Tree.link(edit self, edge: Edge) {
+  var inner: Bounds? = none, edges: Bounds? = none
+  match edit @content {
+    :leaf(sites) => for edit site in sites {
+      if site.point == edge.from { site.next = edge.to }
+      match site.next {
+        some(next) => edges = union(edges, Bounds.around(site.point, next))
+        none => inner = union(inner, Bounds.around(site.point, site.point))
+      }
+    }
+    :halves(cut, lower, upper) => {
+      if cut.is_lower(edge.from) { lower.link(edge) } else { upper.link(edge) }
+      inner = union(lower.inner, upper.inner)
+      edges = union(lower.edges, upper.edges)
+    }
+  }
+
+  @inner = inner
+  @edges = edges
+}
+
+// The point that follows this one, if it's on the outline.
+pub fn Tree.next(self, point: Point) -> Point? {
+  match @content {
+    :leaf(sites) => (try sites.first_where(site => site.point == point)).next
+    :halves(cut, lower, upper) => if cut.is_lower(point) {
+      lower.next(point)
+    } else {
+      upper.next(point)
+    }
+  }
+}
+
+// Whether the notch covers an inner point other than its tip.
+pub fn Tree.has_point_in(self, notch: Notch) -> Bool {
+  if not (@inner is some(bounds) and bounds.may_meet(notch)) { return false }
+  match @content {
+    :leaf(sites) =>
+      sites.any(site => site.next is none and site.point != notch.tip and notch.covers(site.point))
+    :halves(_, lower, upper) => lower.has_point_in(notch) or upper.has_point_in(notch)
+  }
+}
+
+// Whether the notch collides with an edge of the outline.
+pub fn Tree.has_edge_across(self, notch: Notch) -> Bool {
+  if not (@edges is some(bounds) and bounds.may_meet(notch)) { return false }
+  match @content {
+    :leaf(sites) => sites.any(
+      site => site.next is some(to) and notch.collides_with(Edge { from: site.point, to })
+    )
+    :halves(_, lower, upper) => lower.has_edge_across(notch) or upper.has_edge_across(notch)
+  }
+}
+
+// Of the notches from an edge to the inner points in its reach, returns the shallowest that
+// `accepts` allows. The search skips any rectangle for which `may_accept` is false.
+pub fn Tree.shallowest(
+  self,
+  base: Edge,
+  may_accept: fn(Bounds) -> Bool,
+  accepts: fn(Notch) -> Bool,
+) -> Notch? {
+  var best: Notch? = none
+  @improve(edit best, base, may_accept, accepts)
+  best
+}
+
+fn Tree.improve(
+  self,
+  edit best: Notch?,
+  base: Edge,
+  may_accept: fn(Bounds) -> Bool,
+  accepts: fn(Notch) -> Bool,
+) {
+  bounds = @inner else return
+  depth = bounds.least_depth(base) else return
+  if not (beats(depth, bounds.low, best) and may_accept(bounds)) { return }
+
+  match @content {
+    :leaf(sites) => for site in sites {
+      notch = Notch { base, tip: site.point }
+      is_candidate = site.next is none and notch.is_within_reach()
+      if is_candidate and beats(notch.depth(), notch.tip, best) and accepts(notch) { best = notch }
+    }
+    :halves(_, lower, upper) => {
+      // What's found in the nearer half often rules out the other.
+      is_lower_nearer = lower.is_nearer_than(upper, base)
+      near = if is_lower_nearer { lower } else { upper }
+      far = if is_lower_nearer { upper } else { lower }
+      near.improve(edit best, base, may_accept, accepts)
+      far.improve(edit best, base, may_accept, accepts)
+    }
+  }
+}
+
+fn Tree.is_nearer_than(self, other: Tree, base: Edge) -> Bool {
+  depth = @inner?.least_depth(base) else return false
+  other_depth = other.inner?.least_depth(base) else return true
+  depth <= other_depth
+}
+
+// A tie goes to the lower tip, so that the answer doesn't depend on the shape of the tree.
+fn beats(depth: i128, tip: Point, best: Notch?) -> Bool {
+  rival = best else return true
+  (depth, tip) < (rival.depth(), rival.tip)
+}
