@@ -18,6 +18,10 @@ pub fn squared_distance(a: Point, b: Point) -> i128 {
 
 pub fn Edge.squared_length(self) -> i128 { squared_distance(@from, @to) }
 
+pub fn Edge.is_longer_than(self, length: Int) -> Bool {
+  length < 0 or @squared_length() > i128(length) * length
+}
+
 // How far a point is to the left of the edge's line, times the edge's length. That's also twice the
 // signed area of the triangle that they make.
 pub fn Edge.leftward(self, point: Point) -> i128 {

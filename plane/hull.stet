@@ -21,3 +21,13 @@ fn chain(points: [Point]) -> List<Point> {
 
   path
 }
+
+// Twice the area of a hull, which is always a whole number.
+pub fn twice_area(hull: [Point]) -> i128 {
+  var total: i128 = 0
+  for i in 2..hull.size {
+    total += Edge { from: hull[i - 1], to: hull[i] }.leftward(hull[0])
+  }
+
+  total
+}

@@ -17,3 +17,5 @@ test "no point is outside a side of the hull, or partway along one" (cells: List
     expect points.all(point => side.leftward(point) >= 0 and not side.passes_through(point))
   }
 }
+
+expect twice_area([at(1, 1), at(2, 1), at(4, 1), at(4, 2), at(1, 3)]) == 9

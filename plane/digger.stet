@@ -1,0 +1,83 @@
+// Digs inward from the convex hull, longest edge first.
+import ./geometry { Edge, Notch, Point }
+import ./hull
+import ./tree { Tree }
+
+// Each edge of the outline is either waiting for its turn, or has had it and is stuck.
+pub type Digger {
+  tree: Tree,
+  start: Point,
+  waiting: Heap<Edge>,
+  pub readonly digs: List<Notch> = [],
+  pub readonly stuck: List<Edge> = [],
+  pub readonly twice_area: i128,
+}
+
+// The points have to be sorted and distinct, and not all in one line.
+pub fn Digger.new(points: [Point]) -> Digger {
+  band = hull.convex_hull(points)
+  var tree = Tree.of(points), waiting = Heap<Edge>()
+  for i, from in band {
+    edge = Edge { from, to: band[(i + 1) % band.size] }
+    tree.link(edge)
+    waiting.push(edge, goes_before)
+  }
+
+  Digger { tree, start: band[0], waiting, twice_area: hull.twice_area(band) }
+}
+
+// Digs until every edge that's longer than `max_edge` is stuck. The setting only says when to stop,
+// and must have no say in which dig comes next. That's why a tighter one can't give a larger area.
+pub fn Digger.dig_down_to(edit self, max_edge: Int) {
+  while @has_edge_over(max_edge) { @dig_longest() }
+}
+
+fn Digger.has_edge_over(self, max_edge: Int) -> Bool {
+  @waiting.peek() is some(edge) and edge.is_longer_than(max_edge)
+}
+
+fn Digger.dig_longest(edit self) {
+  edge = @waiting.pop(goes_before) else return
+  notch = choose_notch(@tree, edge) else return @stuck.push(edge)
+  for side in [notch.way_in(), notch.way_out()] {
+    @tree.link(side)
+    @waiting.push(side, goes_before)
+  }
+
+  @digs.push(notch)
+  @twice_area -= notch.base.leftward(notch.tip)
+}
+
+// The outline's points, counterclockwise from the first of all the points.
+pub fn Digger.boundary(self) -> List<Point> {
+  var points: List<Point> = [@start]
+  loop {
+    next = @tree.next(points[points.size - 1]) else panic("the outline is a closed ring")
+    if next == @start { return points }
+    points.push(next)
+  }
+}
+
+fn goes_before(a: Edge, b: Edge) -> Bool {
+  (b.squared_length(), a.from) < (a.squared_length(), b.from)
+}
+
+fn choose_notch(tree: Tree, edge: Edge) -> Notch? {
+  // The nearest point may make an edge longer, or no dig could enter a bay with straight walls.
+  nearest = try tree.shallowest(edge, _ => true, _ => true)
+  if is_sound(tree, nearest) { return nearest }
+
+  // The others may not, or a long edge would drive a thin crack into a cluster.
+  tree.shallowest(
+    edge,
+    bounds => bounds.may_shorten(edge),
+    notch => notch.shortens() and is_sound(tree, notch),
+  )
+}
+
+// Whether a dig goes inward, strands no point, and keeps the outline from meeting itself.
+fn is_sound(tree: Tree, notch: Notch) -> Bool {
+  notch.base.leftward(notch.tip) > 0
+    and not tree.has_point_in(notch)
+    and not tree.has_edge_across(notch)
+}
