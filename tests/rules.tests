@@ -1,0 +1,101 @@
+// Tries the rules in NOTES.md on many scatters, through the package's public call.
+import concave
+import random
+import ./model { Spot }
+
+// Checks one outline against the rules and against the model, and returns it.
+fn checked_outline(spots: [Spot], max_edge: Size) -> concave.Outline<Spot> {
+  found = concave.outline(spots, max_edge, spot => spot)
+  ring = found.boundary
+  expect model.holds_all(ring, spots) and ring.all(spot => spots.has(spot))
+  expect found.twice_area == model.twice_area(ring)
+  if model.is_in_line(spots) {
+    expect ring.size == min(Set.of(spots).size, 2) and found.digs.is_empty()
+    expect found.shape == [concave.Shape.empty, :point, :segment][ring.size]
+    return found
+  }
+
+  expect found.shape == :polygon and model.is_simple(ring)
+
+  var replayed = model.band(spots)
+  for dig in found.digs {
+    replayed = model.dug(replayed, dig.from, dig.through, dig.to)
+  }
+
+  expect replayed == ring
+
+  stuck = found.stuck.map(edge => (edge.from, edge.to))
+  long = model.sides(ring).filter(((a, b)) => model.squared(a, b) > max_edge * max_edge)
+  expect stuck.sorted() == long.sorted()
+  for (from, to) in stuck {
+    expect not spots.any(
+      spot => model.shortens(from, spot, to) and model.can_dig(ring, spots, from, spot, to)
+    )
+  }
+
+  digs = found.digs.map(dig => (dig.from, dig.through, dig.to))
+  expect model.outline(spots, max_edge) == model.Answer { ring, digs, stuck }
+  found
+}
+
+// The settings go from loose to tight.
+fn check_settings(spots: [Spot], settings: [Size]) {
+  outlines = settings.map(max_edge => checked_outline(spots, max_edge))
+  for i in 1..outlines.size {
+    loose = outlines[i - 1]
+    tight = outlines[i]
+    expect tight.twice_area <= loose.twice_area
+    expect tight.digs.first_items(loose.digs.size) == loose.digs
+  }
+}
+
+fn scatter(seed: u64, count: Size, width: Int, height: Int) -> List<Spot> {
+  var rng = random.new(seed)
+  List.filled_by(count, _ => (rng.below(width), rng.below(height)))
+}
+
+test "the rules hold for every set of spots on a 4 by 3 grid" {
+  set_time_limit(120s)
+  grid = List.filled_by(12, i => (i % 4, i / 4))
+  for chosen in 0..1 << 12 {
+    check_settings(grid.filter(((x, y)) => ((chosen >> (y * 4 + x)) & 1) == 1), [4, 2, 1, 0])
+  }
+}
+
+type Small = Int where -6 <= it <= 6
+
+test "the rules hold for generated spots" (cells: List<(Small, Small)>) {
+  check_settings(cells.map(((x, y)) => (Int(x), Int(y))), [20, 8, 5, 3, 2, 0])
+}
+
+test "the rules hold for crowded, thin and sparse scatters" (seed: u64) {
+  set_time_limit(120s)
+  check_settings(scatter(seed, 50, 9, 9), [3, 1, 0])
+  check_settings(scatter(seed, 40, 100, 5), [20, 5, 0])
+  check_settings(scatter(seed, 40, 1000, 1000), [400, 150, 0])
+}
+
+test "the rules hold for clusters that are far apart" (seed: u64) {
+  set_time_limit(120s)
+  centers = scatter(seed, 4, 200, 200)
+  var spots = scatter(seed, 40, 25, 25)
+  for i, edit spot in spots {
+    spot = (spot.0 + centers[i % 4].0, spot.1 + centers[i % 4].1)
+  }
+
+  check_settings(spots, [100, 20, 0])
+}
+
+test "a scatter has the same outline when it's stretched over the whole range" (seed: u64) {
+  spots = scatter(seed, 60, 21, 21)
+  scale = 10.pow(17)
+  small = concave.outline(spots, 3, spot => spot)
+  large = concave.outline(spots, 3 * scale, ((x, y)) => ((x - 10) * scale, (y - 10) * scale))
+  expect large == concave.Outline { ..small, twice_area: small.twice_area * scale * scale }
+}
+
+test "the order of the items doesn't matter" (seed: u64) {
+  spots = scatter(seed, 60, 12, 12)
+  expect concave.outline(spots.reversed(), 1, spot => spot)
+    == concave.outline(spots, 1, spot => spot)
+}
