@@ -86,6 +86,24 @@ test "the rules hold for clusters that are far apart" (seed: u64) {
   check_settings(spots, [100, 20, 0])
 }
 
+// The model is too slow to dig this many, but it can still judge the outline.
+test "a large scatter with a bay keeps every spot in a simple outline" {
+  set_time_limit(120s)
+  side = each(50, 5000)
+  spots = scatter(1, 2000, side, side)
+    .filter(((x, y)) => { y < side / 4 or not (side / 3 < x < side * 2 / 3) })
+
+  outlines = [2 * side, side / 8, 0].map(max_edge => concave.outline(spots, max_edge, spot => spot))
+  for found in outlines {
+    expect model.is_simple(found.boundary) and model.holds_all(found.boundary, spots)
+    expect found.twice_area == model.twice_area(found.boundary)
+  }
+
+  // The bay is a quarter of the square.
+  expect outlines[1].twice_area < outlines[0].twice_area * 3 / 4
+  expect outlines[2].twice_area < outlines[1].twice_area
+}
+
 test "a scatter has the same outline when it's stretched over the whole range" (seed: u64) {
   spots = scatter(seed, 60, 21, 21)
   scale = 10.pow(17)
