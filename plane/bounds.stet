@@ -1,4 +1,7 @@
 // Upright rectangles, and the tests by which a search skips everything that's in one.
+
+must not panic
+
 import ./geometry { Edge, Notch, Point, squared_distance }
 
 // The border is part of the rectangle.
@@ -42,9 +45,9 @@ pub fn Bounds.least_depth(self, base: Edge) -> i128? {
   if @most_leftward(base) <= 0 { return none }
   goes_east = base.to.x > base.from.x
   goes_north = base.to.y > base.from.y
-  start = base.forward(@corner(not goes_east, not goes_north))
-  end = base.forward(@corner(goes_east, goes_north))
-  depth = max(0, @least_leftward(base)) + base.overshoot(start, end)
+  rear = @corner(not goes_east, not goes_north)
+  front = @corner(goes_east, goes_north)
+  depth = max(0, @least_leftward(base)) + base.overshoot(rear, front)
   if depth <= base.squared_length() { depth } else { none }
 }
 

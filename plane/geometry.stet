@@ -1,5 +1,7 @@
 // Exact geometry on whole numbers. Left and counterclockwise suppose that y points up.
 
+must not panic
+
 // Within this limit, a few products of differences of coordinates add up to less than 2^127.
 pub const max_coordinate = 1_000_000_000_000_000_000
 
@@ -72,14 +74,12 @@ pub fn Notch.collides_with(self, edge: Edge) -> Bool {
 
 // How far the tip is from the base's line, plus how far it is past the nearer end, if it's past
 // one. Both are times the base's length.
-pub fn Notch.depth(self) -> i128 {
-  ahead = @base.forward(@tip)
-  @base.leftward(@tip) + @base.overshoot(ahead, ahead)
-}
+pub fn Notch.depth(self) -> i128 { @base.leftward(@tip) + @base.overshoot(@tip, @tip) }
 
-// The gap between the edge and a stretch of its line, which is given in the measure of `forward`.
-pub fn Edge.overshoot(self, start: i128, end: i128) -> i128 {
-  max(0, max(-end, start - @squared_length()))
+// The gap along the edge's line between the edge and a shape with this rear and front, times the
+// edge's length.
+pub fn Edge.overshoot(self, rear: Point, front: Point) -> i128 {
+  max(0, max(-@forward(front), @forward(rear) - @squared_length()))
 }
 
 // Whether the tip is on the inner side of the base, and no farther from it than the base is long.
