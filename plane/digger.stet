@@ -63,6 +63,11 @@ fn goes_before(a: Edge, b: Edge) -> Bool {
 }
 
 fn choose_notch(tree: Tree, edge: Edge) -> Notch? {
+  claim if result is some(notch) { notch.base == edge and edge.leftward(notch.tip) > 0 }
+  claim every point: Point {
+    if result is some(notch) and tree.has_inner(point) { not notch.strands(point) }
+  }
+
   // The nearest point may make an edge longer, or no dig could enter a bay with straight walls.
   nearest = try tree.shallowest(edge, _ => true, _ => true)
   if is_sound(tree, nearest) { return nearest }

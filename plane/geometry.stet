@@ -67,6 +67,11 @@ pub fn Notch.covers(self, point: Point) -> Bool {
   @base.leftward(point) >= 0 and @way_in().leftward(point) <= 0 and @way_out().leftward(point) <= 0
 }
 
+// Whether an inward dig would leave a point outside the outline, or on it without being a corner.
+pub spec fn Notch.strands(self, point: Point) -> Bool {
+  @base.leftward(@tip) > 0 and point != @tip and @covers(point)
+}
+
 // Whether either of the new edges collides with another edge.
 pub fn Notch.collides_with(self, edge: Edge) -> Bool {
   @way_in().collides_with(edge) or @way_out().collides_with(edge)

@@ -1,6 +1,6 @@
 // A k-d tree that holds all the points, and the outline as a link from each of its points to the
 // next. It finds what's near an edge without looking at the rest.
-import ./bounds { Bounds, union }
+import ./bounds { Bounds, covered_point_is_not_skipped, surrounds, union }
 import ./geometry { Coordinate, Edge, Notch, Point }
 
 const leaf_size = 8
@@ -15,11 +15,30 @@ type Content = leaf(List<Site>) | halves(Cut, Tree, Tree)
 
 // `inner` surrounds the inner points, and `edges` surrounds the edges that start in this tree.
 pub type Tree { content: Content, inner: Bounds?, edges: Bounds? }
+  claim every point: Point {
+    if @content.has_inner(point) { surrounds(@inner, point) }
+  }
+
+pub spec fn Tree.has_inner(self, point: Point) -> Bool { @content.has_inner(point) }
+
+spec fn Content.has_inner(self, point: Point) -> Bool {
+  match self {
+    :leaf(sites) => any site in sites { site.point == point and site.next is none }
+    :halves(_, lower, upper) => lower.content.has_inner(point) or upper.content.has_inner(point)
+  }
+}
 
 // Makes a tree in which every point is an inner one. The points have to be distinct.
+// allow(may-not-terminate): each call halves a side of the rectangle around its points.
 pub fn Tree.of(points: [Point]) -> Tree {
+  claim every point: Point { result.has_inner(point) == points.has(point) }
+
   var inner: Bounds? = none
-  for point in points { inner = union(inner, Bounds.around(point, point)) }
+  for at, point in points {
+    invariant every done in points[..at] { surrounds(inner, done) }
+
+    inner = union(inner, Bounds.around(point, point))
+  }
 
   if points.size > leaf_size and inner is some(bounds) {
     cut = Cut.halving(bounds)
@@ -50,24 +69,61 @@ fn Cut.is_lower(self, point: Point) -> Bool {
 
 // Adds an edge from one of the tree's points, in place of any that already starts there.
 pub fn Tree.link(edit self, edge: Edge) {
-  var inner: Bounds? = none, edges: Bounds? = none
+  claim every point: Point {
+    if point != edge.from { @has_inner(point) == (old self).has_inner(point) }
+  }
+
   match edit @content {
     :leaf(sites) => for edit site in sites {
       if site.point == edge.from { site.next = edge.to }
-      match site.next {
-        some(next) => edges = union(edges, Bounds.around(site.point, next))
-        none => inner = union(inner, Bounds.around(site.point, site.point))
-      }
     }
-    :halves(cut, lower, upper) => {
-      if cut.is_lower(edge.from) { lower.link(edge) } else { upper.link(edge) }
-      inner = union(lower.inner, upper.inner)
-      edges = union(lower.edges, upper.edges)
+    :halves(cut, lower, upper) => if cut.is_lower(edge.from) {
+      lower.link(edge)
+    } else {
+      upper.link(edge)
     }
   }
 
-  @inner = inner
-  @edges = edges
+  @inner = @content.around_inner()
+  @edges = @content.around_edges()
+}
+
+fn Content.around_inner(self) -> Bounds? {
+  claim every point: Point {
+    if @has_inner(point) { surrounds(result, point) }
+  }
+
+  match self {
+    :leaf(sites) => {
+      var bounds: Bounds? = none
+      for at, site in sites {
+        invariant every done in sites[..at] {
+          if done.next is none { surrounds(bounds, done.point) }
+        }
+
+        if site.next is none {
+          bounds = union(bounds, Bounds.around(site.point, site.point))
+        }
+      }
+
+      bounds
+    }
+    :halves(_, lower, upper) => union(lower.inner, upper.inner)
+  }
+}
+
+fn Content.around_edges(self) -> Bounds? {
+  match self {
+    :leaf(sites) => {
+      var bounds: Bounds? = none
+      for site in sites {
+        if site.next is some(next) { bounds = union(bounds, Bounds.around(site.point, next)) }
+      }
+
+      bounds
+    }
+    :halves(_, lower, upper) => union(lower.edges, upper.edges)
+  }
 }
 
 // The point that follows this one, if it's on the outline.
@@ -84,6 +140,18 @@ pub fn Tree.next(self, point: Point) -> Point? {
 
 // Whether the notch covers an inner point other than its tip.
 pub fn Tree.has_point_in(self, notch: Notch) -> Bool {
+  claim every point: Point {
+    if @has_inner(point) and notch.strands(point) { result }
+  }
+
+  prove every point: Point {
+    if @has_inner(point) and notch.strands(point) {
+      @inner is some(bounds) and bounds.may_meet(notch)
+    }
+  } by {
+    if @inner is some(bounds) { covered_point_is_not_skipped(bounds, notch, point) }
+  }
+
   if not (@inner is some(bounds) and bounds.may_meet(notch)) { return false }
   match @content {
     :leaf(sites) =>
@@ -109,7 +177,7 @@ pub fn Tree.shallowest(
   self,
   base: Edge,
   may_accept: fn(Bounds) -> Bool,
-  accepts: fn(Notch) -> Bool,
+  accepts: pure fn(Notch) -> Bool,
 ) -> Notch? {
   var best: Notch? = none
   @improve(edit best, base, may_accept, accepts)
@@ -121,8 +189,10 @@ fn Tree.improve(
   edit best: Notch?,
   base: Edge,
   may_accept: fn(Bounds) -> Bool,
-  accepts: fn(Notch) -> Bool,
+  accepts: pure fn(Notch) -> Bool,
 ) {
+  claim best == old best or (best is some(notch) and notch.base == base and accepts(notch))
+
   bounds = @inner else return
   depth = bounds.least_depth(base) else return
   if not (beats(depth, bounds.low, best) and may_accept(bounds)) { return }
