@@ -29,7 +29,34 @@ pub fn Digger.new(points: [Point]) -> Digger {
 // Digs until every edge that's longer than `max_edge` is stuck. The setting only says when to stop,
 // and must have no say in which dig comes next. That's why a tighter one can't give a larger area.
 pub fn Digger.dig_down_to(edit self, max_edge: Int) {
-  while @has_edge_over(max_edge) { @dig_longest() }
+  claim (old self).leads_to(self, max_edge) and not @has_edge_over(max_edge)
+
+  while @has_edge_over(max_edge) {
+    invariant (old self).leads_to(self, max_edge)
+
+    @dig_longest()
+  }
+}
+
+// Some turns lead from this state to `end`. Each begins with an edge over `max_edge` still waiting,
+// and with no less area than there is at the end.
+spec fn Digger.leads_to(self, end: Digger, max_edge: Int) -> Bool {
+  turns = end.turns_taken() - @turns_taken()
+  turns >= 0 and identical(end, @after(turns)) and every turn in 0..turns {
+    @after(turn).has_edge_over(max_edge) and @after(turn).twice_area >= end.twice_area
+  }
+}
+
+spec fn Digger.turns_taken(self) -> Int { @digs.size + @stuck.size }
+
+spec fn Digger.after(self, turns: Int) -> Digger {
+  if turns <= 0 { self } else { @after(turns - 1).after_one_turn() }
+}
+
+fn Digger.after_one_turn(self) -> Digger {
+  var next = copy self
+  next.dig_longest()
+  next
 }
 
 fn Digger.has_edge_over(self, max_edge: Int) -> Bool {
@@ -37,6 +64,8 @@ fn Digger.has_edge_over(self, max_edge: Int) -> Bool {
 }
 
 fn Digger.dig_longest(edit self) {
+  claim @twice_area <= old @twice_area
+
   edge = @waiting.pop(goes_before) else return
   notch = choose_notch(@tree, edge) else return @stuck.push(edge)
   for side in [notch.way_in(), notch.way_out()] {

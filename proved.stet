@@ -1,0 +1,10 @@
+// Laws about the package's public call. This file is only here for its proofs.
+import ./concave { outline }
+
+pub proof fn tighter_is_never_larger(spots: [(Int, Int)], tight: Int, loose: Int) {
+  require tight <= loose
+
+  claim if outline(spots, tight, spot => spot) returns snug {
+    if outline(spots, loose, spot => spot) returns roomy { snug.twice_area <= roomy.twice_area }
+  }
+}
