@@ -8,3 +8,11 @@ pub proof fn tighter_is_never_larger(spots: [(Int, Int)], tight: Int, loose: Int
     if outline(spots, loose, spot => spot) returns roomy { snug.twice_area <= roomy.twice_area }
   }
 }
+
+pub fn only_a_far_position_is_refused(spots: [(Int, Int)], max_edge: Int) {
+  spec limit = 1_000_000_000_000_000_000
+
+  claim succeeds == every spot in spots { -limit <= spot.0 <= limit and -limit <= spot.1 <= limit }
+
+  _ = outline(spots, max_edge, spot => spot)
+}
