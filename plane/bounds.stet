@@ -100,20 +100,6 @@ proof fn corners_are_extreme(bounds: Bounds, edge: Edge, point: Point) {
   require bounds.holds(point)
 
   claim bounds.least_leftward(edge) <= edge.leftward(point) <= bounds.most_leftward(edge)
-
-  spec run = edge.to.x - edge.from.x
-  spec rise = edge.to.y - edge.from.y
-  scaling_keeps_order(run, bounds.low.y - edge.from.y, point.y - edge.from.y)
-  scaling_keeps_order(run, point.y - edge.from.y, bounds.high.y - edge.from.y)
-  scaling_keeps_order(rise, bounds.low.x - edge.from.x, point.x - edge.from.x)
-  scaling_keeps_order(rise, point.x - edge.from.x, bounds.high.x - edge.from.x)
-}
-
-proof fn scaling_keeps_order(factor: Int, low: Int, high: Int) {
-  require low <= high
-
-  claim if factor >= 0 { factor * low <= factor * high }
-  claim if factor <= 0 { factor * low >= factor * high }
 }
 
 proof fn mean_is_between(mean: Int, a: Int, b: Int, c: Int, of_a: Int, of_b: Int, of_c: Int) {

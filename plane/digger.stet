@@ -31,11 +31,7 @@ pub fn Digger.new(points: [Point]) -> Digger {
 pub fn Digger.dig_down_to(edit self, max_edge: Int) {
   claim (old self).leads_to(self, max_edge) and not @has_edge_over(max_edge)
 
-  while @has_edge_over(max_edge) {
-    invariant (old self).leads_to(self, max_edge)
-
-    @dig_longest()
-  }
+  while @has_edge_over(max_edge) { @dig_longest() }
 }
 
 // Some turns lead from this state to `end`. Each begins with an edge over `max_edge` still waiting,

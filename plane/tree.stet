@@ -96,11 +96,7 @@ fn Content.around_inner(self) -> Bounds? {
   match self {
     :leaf(sites) => {
       var bounds: Bounds? = none
-      for at, site in sites {
-        invariant every done in sites[..at] {
-          if done.next is none { surrounds(bounds, done.point) }
-        }
-
+      for site in sites {
         if site.next is none {
           bounds = union(bounds, Bounds.around(site.point, site.point))
         }
