@@ -2,8 +2,13 @@
 
 pub module
 
+part proofs/settings
+
 import ./plane/digger { Digger }
 import ./plane/geometry { Coordinate, Point }
+import ./plane/proofs/lines { one_line_holds_all }
+import ./plane/terms { is_ascending }
+import ./rules { figure, order_and_repeats_are_ignored }
 
 // The items at fewer than three positions, or all in one line, don't make a polygon.
 pub type Shape = empty | point | segment | polygon
@@ -49,6 +54,40 @@ pub fn outline<T: Owned + Copy>(
   max_edge: Int,
   position: fn(T) -> (Int, Int),
 ) -> Outline<T> fails OutOfRange {
+  spec points = items.map(item => placed(position(item)))
+
+  claim succeeds == every item in items { is_in_range(position(item)) }
+  claim if succeeds {
+    figure(result, item => placed(position(item))).keeps_rules(points, max_edge)
+  }
+
+  // The area depends only on which positions there are. See `tighter_is_never_larger`.
+  claim if succeeds { is_area_of(points, max_edge, result.twice_area) }
+
+  first_at = first_indexes(items, position)
+  distinct = first_at.keys().sorted()
+  found = outline_of_points(distinct, max_edge)
+  proof order_and_repeats_are_ignored(figure(found, point => point), distinct, points, max_edge)
+  prove is_area_by(distinct, points, max_edge, found.twice_area)
+  found.map(point => {
+    items[first_at.get(point) else panic("an outline has only the points that it was given")]
+  })
+}
+
+// Maps each position to the index of the first item that's there.
+fn first_indexes<T>(items: [T], position: fn(T) -> (Int, Int)) -> Map<Point, Size>
+    fails OutOfRange {
+  claim succeeds == every item in items { is_in_range(position(item)) }
+  claim if succeeds {
+    every item in items { result.has(placed(position(item))) }
+  }
+
+  claim if succeeds {
+    every point, index in result {
+      index < items.size and placed(position(items[index])) == point
+    }
+  }
+
   var first_at = Map<Point, Size>()
   for index, item in items {
     (x, y) = position(item)
@@ -56,20 +95,31 @@ pub fn outline<T: Owned + Copy>(
     _ = first_at.get_or_insert(point, index)
   }
 
-  outline_of_points(first_at.keys().sorted(), max_edge).map(point => {
-    items[first_at.get(point) else panic("an outline has only the points that it was given")]
-  })
+  first_at
 }
 
 fn point_at(x: Int, y: Int) -> Point? { Point { x: try Coordinate.of(x), y: try Coordinate.of(y) } }
 
-// The points have to be sorted and distinct.
+spec fn is_in_range(position: (Int, Int)) -> Bool {
+  limit = 1_000_000_000_000_000_000
+  -limit <= position.0 <= limit and -limit <= position.1 <= limit
+}
+
+// A position as a Point. No claim depends on what this gives for one that's out of range.
+internal spec fn placed(position: (Int, Int)) -> Point {
+  if is_in_range(position) { Point { x: position.0, y: position.1 } } else { Point { x: 0, y: 0 } }
+}
+
 fn outline_of_points(points: [Point], max_edge: Int) -> Outline<Point> {
+  proved require is_ascending(points)
+  claim figure(result, point => point).keeps_rules(points, max_edge)
+
   if points.is_empty() { return Outline { shape: :empty, boundary: [] } }
   if points is [only] { return Outline { shape: :point, boundary: [only] } }
 
   span = geometry.Edge { from: points[0], to: points[points.size - 1] }
   if points.all(point => span.leftward(point) == 0) {
+    proof one_line_holds_all(points, span.from, span.to)
     return Outline {
       shape: :segment,
       boundary: [span.from, span.to],

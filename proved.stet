@@ -1,18 +1,34 @@
 // Laws about the package's public call. This file is only here for its proofs.
-import ./concave { outline }
+//
+// Each takes any `position` function, so `outline`'s own claims are proved here for all of those.
+import ./concave { areas_follow_settings, outline, placed }
 
-pub proof fn tighter_is_never_larger(spots: [(Int, Int)], tight: Int, loose: Int) {
+pub fn tighter_is_never_larger<T: Owned + Copy>(
+  items: [T],
+  tight: Int,
+  loose: Int,
+  position: pure fn(T) -> (Int, Int),
+) -> Bool {
   require tight <= loose
 
-  claim if outline(spots, tight, spot => spot) returns snug {
-    if outline(spots, loose, spot => spot) returns roomy { snug.twice_area <= roomy.twice_area }
-  }
+  claim if succeeds { result }
+
+  snug = outline(items, tight, position).twice_area
+  roomy = outline(items, loose, position).twice_area
+  proof areas_follow_settings(items.map(item => placed(position(item))), tight, loose, snug, roomy)
+  snug <= roomy
 }
 
-pub fn only_a_far_position_is_refused(spots: [(Int, Int)], max_edge: Int) {
+pub fn only_a_far_position_is_refused<T: Owned + Copy>(
+  items: [T],
+  max_edge: Int,
+  position: pure fn(T) -> (Int, Int),
+) {
   spec limit = 1_000_000_000_000_000_000
 
-  claim succeeds == every spot in spots { -limit <= spot.0 <= limit and -limit <= spot.1 <= limit }
+  claim succeeds == every item in items {
+    -limit <= position(item).0 <= limit and -limit <= position(item).1 <= limit
+  }
 
-  _ = outline(spots, max_edge, spot => spot)
+  _ = outline(items, max_edge, position)
 }

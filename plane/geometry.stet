@@ -2,6 +2,8 @@
 
 must not panic
 
+import ./terms { turn }
+
 // Within this limit, a few products of differences of coordinates add up to less than 2^127.
 pub const max_coordinate = 1_000_000_000_000_000_000
 
@@ -27,6 +29,8 @@ pub fn Edge.is_longer_than(self, length: Int) -> Bool {
 // How far a point is to the left of the edge's line, times the edge's length. That's also twice the
 // signed area of the triangle that they make.
 pub fn Edge.leftward(self, point: Point) -> i128 {
+  claim result == turn(@from, @to, point)
+
   i128(@to.x - @from.x) * i128(point.y - @from.y) - i128(@to.y - @from.y) * i128(point.x - @from.x)
 }
 

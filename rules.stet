@@ -1,0 +1,63 @@
+// The rules in NOTES.md that are about a single outline, as `outline` claims them.
+import ./concave { Outline, Shape }
+import ./plane/geometry { Edge, Notch, Point }
+import ./plane/terms { has_same_points, is_in_line, is_on_segment, precedes }
+
+// An outline in which each item has been replaced with its position.
+pub spec data Figure {
+  shape: Shape,
+  corners: [Point],
+  digs: [Notch],
+  stuck: [Edge],
+  twice_area: Int,
+}
+
+pub spec fn figure<T: Owned>(outline: Outline<T>, place: fn(T) -> Point) -> Figure {
+  Figure {
+    shape: outline.shape,
+    corners: outline.boundary.map(place),
+    digs: outline.digs.map(dig => Notch {
+      base: Edge { from: place(dig.from), to: place(dig.to) },
+      tip: place(dig.through),
+    }),
+    stuck: outline.stuck.map(edge => Edge { from: place(edge.from), to: place(edge.to) }),
+    twice_area: outline.twice_area,
+  }
+}
+
+pub spec fn Figure.keeps_rules(self, points: [Point], _max_edge: Int) -> Bool {
+  opaque
+
+  match @shape {
+    :empty => points.is_empty() and @corners.is_empty() and @is_flat() and @stuck.is_empty()
+    :point => @is_point_of(points) and @is_flat() and @stuck.is_empty()
+    :segment => @is_segment_of(points) and @is_flat()
+    :polygon => not is_in_line(points)
+  }
+}
+
+spec fn Figure.is_flat(self) -> Bool { @twice_area == 0 and @digs.is_empty() }
+
+spec fn Figure.is_point_of(self, points: [Point]) -> Bool {
+  @corners is [only] and points.has(only) and every point in points { point == only }
+}
+
+// The ends are two of the points, and all the rest lie between them.
+spec fn Figure.is_segment_of(self, points: [Point]) -> Bool {
+  @corners is [first, last]
+    and precedes(first, last)
+    and points.has(first)
+    and points.has(last)
+    and every point in points { is_on_segment(first, last, point) }
+}
+
+pub proof fn order_and_repeats_are_ignored(
+  found: Figure,
+  points: [Point],
+  others: [Point],
+  max_edge: Int,
+) {
+  require found.keeps_rules(points, max_edge), has_same_points(points, others)
+
+  claim found.keeps_rules(others, max_edge)
+}
