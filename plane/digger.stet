@@ -1,6 +1,7 @@
 // Digs inward from the convex hull, longest edge first.
 import ./geometry { Edge, Notch, Point }
 import ./hull
+import ./terms { is_ascending, is_in_line }
 import ./tree { Tree }
 
 // Each edge of the outline is either waiting for its turn, or has had it and is stuck.
@@ -13,8 +14,9 @@ pub type Digger {
   pub readonly twice_area: i128,
 }
 
-// The points have to be sorted and distinct, and not all in one line.
 pub fn Digger.new(points: [Point]) -> Digger {
+  proved require is_ascending(points) and not is_in_line(points)
+
   band = hull.convex_hull(points)
   var tree = Tree.of(points), waiting = Heap<Edge>()
   for i, from in band {

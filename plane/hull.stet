@@ -1,11 +1,18 @@
 // The convex hull, by Andrew's monotone chain.
+
+part proofs/hull
+
 import ./geometry { Edge, Point }
+import ./terms { is_ascending, is_hull, is_in_line, precedes }
 
 // Returns the hull counterclockwise from the first point, with every point that lies along a side.
-// The points have to be sorted and distinct, and not all in one line.
 pub fn convex_hull(points: [Point]) -> List<Point> {
+  proved require is_ascending(points) and not is_in_line(points)
+  claim is_hull(result, points) and result[0] == points[0]
+
   lower = chain(points)
   upper = chain(points.reversed())
+  proof chains_make_hull(points, lower, upper)
 
   // Each chain ends where the other starts.
   lower[..lower.size - 1] + upper[..upper.size - 1]
@@ -13,9 +20,25 @@ pub fn convex_hull(points: [Point]) -> List<Point> {
 
 // The path from the first point to the last that has no point on its right.
 fn chain(points: [Point]) -> List<Point> {
+  spec is_rising = points.size > 1 and precedes(points[0], points[1])
+
+  proved require points.size > 1 and is_ranked(points, is_rising)
+  claim is_chain(result, points, is_rising) and result.last() == points.last()
+
   var path = List<Point>()
-  for point in points {
-    while path is [.., from, to] and Edge { from, to }.leftward(point) < 0 { _ = path.pop() }
+  for at, point in points {
+    spec done = points[..at]
+
+    invariant is_chain(path, done, is_rising) and path.last() == done.last()
+
+    while path is [.., from, to] and Edge { from, to }.leftward(point) < 0 {
+      invariant is_chain(path, done, is_rising) and passes_under(path, point, done, is_rising)
+
+      proof popping_keeps_chain(path, point, done, is_rising)
+      _ = path.pop()
+    }
+
+    proof pushing_keeps_chain(path, point, done, is_rising)
     path.push(point)
   }
 

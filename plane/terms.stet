@@ -1,6 +1,6 @@
 // The terms in which the package's rules are claimed. They're for proofs alone, and their
 // arithmetic is exact. They mustn't call the code that they judge, or one slip would change both.
-import ./geometry { Point }
+import ./geometry { Edge, Point }
 
 // Twice the area of a triangle. It's positive if the corners run counterclockwise, negative if they
 // run clockwise, and zero if they're in one line.
@@ -8,6 +8,14 @@ pub spec fn turn(a: Point, b: Point, c: Point) -> Int {
   opaque
 
   (b.x - a.x) * (c.y - a.y) - (b.y - a.y) * (c.x - a.x)
+}
+
+// Every proof about `turn` gets these facts, so that few have to look inside it.
+pub proof fn turn_is_alternating(a: Point, b: Point, c: Point) {
+  about turn(a, b, c)
+
+  claim turn(a, b, c) == turn(b, c, a) and turn(a, b, c) == -turn(b, a, c)
+  claim if a == b or b == c or c == a { turn(a, b, c) == 0 }
 }
 
 // Whether `a` has the lower x, or the same x and the lower y. Points that are in one line come in
@@ -38,4 +46,40 @@ pub spec fn is_in_line(points: [Point]) -> Bool {
 // Whether a point is on the segment from `first` to `last`, where `first` is the lower end.
 pub spec fn is_on_segment(first: Point, last: Point, point: Point) -> Bool {
   turn(first, last, point) == 0 and not precedes(point, first) and not precedes(last, point)
+}
+
+// Whether a point is on an edge, and isn't one of its ends.
+pub spec fn is_partway(edge: Edge, point: Point) -> Bool {
+  turn(edge.from, edge.to, point) == 0
+    and ((precedes(edge.from, point) and precedes(point, edge.to))
+      or (precedes(edge.to, point) and precedes(point, edge.from)))
+}
+
+// The edges that join each corner to the next, and the last to the first.
+pub spec fn sides(corners: [Point]) -> [Edge] {
+  opaque
+
+  claim result.size == corners.size
+  claim every i in 0..corners.size {
+    result[i].from == corners[i]
+      and result[i].to == corners[if i + 1 < corners.size { i + 1 } else { 0 }]
+  }
+
+  range_list(0, corners.size)
+    .map(i => Edge { from: corners[i], to: corners[if i + 1 < corners.size { i + 1 } else { 0 }] })
+}
+
+// Whether the corners are the convex hull of the points, counterclockwise. No point is outside a
+// side, and any that's on a side is a corner.
+pub spec fn is_hull(corners: [Point], points: [Point]) -> Bool {
+  opaque
+
+  corners.size >= 3
+    and corners.all_distinct(corner => corner)
+    and (every corner in corners { points.has(corner) })
+    and every side in sides(corners) {
+      every point in points {
+        turn(side.from, side.to, point) >= 0 and not is_partway(side, point)
+      }
+    }
 }

@@ -30,3 +30,40 @@ proof fn three_on_a_line(from: Point, to: Point, a: Point, b: Point, c: Point) {
       + turn(from, to, b) * (a.y - c.y)
       + turn(from, to, c) * (b.y - a.y)
 }
+
+// A number that puts the points in the order of `precedes`, or in the opposite order. It's linear,
+// so the algebra can treat it as a coordinate in which no two points tie.
+pub spec fn rank(point: Point, is_rising: Bool) -> Int {
+  number = point.x * (1 << 61) + point.y
+  if is_rising { number } else { -number }
+}
+
+// Whether `mix` has a sign that a sum of positive multiples of `a` and `b` could have.
+pub spec fn blends(mix: Int, a: Int, b: Int) -> Bool {
+  (a < 0 or b < 0 or (mix >= 0 and (mix == 0) == (a == 0 and b == 0)))
+    and (a > 0 or b > 0 or (mix <= 0 and (mix == 0) == (a == 0 and b == 0)))
+}
+
+// Four points that are in order make four triangles, whose turns change sign at most once.
+pub proof fn turns_are_in_order(a: Point, b: Point, c: Point, d: Point, is_rising: Bool) {
+  require rank(a, is_rising) < rank(b, is_rising) < rank(c, is_rising) < rank(d, is_rising)
+
+  claim blends(turn(a, b, d), turn(a, b, c), turn(a, c, d))
+  claim blends(turn(a, b, d), turn(a, b, c), turn(b, c, d))
+  claim blends(turn(a, c, d), turn(a, b, c), turn(b, c, d))
+  claim blends(turn(a, c, d), turn(a, b, d), turn(b, c, d))
+
+  spec ab = rank(b, is_rising) - rank(a, is_rising)
+  spec bc = rank(c, is_rising) - rank(b, is_rising)
+  spec cd = rank(d, is_rising) - rank(c, is_rising)
+  sum_blends(turn(a, b, d), turn(a, b, c), turn(a, c, d), ab + bc, ab + bc + cd, ab)
+  sum_blends(turn(a, b, d), turn(a, b, c), turn(b, c, d), bc, bc + cd, ab)
+  sum_blends(turn(a, c, d), turn(a, b, c), turn(b, c, d), bc, cd, ab + bc)
+  sum_blends(turn(a, c, d), turn(a, b, d), turn(b, c, d), bc + cd, cd, ab + bc + cd)
+}
+
+proof fn sum_blends(mix: Int, a: Int, b: Int, of_mix: Int, of_a: Int, of_b: Int) {
+  require of_mix > 0, of_a > 0, of_b > 0, mix * of_mix == a * of_a + b * of_b
+
+  claim blends(mix, a, b)
+}
