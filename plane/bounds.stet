@@ -2,6 +2,8 @@
 
 must not panic
 
+part proofs/bounds
+
 import ./geometry { Edge, Notch, Point, squared_distance }
 
 // The border is part of the rectangle.
@@ -77,34 +79,4 @@ fn Bounds.corner(self, east: Bool, north: Bool) -> Point {
 
 fn Bounds.squared_distance_to(self, point: Point) -> i128 {
   squared_distance(point, highest(@low, lowest(@high, point)))
-}
-
-pub proof fn covered_point_is_not_skipped(bounds: Bounds, notch: Notch, point: Point) {
-  require bounds.holds(point), notch.base.leftward(notch.tip) > 0, notch.covers(point)
-
-  claim bounds.may_meet(notch)
-
-  corners_are_extreme(bounds, notch.base, point)
-  corners_are_extreme(bounds, notch.way_in(), point)
-  corners_are_extreme(bounds, notch.way_out(), point)
-
-  // The point is a mean of the triangle's corners, each weighted by the area that's opposite it.
-  spec from = -notch.way_out().leftward(point)
-  spec to = -notch.way_in().leftward(point)
-  spec tip = notch.base.leftward(point)
-  mean_is_between(point.x, notch.base.from.x, notch.base.to.x, notch.tip.x, from, to, tip)
-  mean_is_between(point.y, notch.base.from.y, notch.base.to.y, notch.tip.y, from, to, tip)
-}
-
-proof fn corners_are_extreme(bounds: Bounds, edge: Edge, point: Point) {
-  require bounds.holds(point)
-
-  claim bounds.least_leftward(edge) <= edge.leftward(point) <= bounds.most_leftward(edge)
-}
-
-proof fn mean_is_between(mean: Int, a: Int, b: Int, c: Int, of_a: Int, of_b: Int, of_c: Int) {
-  require of_a >= 0, of_b >= 0, of_c >= 0, of_a + of_b + of_c > 0
-  require of_a * (a - mean) + of_b * (b - mean) + of_c * (c - mean) == 0
-
-  claim min(min(a, b), c) <= mean <= max(max(a, b), c)
 }

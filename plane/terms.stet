@@ -55,6 +55,31 @@ pub spec fn is_partway(edge: Edge, point: Point) -> Bool {
       or (precedes(edge.to, point) and precedes(point, edge.from)))
 }
 
+// Names a point on each of two edges, as a weighted mean of its ends. It needn't have whole
+// coordinates.
+pub spec data Weights { a_from: Int, a_to: Int, b_from: Int, b_to: Int }
+
+// Whether the weights are valid, and at least one of the points that they name isn't an end.
+pub spec fn Weights.is_partway(self) -> Bool {
+  min(min(@a_from, @a_to), min(@b_from, @b_to)) >= 0
+    and @a_from + @a_to == @b_from + @b_to
+    and (min(@a_from, @a_to) > 0 or min(@b_from, @b_to) > 0)
+}
+
+pub spec fn meet_at(a: Edge, b: Edge, at: Weights) -> Bool {
+  at.is_partway()
+    and at.a_from * a.from.x + at.a_to * a.to.x == at.b_from * b.from.x + at.b_to * b.to.x
+    and at.a_from * a.from.y + at.a_to * a.to.y == at.b_from * b.from.y + at.b_to * b.to.y
+}
+
+// Whether two edges have a point in common, other than one that's an end of both. So they touch if
+// they cross or overlap, or if one runs into the other.
+pub spec fn touches(a: Edge, b: Edge) -> Bool {
+  opaque
+
+  any at: Weights { meet_at(a, b, at) }
+}
+
 // The edges that join each corner to the next, and the last to the first.
 pub spec fn sides(corners: [Point]) -> [Edge] {
   opaque

@@ -16,7 +16,7 @@ pub proof fn one_line_holds_all(points: [Point], from: Point, to: Point) {
   }
 }
 
-proof fn three_on_a_line(from: Point, to: Point, a: Point, b: Point, c: Point) {
+pub proof fn three_on_a_line(from: Point, to: Point, a: Point, b: Point, c: Point) {
   require from != to, turn(from, to, a) == 0, turn(from, to, b) == 0, turn(from, to, c) == 0
 
   claim turn(a, b, c) == 0

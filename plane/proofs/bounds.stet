@@ -1,0 +1,85 @@
+// Why a search may skip a rectangle for which `may_meet` is false.
+part of bounds
+
+import ../terms { Weights, meet_at, touches, turn }
+import ./edges { collision_is_a_touch, means_overlap, meeting_is_on_one_side }
+
+pub proof fn covered_point_is_not_skipped(bounds: Bounds, notch: Notch, point: Point) {
+  require bounds.holds(point), notch.base.leftward(notch.tip) > 0, notch.covers(point)
+
+  claim bounds.may_meet(notch)
+
+  corners_are_extreme(bounds, notch.base, point)
+  corners_are_extreme(bounds, notch.way_in(), point)
+  corners_are_extreme(bounds, notch.way_out(), point)
+
+  // The point is a mean of the triangle's corners, each weighted by the area that's opposite it.
+  spec from = -notch.way_out().leftward(point)
+  spec to = -notch.way_in().leftward(point)
+  spec tip = notch.base.leftward(point)
+  mean_is_between(point.x, notch.base.from.x, notch.base.to.x, notch.tip.x, from, to, tip)
+  mean_is_between(point.y, notch.base.from.y, notch.base.to.y, notch.tip.y, from, to, tip)
+}
+
+proof fn corners_are_extreme(bounds: Bounds, edge: Edge, point: Point) {
+  require bounds.holds(point)
+
+  claim bounds.least_leftward(edge) <= edge.leftward(point) <= bounds.most_leftward(edge)
+}
+
+proof fn mean_is_between(mean: Int, a: Int, b: Int, c: Int, of_a: Int, of_b: Int, of_c: Int) {
+  require of_a >= 0, of_b >= 0, of_c >= 0, of_a + of_b + of_c > 0
+  require of_a * (a - mean) + of_b * (b - mean) + of_c * (c - mean) == 0
+
+  claim min(min(a, b), c) <= mean <= max(max(a, b), c)
+}
+
+pub proof fn colliding_edge_is_not_skipped(bounds: Bounds, notch: Notch, edge: Edge) {
+  require bounds.holds(edge.from), bounds.holds(edge.to)
+  require notch.base.leftward(notch.tip) > 0, notch.collides_with(edge)
+
+  claim bounds.may_meet(notch)
+
+  spec side = if notch.way_in().collides_with(edge) { notch.way_in() } else { notch.way_out() }
+  collision_is_a_touch(side, edge)
+  prove every at: Weights {
+    if meet_at(side, edge, at) { bounds.may_meet(notch) }
+  } by {
+    meeting_is_not_skipped(bounds, notch, side, edge, at)
+  }
+}
+
+proof fn meeting_is_not_skipped(bounds: Bounds, notch: Notch, side: Edge, edge: Edge, at: Weights) {
+  require bounds.holds(edge.from), bounds.holds(edge.to), notch.base.leftward(notch.tip) > 0
+  require side == notch.way_in() or side == notch.way_out(), meet_at(side, edge, at)
+
+  claim bounds.may_meet(notch)
+
+  means_overlap(side.from.x, side.to.x, edge.from.x, edge.to.x, at)
+  means_overlap(side.from.y, side.to.y, edge.from.y, edge.to.y, at)
+  meeting_is_in_reach(bounds, notch.base, side, edge, at)
+  meeting_is_in_reach(bounds, notch.way_in(), side, edge, at)
+  meeting_is_in_reach(bounds, notch.way_out(), side, edge, at)
+}
+
+// If `side` is all on one side of a line, the rectangle reaches that side of it too.
+proof fn meeting_is_in_reach(bounds: Bounds, line: Edge, side: Edge, edge: Edge, at: Weights) {
+  require bounds.holds(edge.from), bounds.holds(edge.to), meet_at(side, edge, at)
+
+  spec start = turn(line.from, line.to, side.from)
+  spec end = turn(line.from, line.to, side.to)
+
+  claim bounds.least_leftward(line) <= max(start, end)
+    and min(start, end) <= bounds.most_leftward(line)
+
+  meeting_is_on_one_side(line, side, edge, at)
+  means_overlap(
+    start,
+    end,
+    turn(line.from, line.to, edge.from),
+    turn(line.from, line.to, edge.to),
+    at,
+  )
+  corners_are_extreme(bounds, line, edge.from)
+  corners_are_extreme(bounds, line, edge.to)
+}
