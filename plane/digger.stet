@@ -90,7 +90,14 @@ fn goes_before(a: Edge, b: Edge) -> Bool {
 }
 
 fn choose_notch(tree: Tree, edge: Edge) -> Notch? {
-  claim if result is some(notch) { notch.base == edge and edge.leftward(notch.tip) > 0 }
+  claim if result is some(notch) {
+    notch.base == edge and edge.leftward(notch.tip) > 0 and tree.has_inner(notch.tip)
+  }
+
+  claim every other: Edge {
+    if result is some(notch) and tree.has_edge(other) { not notch.collides_with(other) }
+  }
+
   claim every point: Point {
     if result is some(notch) and tree.has_inner(point) { not notch.strands(point) }
   }

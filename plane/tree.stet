@@ -1,6 +1,8 @@
 // A k-d tree that holds all the points, and the outline as a link from each of its points to the
 // next. It finds what's near an edge without looking at the rest.
-import ./bounds { Bounds, covered_point_is_not_skipped, surrounds, union }
+import ./bounds {
+  Bounds, colliding_edge_is_not_skipped, covered_point_is_not_skipped, surrounds, union,
+}
 import ./geometry { Coordinate, Edge, Notch, Point }
 
 const leaf_size = 8
@@ -18,10 +20,40 @@ pub type Tree { content: Content, inner: Bounds?, edges: Bounds? }
   claim every point: Point {
     if @content.has_inner(point) { surrounds(@inner, point) }
   }
+  claim every edge: Edge {
+    if @content.has_edge(edge) { surrounds(@edges, edge.from) and surrounds(@edges, edge.to) }
+  }
+  claim every point: Point {
+    if @content is :halves(cut, lower, upper) {
+      not (if cut.is_lower(point) { upper.has_point(point) } else { lower.has_point(point) })
+    }
+  }
+
+pub spec fn Tree.has_point(self, point: Point) -> Bool { @content.has_point(point) }
 
 pub spec fn Tree.has_inner(self, point: Point) -> Bool { @content.has_inner(point) }
 
+pub spec fn Tree.has_edge(self, edge: Edge) -> Bool { @content.has_edge(edge) }
+
+spec fn Content.has_point(self, point: Point) -> Bool {
+  match self {
+    :leaf(sites) => any site in sites { site.point == point }
+    :halves(_, lower, upper) => lower.content.has_point(point) or upper.content.has_point(point)
+  }
+}
+
+spec fn Content.has_edge(self, edge: Edge) -> Bool {
+  claim if result { @has_point(edge.from) }
+
+  match self {
+    :leaf(sites) => any site in sites { site.point == edge.from and site.next == edge.to }
+    :halves(_, lower, upper) => lower.content.has_edge(edge) or upper.content.has_edge(edge)
+  }
+}
+
 spec fn Content.has_inner(self, point: Point) -> Bool {
+  claim if result { @has_point(point) }
+
   match self {
     :leaf(sites) => any site in sites { site.point == point and site.next is none }
     :halves(_, lower, upper) => lower.content.has_inner(point) or upper.content.has_inner(point)
@@ -32,6 +64,8 @@ spec fn Content.has_inner(self, point: Point) -> Bool {
 // allow(may-not-terminate): each call halves a side of the rectangle around its points.
 pub fn Tree.of(points: [Point]) -> Tree {
   claim every point: Point { result.has_inner(point) == points.has(point) }
+  claim every point: Point { result.has_point(point) == points.has(point) }
+  claim every edge: Edge { not result.has_edge(edge) }
 
   var inner: Bounds? = none
   for at, point in points {
@@ -69,8 +103,18 @@ fn Cut.is_lower(self, point: Point) -> Bool {
 
 // Adds an edge from one of the tree's points, in place of any that already starts there.
 pub fn Tree.link(edit self, edge: Edge) {
+  claim every point: Point { @has_point(point) == (old self).has_point(point) }
   claim every point: Point {
-    if point != edge.from { @has_inner(point) == (old self).has_inner(point) }
+    @has_inner(point) == ((old self).has_inner(point) and point != edge.from)
+  }
+
+  claim every other: Edge {
+    @has_edge(other)
+      == if other.from == edge.from {
+        other == edge and (old self).has_point(edge.from)
+      } else {
+        (old self).has_edge(other)
+      }
   }
 
   match edit @content {
@@ -109,6 +153,10 @@ fn Content.around_inner(self) -> Bounds? {
 }
 
 fn Content.around_edges(self) -> Bounds? {
+  claim every edge: Edge {
+    if @has_edge(edge) { surrounds(result, edge.from) and surrounds(result, edge.to) }
+  }
+
   match self {
     :leaf(sites) => {
       var bounds: Bounds? = none
@@ -124,6 +172,12 @@ fn Content.around_edges(self) -> Bounds? {
 
 // The point that follows this one, if it's on the outline.
 pub fn Tree.next(self, point: Point) -> Point? {
+  claim if result is some(to) {
+    @has_edge(Edge { from: point, to })
+  } else {
+    @has_inner(point) or not @has_point(point)
+  }
+
   match @content {
     :leaf(sites) => (try sites.first_where(site => site.point == point)).next
     :halves(cut, lower, upper) => if cut.is_lower(point) {
@@ -138,6 +192,12 @@ pub fn Tree.next(self, point: Point) -> Point? {
 pub fn Tree.has_point_in(self, notch: Notch) -> Bool {
   claim every point: Point {
     if @has_inner(point) and notch.strands(point) { result }
+  }
+
+  claim if result {
+    any point: Point {
+      @has_inner(point) and point != notch.tip and notch.covers(point)
+    }
   }
 
   prove every point: Point {
@@ -158,6 +218,24 @@ pub fn Tree.has_point_in(self, notch: Notch) -> Bool {
 
 // Whether the notch collides with an edge of the outline.
 pub fn Tree.has_edge_across(self, notch: Notch) -> Bool {
+  claim every edge: Edge {
+    if @has_edge(edge) and notch.base.leftward(notch.tip) > 0 and notch.collides_with(edge) {
+      result
+    }
+  }
+
+  claim if result {
+    any edge: Edge { @has_edge(edge) and notch.collides_with(edge) }
+  }
+
+  prove every edge: Edge {
+    if @has_edge(edge) and notch.base.leftward(notch.tip) > 0 and notch.collides_with(edge) {
+      @edges is some(bounds) and bounds.may_meet(notch)
+    }
+  } by {
+    if @edges is some(bounds) { colliding_edge_is_not_skipped(bounds, notch, edge) }
+  }
+
   if not (@edges is some(bounds) and bounds.may_meet(notch)) { return false }
   match @content {
     :leaf(sites) => sites.any(
@@ -187,7 +265,8 @@ fn Tree.improve(
   may_accept: fn(Bounds) -> Bool,
   accepts: pure fn(Notch) -> Bool,
 ) {
-  claim best == old best or (best is some(notch) and notch.base == base and accepts(notch))
+  claim best == old best
+    or (best is some(notch) and notch.base == base and @has_inner(notch.tip) and accepts(notch))
 
   bounds = @inner else return
   depth = bounds.least_depth(base) else return
