@@ -1,7 +1,7 @@
 // The rules in NOTES.md that are about a single outline, as `outline` claims them.
 import ./concave { Outline, Shape }
 import ./plane/geometry { Edge, Notch, Point }
-import ./plane/terms { has_same_points, is_in_line, is_on_segment, precedes }
+import ./plane/terms { has_same_points, is_in_line, is_on_segment, is_simple, precedes }
 
 // An outline in which each item has been replaced with its position.
 pub spec data Figure {
@@ -32,7 +32,7 @@ pub spec fn Figure.keeps_rules(self, points: [Point], _max_edge: Int) -> Bool {
     :empty => points.is_empty() and @corners.is_empty() and @is_flat() and @stuck.is_empty()
     :point => @is_point_of(points) and @is_flat() and @stuck.is_empty()
     :segment => @is_segment_of(points) and @is_flat()
-    :polygon => not is_in_line(points)
+    :polygon => not is_in_line(points) and @is_polygon_of(points)
   }
 }
 
@@ -49,6 +49,10 @@ spec fn Figure.is_segment_of(self, points: [Point]) -> Bool {
     and points.has(first)
     and points.has(last)
     and every point in points { is_on_segment(first, last, point) }
+}
+
+spec fn Figure.is_polygon_of(self, points: [Point]) -> Bool {
+  is_simple(@corners) and every corner in @corners { points.has(corner) }
 }
 
 pub proof fn order_and_repeats_are_ignored(

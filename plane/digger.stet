@@ -1,7 +1,10 @@
 // Digs inward from the convex hull, longest edge first.
+
+part proofs/digger
+
 import ./geometry { Edge, Notch, Point }
 import ./hull
-import ./terms { is_ascending, is_in_line }
+import ./terms { dug, is_ascending, is_in_line, is_simple, sides }
 import ./tree { Tree }
 
 // Each edge of the outline is either waiting for its turn, or has had it and is stuck.
@@ -12,28 +15,60 @@ pub type Digger {
   pub readonly digs: List<Notch> = [],
   pub readonly stuck: List<Edge> = [],
   pub readonly twice_area: i128,
+
+  // All the points, and those that the tree links into the outline, in order.
+  pub readonly points: ProofOnly<List<Point>>,
+  pub readonly corners: ProofOnly<List<Point>>,
 }
+  claim is_simple(@corners) and @corners.first() == @start
+  claim every corner in @corners { @points.has(corner) }
+  claim mirrors(@tree, @points, @corners, sides(@corners))
+  claim share(@waiting.items(), @stuck, sides(@corners))
 
 pub fn Digger.new(points: [Point]) -> Digger {
   proved require is_ascending(points) and not is_in_line(points)
+  claim result.points == points
 
   band = hull.convex_hull(points)
+  proof hull_is_simple(band, points)
+  prove band.all_distinct(corner => corner) and every corner in band { points.has(corner) }
   var tree = Tree.of(points), waiting = Heap<Edge>()
   for i, from in band {
+    invariant mirrors(tree, points, band[..i], sides(band)[..i])
+    invariant share(waiting.items(), [], sides(band)[..i])
+
     edge = Edge { from, to: band[(i + 1) % band.size] }
+    prove edge == sides(band)[i]
+    prove every earlier in sides(band)[..i] { earlier.from != from }
+    prove sides(band)[..i + 1] == sides(band)[..i] + [edge] and band[..i + 1] == band[..i] + [from]
     tree.link(edge)
     waiting.push(edge, goes_before)
   }
 
-  Digger { tree, start: band[0], waiting, twice_area: hull.twice_area(band) }
+  Digger {
+    tree,
+    start: band[0],
+    waiting,
+    twice_area: hull.twice_area(band),
+    points: proof_only(points),
+    corners: proof_only(band),
+  }
 }
 
 // Digs until every edge that's longer than `max_edge` is stuck. The setting only says when to stop,
 // and must have no say in which dig comes next. That's why a tighter one can't give a larger area.
 pub fn Digger.dig_down_to(edit self, max_edge: Int) {
   claim (old self).leads_to(self, max_edge) and not @has_edge_over(max_edge)
+  claim @points == old @points
 
-  while @has_edge_over(max_edge) { @dig_longest() }
+  while @has_edge_over(max_edge) {
+    invariant (old self).leads_to(self, max_edge) and @points == old @points
+
+    spec before = self
+    @dig_longest()
+    prove identical(self, before.after_one_turn())
+    proof one_more_turn(old self, before, self, max_edge)
+  }
 }
 
 // Some turns lead from this state to `end`. Each begins with an edge over `max_edge` still waiting,
@@ -62,23 +97,40 @@ fn Digger.has_edge_over(self, max_edge: Int) -> Bool {
 }
 
 fn Digger.dig_longest(edit self) {
-  claim @twice_area <= old @twice_area
+  claim @twice_area <= old @twice_area and @points == old @points
+  claim @turns_taken() == (old self).turns_taken() + Int(old @waiting.size > 0)
 
   edge = @waiting.pop(goes_before) else return
+  prove sides(@corners).has(edge)
   notch = choose_notch(@tree, edge) else return @stuck.push(edge)
+  proof {
+    prove fits(@corners, notch)
+    sides_join_corners(@corners)
+    sound_dig_keeps_simple(@corners, notch)
+    dig_adds_a_corner(@corners, notch)
+    dig_splits_a_side(@corners, notch)
+  }
+
   for side in [notch.way_in(), notch.way_out()] {
     @tree.link(side)
     @waiting.push(side, goes_before)
   }
 
+  @corners = proof_only(dug(@corners, notch))
   @digs.push(notch)
   @twice_area -= notch.base.leftward(notch.tip)
 }
 
 // The outline's points, counterclockwise from the first of all the points.
 pub fn Digger.boundary(self) -> List<Point> {
+  claim result == @corners
+
+  proof sides_join_corners(@corners)
   var points: List<Point> = [@start]
   loop {
+    invariant 1 <= points.size <= @corners.size and points == @corners[..points.size]
+
+    prove sides(@corners).has(sides(@corners)[points.size - 1])
     next = @tree.next(points[points.size - 1]) else panic("the outline is a closed ring")
     if next == @start { return points }
     points.push(next)

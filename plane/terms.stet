@@ -1,6 +1,6 @@
 // The terms in which the package's rules are claimed. They're for proofs alone, and their
 // arithmetic is exact. They mustn't call the code that they judge, or one slip would change both.
-import ./geometry { Edge, Point }
+import ./geometry { Edge, Notch, Point }
 
 // Twice the area of a triangle. It's positive if the corners run counterclockwise, negative if they
 // run clockwise, and zero if they're in one line.
@@ -107,4 +107,21 @@ pub spec fn is_hull(corners: [Point], points: [Point]) -> Bool {
         turn(side.from, side.to, point) >= 0 and not is_partway(side, point)
       }
     }
+}
+
+// Whether the corners make a polygon that never crosses or touches itself.
+pub spec fn is_simple(corners: [Point]) -> Bool {
+  opaque
+
+  corners.size >= 3 and corners.all_distinct(corner => corner) and every a in sides(corners) {
+    every b in sides(corners) { a == b or not touches(a, b) }
+  }
+}
+
+// The corners after a dig, which puts its tip between the ends of its base.
+pub spec fn dug(corners: [Point], notch: Notch) -> [Point] {
+  opaque
+
+  at = sides(corners).find(notch.base) else return corners
+  corners[..at + 1] + [notch.tip] + corners[at + 1..]
 }
