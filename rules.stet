@@ -1,7 +1,7 @@
 // The rules in NOTES.md that are about a single outline, as `outline` claims them.
 import ./concave { Outline, Shape }
 import ./plane/geometry { Edge, Notch, Point }
-import ./plane/terms { has_same_points, is_in_line, is_on_segment, is_simple, precedes }
+import ./plane/terms { encloses, has_same_points, is_in_line, is_on_segment, is_simple, precedes }
 
 // An outline in which each item has been replaced with its position.
 pub spec data Figure {
@@ -52,7 +52,9 @@ spec fn Figure.is_segment_of(self, points: [Point]) -> Bool {
 }
 
 spec fn Figure.is_polygon_of(self, points: [Point]) -> Bool {
-  is_simple(@corners) and every corner in @corners { points.has(corner) }
+  is_simple(@corners)
+    and encloses(@corners, points)
+    and every corner in @corners { points.has(corner) }
 }
 
 pub proof fn order_and_repeats_are_ignored(

@@ -4,7 +4,7 @@ part proofs/digger
 
 import ./geometry { Edge, Notch, Point }
 import ./hull
-import ./terms { dug, is_ascending, is_in_line, is_simple, sides }
+import ./terms { dug, encloses, is_ascending, is_in_line, is_simple, sides }
 import ./tree { Tree }
 
 // Each edge of the outline is either waiting for its turn, or has had it and is stuck.
@@ -21,6 +21,7 @@ pub type Digger {
   pub readonly corners: ProofOnly<List<Point>>,
 }
   claim is_simple(@corners) and @corners.first() == @start
+  claim encloses(@corners, @points)
   claim every corner in @corners { @points.has(corner) }
   claim mirrors(@tree, @points, @corners, sides(@corners))
   claim share(@waiting.items(), @stuck, sides(@corners))
@@ -107,6 +108,7 @@ fn Digger.dig_longest(edit self) {
     prove fits(@corners, notch)
     sides_join_corners(@corners)
     sound_dig_keeps_simple(@corners, notch)
+    sound_dig_keeps_points(@corners, notch, @points)
     dig_adds_a_corner(@corners, notch)
     dig_splits_a_side(@corners, notch)
   }

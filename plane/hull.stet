@@ -3,12 +3,13 @@
 part proofs/hull
 
 import ./geometry { Edge, Point }
-import ./terms { is_ascending, is_hull, is_in_line, precedes }
+import ./terms { encloses, is_ascending, is_hull, is_in_line, precedes }
 
 // Returns the hull counterclockwise from the first point, with every point that lies along a side.
 pub fn convex_hull(points: [Point]) -> List<Point> {
   proved require is_ascending(points) and not is_in_line(points)
   claim is_hull(result, points) and result[0] == points[0]
+  claim encloses(result, points)
 
   lower = chain(points)
   upper = chain(points.reversed())

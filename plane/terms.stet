@@ -118,6 +118,31 @@ pub spec fn is_simple(corners: [Point]) -> Bool {
   }
 }
 
+// How an edge crosses the ray that runs down from a point: 1 if it goes from left to right, -1 if
+// it goes from right to left, and 0 if it misses. The ray leans so slightly to the right that it
+// meets no other point with whole coordinates, and the points that precede its start are those on
+// its left.
+pub spec fn crossing(edge: Edge, point: Point) -> Int {
+  opaque
+
+  Edge { from, to } = edge
+  if precedes(from, point) and precedes(point, to) and turn(from, to, point) > 0 { return 1 }
+  if precedes(to, point) and precedes(point, from) and turn(from, to, point) < 0 { return -1 }
+  0
+}
+
+// How many times a polygon goes counterclockwise around a point. It's 0 for one that's outside.
+pub spec fn winding(corners: [Point], point: Point) -> Int {
+  sides(corners).sum(side => crossing(side, point))
+}
+
+// Whether each point is a corner, or is inside the polygon.
+pub spec fn encloses(corners: [Point], points: [Point]) -> Bool {
+  opaque
+
+  every point in points { corners.has(point) or winding(corners, point) == 1 }
+}
+
 // The corners after a dig, which puts its tip between the ends of its base.
 pub spec fn dug(corners: [Point], notch: Notch) -> [Point] {
   opaque

@@ -5,6 +5,7 @@ import ./rings {
   dig_adds_a_corner, dig_splits_a_side, fits, hull_is_simple, sides_join_corners,
   sound_dig_keeps_simple,
 }
+import ./winding { sound_dig_keeps_points }
 
 // Whether the tree has just these points, of which just these corners are linked, by these edges.
 spec fn mirrors(tree: Tree, points: [Point], corners: [Point], edges: [Edge]) -> Bool {

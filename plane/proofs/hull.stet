@@ -1,7 +1,7 @@
 // Why the monotone chain finds the convex hull.
 part of hull
 
-import ../terms { is_partway, sides, turn }
+import ../terms { crossing, is_partway, sides, turn, winding }
 import ./lines { one_line_holds_all, rank, turns_are_in_order }
 
 spec fn is_ranked(points: [Point], is_rising: Bool) -> Bool {
@@ -169,13 +169,18 @@ proof fn chains_make_hull(points: [Point], lower: [Point], upper: [Point]) {
   require is_chain(lower, points, true), lower.last() == points.last()
   require is_chain(upper, points.reversed(), false), upper.last() == points.first()
 
-  claim is_hull(joined(lower, upper), points)
+  claim is_hull(joined(lower, upper), points) and encloses(joined(lower, upper), points)
 
   spec first = points[0]
   spec last = points[points.size - 1]
   prove is_half(lower, first, last, points, true)
   prove is_half(upper, last, first, points, false)
   halves_make_hull(points, lower, upper, first, last)
+  prove every point in points {
+    if not joined(lower, upper).has(point) { winding(joined(lower, upper), point) == 1 }
+  } by {
+    halves_go_around(points, lower, upper, first, last, point)
+  }
 }
 
 proof fn halves_make_hull(
@@ -293,4 +298,48 @@ proof fn same_line_same_side(a: Point, b: Point, c: Point, d: Point, point: Poin
     == turn(a, b, point) * (rank(d, true) - rank(c, true))
       + turn(a, b, c) * (rank(point, true) - rank(d, true))
       + turn(a, b, d) * (rank(c, true) - rank(point, true))
+}
+
+// The ray from an inner point crosses the lower half once, and misses the upper one.
+proof fn halves_go_around(
+  points: [Point],
+  lower: [Point],
+  upper: [Point],
+  first: Point,
+  last: Point,
+  point: Point,
+) {
+  require is_half(lower, first, last, points, true), is_half(upper, last, first, points, false)
+  require points.has(point), not joined(lower, upper).has(point)
+  require rank(first, true) <= rank(point, true) <= rank(last, true)
+
+  claim winding(joined(lower, upper), point) == 1
+
+  prove every i in 0..lower.size - 1 { lower[i] != point } by {
+    prove joined(lower, upper)[i] == lower[i]
+  }
+
+  prove point != last by { prove joined(lower, upper)[lower.size - 1] == last }
+  prove every i in 0..lower.size - 1 {
+    crossing(steps(lower)[i], point)
+      == Int(precedes(lower[i], point)) - Int(precedes(lower[i + 1], point))
+  }
+
+  crossings_telescope(lower, point, lower.size - 1)
+  prove every i in 0..upper.size - 1 { crossing(steps(upper)[i], point) == 0 }
+  prove steps(upper).sum(side => crossing(side, point)) == 0
+  sides_of_joined(lower, upper)
+}
+
+proof fn crossings_telescope(path: [Point], point: Point, count: Int) {
+  require 0 <= count < path.size
+  require every i in 0..count {
+    crossing(steps(path)[i], point)
+      == Int(precedes(path[i], point)) - Int(precedes(path[i + 1], point))
+  }
+
+  claim steps(path)[..count].sum(side => crossing(side, point))
+    == Int(precedes(path[0], point)) - Int(precedes(path[count], point))
+
+  if count > 0 { crossings_telescope(path, point, count - 1) }
 }

@@ -1,8 +1,7 @@
 // What a dig does to a ring of corners, and why a sound one leaves it simple.
 import ../geometry { Edge, Notch, Point }
-import ../terms { dug, is_hull, is_in_line, is_simple, sides, touches, turn }
+import ../terms { dug, is_hull, is_simple, sides, touches, turn }
 import ./edges { touch_is_a_collision }
-import ./lines { one_line_holds_all }
 
 // Whether the notch leads from one of the ring's sides to a point that isn't a corner yet.
 pub spec fn fits(corners: [Point], notch: Notch) -> Bool {
@@ -72,6 +71,21 @@ proof fn one_becomes_two(edges: [Edge], at: Int, first: Edge, second: Edge) {
   claim every edge: Edge {
     (edges[..at] + [first, second] + edges[at + 1..]).has(edge)
       == (edge == first or edge == second or (edges.has(edge) and edge != edges[at]))
+  }
+}
+
+pub proof fn dig_changes_sum(corners: [Point], notch: Notch, measure: fn(Edge) -> Int) {
+  require fits(corners, notch)
+
+  claim sides(dug(corners, notch)).sum(measure)
+    == sides(corners).sum(measure)
+      - measure(notch.base)
+      + measure(notch.way_in())
+      + measure(notch.way_out())
+
+  if sides(corners).find(notch.base) is some(at) {
+    dig_splices_sides(corners, notch, at)
+    prove sides(corners) == sides(corners)[..at] + [notch.base] + sides(corners)[at + 1..]
   }
 }
 
