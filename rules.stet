@@ -1,7 +1,9 @@
 // The rules in NOTES.md that are about a single outline, as `outline` claims them.
 import ./concave { Outline, Shape }
 import ./plane/geometry { Edge, Notch, Point }
-import ./plane/terms { encloses, has_same_points, is_in_line, is_on_segment, is_simple, precedes }
+import ./plane/terms {
+  encloses, has_same_points, is_in_line, is_on_segment, is_simple, precedes, shoelace,
+}
 
 // An outline in which each item has been replaced with its position.
 pub spec data Figure {
@@ -54,6 +56,7 @@ spec fn Figure.is_segment_of(self, points: [Point]) -> Bool {
 spec fn Figure.is_polygon_of(self, points: [Point]) -> Bool {
   is_simple(@corners)
     and encloses(@corners, points)
+    and @twice_area == shoelace(@corners)
     and every corner in @corners { points.has(corner) }
 }
 

@@ -4,7 +4,7 @@ part proofs/digger
 
 import ./geometry { Edge, Notch, Point }
 import ./hull
-import ./terms { dug, encloses, is_ascending, is_in_line, is_simple, sides }
+import ./terms { dug, encloses, is_ascending, is_in_line, is_simple, shoelace, sides }
 import ./tree { Tree }
 
 // Each edge of the outline is either waiting for its turn, or has had it and is stuck.
@@ -22,6 +22,7 @@ pub type Digger {
 }
   claim is_simple(@corners) and @corners.first() == @start
   claim encloses(@corners, @points)
+  claim @twice_area == shoelace(@corners)
   claim every corner in @corners { @points.has(corner) }
   claim mirrors(@tree, @points, @corners, sides(@corners))
   claim share(@waiting.items(), @stuck, sides(@corners))
@@ -101,23 +102,21 @@ fn Digger.dig_longest(edit self) {
   claim @twice_area <= old @twice_area and @points == old @points
   claim @turns_taken() == (old self).turns_taken() + Int(old @waiting.size > 0)
 
+  spec was_waiting = @waiting.items()
   edge = @waiting.pop(goes_before) else return
-  prove sides(@corners).has(edge)
+  proof popped_edge_is_a_side(was_waiting, @waiting.items(), @stuck, sides(@corners), edge)
   notch = choose_notch(@tree, edge) else return @stuck.push(edge)
-  proof {
-    prove fits(@corners, notch)
-    sides_join_corners(@corners)
-    sound_dig_keeps_simple(@corners, notch)
-    sound_dig_keeps_points(@corners, notch, @points)
-    dig_adds_a_corner(@corners, notch)
-    dig_splits_a_side(@corners, notch)
-  }
+  proof chosen_dig_keeps_rules(@tree, @points, @corners, notch)
 
+  spec tree_before = @tree
+  spec left_waiting = @waiting.items()
   for side in [notch.way_in(), notch.way_out()] {
     @tree.link(side)
     @waiting.push(side, goes_before)
   }
 
+  proof tree_follows_dig(tree_before, @tree, @points, @corners, notch)
+  proof heap_follows_dig(left_waiting, @waiting.items(), @stuck, @corners, notch)
   @corners = proof_only(dug(@corners, notch))
   @digs.push(notch)
   @twice_area -= notch.base.leftward(notch.tip)
@@ -144,17 +143,7 @@ fn goes_before(a: Edge, b: Edge) -> Bool {
 }
 
 fn choose_notch(tree: Tree, edge: Edge) -> Notch? {
-  claim if result is some(notch) {
-    notch.base == edge and edge.leftward(notch.tip) > 0 and tree.has_inner(notch.tip)
-  }
-
-  claim every other: Edge {
-    if result is some(notch) and tree.has_edge(other) { not notch.collides_with(other) }
-  }
-
-  claim every point: Point {
-    if result is some(notch) and tree.has_inner(point) { not notch.strands(point) }
-  }
+  claim if result is some(notch) { notch.base == edge and is_allowed(tree, notch) }
 
   // The nearest point may make an edge longer, or no dig could enter a bay with straight walls.
   nearest = try tree.shallowest(edge, _ => true, _ => true)
@@ -166,6 +155,16 @@ fn choose_notch(tree: Tree, edge: Edge) -> Notch? {
     bounds => bounds.may_shorten(edge),
     notch => notch.shortens() and is_sound(tree, notch),
   )
+}
+
+// Whether a dig goes inward to an inner point, strands no other, and collides with no edge.
+spec fn is_allowed(tree: Tree, notch: Notch) -> Bool {
+  opaque
+
+  notch.base.leftward(notch.tip) > 0
+    and tree.has_inner(notch.tip)
+    and (every point: Point { not (tree.has_inner(point) and notch.strands(point)) })
+    and every edge: Edge { not (tree.has_edge(edge) and notch.collides_with(edge)) }
 }
 
 // Whether a dig goes inward, strands no point, and keeps the outline from meeting itself.

@@ -3,7 +3,7 @@
 part proofs/hull
 
 import ./geometry { Edge, Point }
-import ./terms { encloses, is_ascending, is_hull, is_in_line, precedes }
+import ./terms { encloses, is_ascending, is_hull, is_in_line, precedes, shoelace, swept }
 
 // Returns the hull counterclockwise from the first point, with every point that lies along a side.
 pub fn convex_hull(points: [Point]) -> List<Point> {
@@ -48,8 +48,17 @@ fn chain(points: [Point]) -> List<Point> {
 
 // Twice the area of a hull, which is always a whole number.
 pub fn twice_area(hull: [Point]) -> i128 {
+  proved require hull.size >= 3
+  claim result == shoelace(hull)
+
   var total: i128 = 0
+  proof triangle_is_swept(hull[0], hull[1], hull[0])
   for i in 2..hull.size {
+    invariant total
+      == sides(hull)[..i - 1].sum(side => swept(side))
+        + swept(Edge { from: hull[i - 1], to: hull[0] })
+
+    proof triangle_is_swept(hull[i - 1], hull[i], hull[0])
     total += Edge { from: hull[i - 1], to: hull[i] }.leftward(hull[0])
   }
 

@@ -143,6 +143,16 @@ pub spec fn encloses(corners: [Point], points: [Point]) -> Bool {
   every point in points { corners.has(point) or winding(corners, point) == 1 }
 }
 
+// Twice a polygon's area, by the shoelace formula. It's negative if the corners run clockwise.
+pub spec fn shoelace(corners: [Point]) -> Int { sides(corners).sum(side => swept(side)) }
+
+// Twice the area of the triangle that an edge makes with the origin.
+pub spec fn swept(edge: Edge) -> Int {
+  opaque
+
+  edge.from.x * edge.to.y - edge.to.x * edge.from.y
+}
+
 // The corners after a dig, which puts its tip between the ends of its base.
 pub spec fn dug(corners: [Point], notch: Notch) -> [Point] {
   opaque

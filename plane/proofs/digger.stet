@@ -2,13 +2,15 @@
 part of digger
 
 import ./rings {
-  dig_adds_a_corner, dig_splits_a_side, fits, hull_is_simple, sides_join_corners,
-  sound_dig_keeps_simple,
+  dig_adds_a_corner, dig_cuts_away_its_triangle, dig_splits_a_side, fits, hull_is_simple,
+  sides_join_corners, sound_dig_keeps_simple,
 }
 import ./winding { sound_dig_keeps_points }
 
 // Whether the tree has just these points, of which just these corners are linked, by these edges.
 spec fn mirrors(tree: Tree, points: [Point], corners: [Point], edges: [Edge]) -> Bool {
+  opaque
+
   (every point: Point { tree.has_point(point) == points.has(point) })
     and (every point: Point {
       tree.has_inner(point) == (points.has(point) and not corners.has(point))
@@ -18,9 +20,99 @@ spec fn mirrors(tree: Tree, points: [Point], corners: [Point], edges: [Edge]) ->
 
 // Whether each of the edges is in just one of the two lists, once, and nothing else is.
 spec fn share(waiting: [Edge], stuck: [Edge], edges: [Edge]) -> Bool {
+  opaque
+
   every edge: Edge {
     waiting.count_of(edge) + stuck.count_of(edge) == Int(edges.has(edge))
   }
+}
+
+proof fn popped_edge_is_a_side(
+  before: [Edge],
+  after: [Edge],
+  stuck: [Edge],
+  edges: [Edge],
+  edge: Edge,
+) {
+  require share(before, stuck, edges), is_permutation(after + [edge], before)
+
+  claim edges.has(edge) and share(after, stuck + [edge], edges)
+}
+
+proof fn chosen_dig_keeps_rules(tree: Tree, points: [Point], corners: [Point], notch: Notch) {
+  require mirrors(tree, points, corners, sides(corners)),
+    is_allowed(tree, notch),
+    sides(corners).has(notch.base)
+  require is_simple(corners),
+    encloses(corners, points),
+    every corner in corners { points.has(corner) }
+
+  spec after = dug(corners, notch)
+
+  claim fits(corners, notch)
+    and points.has(notch.tip)
+    and corners.size >= 3
+    and notch.base.leftward(notch.tip) > 0
+  claim is_simple(after) and encloses(after, points)
+  claim shoelace(after) == shoelace(corners) - notch.base.leftward(notch.tip)
+  claim after.first() == corners.first() and every corner in after { points.has(corner) }
+
+  prove fits(corners, notch)
+  dig_adds_a_corner(corners, notch)
+  sound_dig_keeps_simple(corners, notch)
+  sound_dig_keeps_points(corners, notch, points)
+  dig_cuts_away_its_triangle(corners, notch)
+}
+
+proof fn tree_follows_dig(
+  before: Tree,
+  after: Tree,
+  points: [Point],
+  corners: [Point],
+  notch: Notch,
+) {
+  require mirrors(before, points, corners, sides(corners)), fits(corners, notch), corners.size >= 3
+  require points.has(notch.tip), every corner in corners { points.has(corner) }
+  require every point: Point { after.has_point(point) == before.has_point(point) }
+  require every point: Point {
+    after.has_inner(point)
+      == (before.has_inner(point) and point != notch.base.from and point != notch.tip)
+  }
+
+  require every edge: Edge {
+    after.has_edge(edge)
+      == if edge.from == notch.tip {
+        edge == notch.way_out() and before.has_point(notch.tip)
+      } else if edge.from == notch.base.from {
+        edge == notch.way_in() and before.has_point(notch.base.from)
+      } else {
+        before.has_edge(edge)
+      }
+  }
+
+  claim mirrors(after, points, dug(corners, notch), sides(dug(corners, notch)))
+
+  sides_join_corners(corners)
+  dig_adds_a_corner(corners, notch)
+  dig_splits_a_side(corners, notch)
+}
+
+proof fn heap_follows_dig(
+  before: [Edge],
+  after: [Edge],
+  stuck: [Edge],
+  corners: [Point],
+  notch: Notch,
+) {
+  require share(before, stuck + [notch.base], sides(corners)),
+    fits(corners, notch),
+    corners.size >= 3
+  require is_permutation(after, before + [notch.way_in()] + [notch.way_out()])
+
+  claim share(after, stuck, sides(dug(corners, notch)))
+
+  sides_join_corners(corners)
+  dig_splits_a_side(corners, notch)
 }
 
 proof fn one_more_turn(start: Digger, before: Digger, after: Digger, max_edge: Int) {

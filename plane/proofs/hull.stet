@@ -2,7 +2,7 @@
 part of hull
 
 import ../terms { crossing, is_partway, sides, turn, winding }
-import ./lines { one_line_holds_all, rank, turns_are_in_order }
+import ./lines { one_line_holds_all, rank, triangle_is_swept, turns_are_in_order }
 
 spec fn is_ranked(points: [Point], is_rising: Bool) -> Bool {
   every j in 0..points.size {

@@ -1,6 +1,6 @@
 // Lemmas about points and lines, which hold the algebra that the other proofs need.
-import ../geometry { Point }
-import ../terms { is_in_line, turn }
+import ../geometry { Edge, Point }
+import ../terms { is_in_line, swept, turn }
 
 pub proof fn one_line_holds_all(points: [Point], from: Point, to: Point) {
   require from != to, every point in points { turn(from, to, point) == 0 }
@@ -66,4 +66,11 @@ proof fn sum_blends(mix: Int, a: Int, b: Int, of_mix: Int, of_a: Int, of_b: Int)
   require of_mix > 0, of_a > 0, of_b > 0, mix * of_mix == a * of_a + b * of_b
 
   claim blends(mix, a, b)
+}
+
+pub proof fn triangle_is_swept(a: Point, b: Point, c: Point) {
+  claim turn(a, b, c)
+    == swept(Edge { from: a, to: b })
+      + swept(Edge { from: b, to: c })
+      - swept(Edge { from: a, to: c })
 }

@@ -1,7 +1,8 @@
 // What a dig does to a ring of corners, and why a sound one leaves it simple.
 import ../geometry { Edge, Notch, Point }
-import ../terms { dug, is_hull, is_simple, sides, touches, turn }
+import ../terms { dug, is_hull, is_simple, shoelace, sides, swept, touches, turn }
 import ./edges { touch_is_a_collision }
+import ./lines { triangle_is_swept }
 
 // Whether the notch leads from one of the ring's sides to a point that isn't a corner yet.
 pub spec fn fits(corners: [Point], notch: Notch) -> Bool {
@@ -87,6 +88,16 @@ pub proof fn dig_changes_sum(corners: [Point], notch: Notch, measure: fn(Edge) -
     dig_splices_sides(corners, notch, at)
     prove sides(corners) == sides(corners)[..at] + [notch.base] + sides(corners)[at + 1..]
   }
+}
+
+pub proof fn dig_cuts_away_its_triangle(corners: [Point], notch: Notch) {
+  require fits(corners, notch)
+
+  claim shoelace(dug(corners, notch))
+    == shoelace(corners) - turn(notch.base.from, notch.base.to, notch.tip)
+
+  dig_changes_sum(corners, notch, side => swept(side))
+  triangle_is_swept(notch.base.from, notch.tip, notch.base.to)
 }
 
 pub proof fn hull_is_simple(corners: [Point], points: [Point]) {
