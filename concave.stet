@@ -133,7 +133,7 @@ fn outline_of_points(points: [Point], max_edge: Int) -> Outline<Point> {
 
   var digger = Digger.new(points)
   digger.dig_down_to(max_edge)
-  Outline {
+  found = Outline {
     shape: :polygon,
     boundary: digger.boundary(),
     digs: digger.digs.map(notch => Dig {
@@ -144,6 +144,10 @@ fn outline_of_points(points: [Point], max_edge: Int) -> Outline<Point> {
     stuck: digger.stuck.map(edge => Edge { from: edge.from, to: edge.to }),
     twice_area: digger.twice_area,
   }
+
+  prove figure(found, point => point).corners == digger.corners
+  prove figure(found, point => point).stuck == digger.stuck
+  found
 }
 
 fn Outline.map<T: Owned, U: Owned>(self, convert: fn(T) -> U) -> Outline<U> {

@@ -2,7 +2,8 @@
 import ./concave { Outline, Shape }
 import ./plane/geometry { Edge, Notch, Point }
 import ./plane/terms {
-  encloses, has_same_points, is_in_line, is_on_segment, is_simple, precedes, shoelace,
+  encloses, has_same_points, is_in_line, is_on_segment, is_simple, lists_long_edges, sides,
+  precedes, shoelace,
 }
 
 // An outline in which each item has been replaced with its position.
@@ -27,14 +28,18 @@ pub spec fn figure<T: Owned>(outline: Outline<T>, place: fn(T) -> Point) -> Figu
   }
 }
 
-pub spec fn Figure.keeps_rules(self, points: [Point], _max_edge: Int) -> Bool {
+pub spec fn Figure.keeps_rules(self, points: [Point], max_edge: Int) -> Bool {
   opaque
 
   match @shape {
     :empty => points.is_empty() and @corners.is_empty() and @is_flat() and @stuck.is_empty()
     :point => @is_point_of(points) and @is_flat() and @stuck.is_empty()
-    :segment => @is_segment_of(points) and @is_flat()
-    :polygon => not is_in_line(points) and @is_polygon_of(points)
+    :segment => @is_segment_of(points)
+      and @is_flat()
+      and lists_long_edges(@stuck, sides(@corners)[..1], max_edge)
+    :polygon => not is_in_line(points)
+      and @is_polygon_of(points)
+      and lists_long_edges(@stuck, sides(@corners), max_edge)
   }
 }
 

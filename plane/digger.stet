@@ -4,7 +4,10 @@ part proofs/digger
 
 import ./geometry { Edge, Notch, Point }
 import ./hull
-import ./terms { dug, encloses, is_ascending, is_in_line, is_simple, shoelace, sides }
+import ./terms {
+  dug, encloses, is_ascending, is_in_line, is_simple, is_too_long, lists_long_edges, shoelace,
+  sides,
+}
 import ./tree { Tree }
 
 // Each edge of the outline is either waiting for its turn, or has had it and is stuck.
@@ -26,10 +29,11 @@ pub type Digger {
   claim every corner in @corners { @points.has(corner) }
   claim mirrors(@tree, @points, @corners, sides(@corners))
   claim share(@waiting.items(), @stuck, sides(@corners))
+  claim is_longest_first(@waiting.items())
 
 pub fn Digger.new(points: [Point]) -> Digger {
   proved require is_ascending(points) and not is_in_line(points)
-  claim result.points == points
+  claim result.points == points and result.stuck.is_empty()
 
   band = hull.convex_hull(points)
   proof hull_is_simple(band, points)
@@ -37,7 +41,7 @@ pub fn Digger.new(points: [Point]) -> Digger {
   var tree = Tree.of(points), waiting = Heap<Edge>()
   for i, from in band {
     invariant mirrors(tree, points, band[..i], sides(band)[..i])
-    invariant share(waiting.items(), [], sides(band)[..i])
+    invariant share(waiting.items(), [], sides(band)[..i]) and is_longest_first(waiting.items())
 
     edge = Edge { from, to: band[(i + 1) % band.size] }
     prove edge == sides(band)[i]
@@ -62,15 +66,21 @@ pub fn Digger.new(points: [Point]) -> Digger {
 pub fn Digger.dig_down_to(edit self, max_edge: Int) {
   claim (old self).leads_to(self, max_edge) and not @has_edge_over(max_edge)
   claim @points == old @points
+  claim if every edge in old @stuck { is_too_long(edge, max_edge) } {
+    lists_long_edges(@stuck, sides(@corners), max_edge)
+  }
 
   while @has_edge_over(max_edge) {
     invariant (old self).leads_to(self, max_edge) and @points == old @points
+    invariant every edge in @stuck { (old @stuck).has(edge) or is_too_long(edge, max_edge) }
 
     spec before = self
     @dig_longest()
     prove identical(self, before.after_one_turn())
     proof one_more_turn(old self, before, self, max_edge)
   }
+
+  proof only_stuck_edges_are_long(@waiting.items(), @stuck, sides(@corners), max_edge)
 }
 
 // Some turns lead from this state to `end`. Each begins with an edge over `max_edge` still waiting,
@@ -101,6 +111,7 @@ fn Digger.has_edge_over(self, max_edge: Int) -> Bool {
 fn Digger.dig_longest(edit self) {
   claim @twice_area <= old @twice_area and @points == old @points
   claim @turns_taken() == (old self).turns_taken() + Int(old @waiting.size > 0)
+  claim every edge in @stuck { (old @stuck).has(edge) or (old @waiting).peek() == edge }
 
   spec was_waiting = @waiting.items()
   edge = @waiting.pop(goes_before) else return

@@ -2,7 +2,7 @@
 
 must not panic
 
-import ./terms { turn }
+import ./terms { is_too_long, squared, turn }
 
 // Within this limit, a few products of differences of coordinates add up to less than 2^127.
 pub const max_coordinate = 1_000_000_000_000_000_000
@@ -20,9 +20,15 @@ pub fn squared_distance(a: Point, b: Point) -> i128 {
   i128(b.x - a.x) * i128(b.x - a.x) + i128(b.y - a.y) * i128(b.y - a.y)
 }
 
-pub fn Edge.squared_length(self) -> i128 { squared_distance(@from, @to) }
+pub fn Edge.squared_length(self) -> i128 {
+  claim result == squared(self)
+
+  squared_distance(@from, @to)
+}
 
 pub fn Edge.is_longer_than(self, length: Int) -> Bool {
+  claim result == is_too_long(self, length)
+
   length < 0 or @squared_length() > i128(length) * length
 }
 

@@ -48,6 +48,30 @@ pub spec fn is_on_segment(first: Point, last: Point, point: Point) -> Bool {
   turn(first, last, point) == 0 and not precedes(point, first) and not precedes(last, point)
 }
 
+// The square of an edge's length.
+pub spec fn squared(edge: Edge) -> Int {
+  opaque
+
+  claim result >= 0
+
+  run = edge.to.x - edge.from.x
+  rise = edge.to.y - edge.from.y
+  run * run + rise * rise
+}
+
+pub spec fn is_too_long(edge: Edge, max_edge: Int) -> Bool {
+  max_edge < 0 or squared(edge) > max_edge * max_edge
+}
+
+// Whether the list has each of the edges that's too long, once, and nothing else.
+pub spec fn lists_long_edges(list: [Edge], edges: [Edge], max_edge: Int) -> Bool {
+  opaque
+
+  every edge: Edge {
+    list.count_of(edge) == Int(edges.has(edge) and is_too_long(edge, max_edge))
+  }
+}
+
 // Whether a point is on an edge, and isn't one of its ends.
 pub spec fn is_partway(edge: Edge, point: Point) -> Bool {
   turn(edge.from, edge.to, point) == 0

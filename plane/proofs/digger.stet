@@ -27,6 +27,20 @@ spec fn share(waiting: [Edge], stuck: [Edge], edges: [Edge]) -> Bool {
   }
 }
 
+spec fn is_longest_first(waiting: [Edge]) -> Bool { is_heap(waiting, (a, b) => goes_before(a, b)) }
+
+proof fn only_stuck_edges_are_long(waiting: [Edge], stuck: [Edge], edges: [Edge], max_edge: Int) {
+  require share(waiting, stuck, edges), is_longest_first(waiting)
+  require waiting.is_empty() or not is_too_long(waiting[0], max_edge)
+
+  claim if every edge in stuck { is_too_long(edge, max_edge) } {
+    lists_long_edges(stuck, edges, max_edge)
+  }
+
+  heap_root_is_minimum(waiting, (a, b) => goes_before(a, b))
+  prove every edge in waiting { not is_too_long(edge, max_edge) }
+}
+
 proof fn popped_edge_is_a_side(
   before: [Edge],
   after: [Edge],
