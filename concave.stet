@@ -147,6 +147,7 @@ fn outline_of_points(points: [Point], max_edge: Int) -> Outline<Point> {
 
   prove figure(found, point => point).corners == digger.corners
   prove figure(found, point => point).stuck == digger.stuck
+  prove figure(found, point => point).digs == digger.digs
   found
 }
 

@@ -2,8 +2,8 @@
 import ./concave { Outline, Shape }
 import ./plane/geometry { Edge, Notch, Point }
 import ./plane/terms {
-  encloses, has_same_points, is_in_line, is_on_segment, is_simple, lists_long_edges, sides,
-  precedes, shoelace,
+  digs_lead, encloses, has_same_points, is_hull, is_in_line, is_on_segment, is_simple,
+  lists_long_edges, sides, precedes, shoelace,
 }
 
 // An outline in which each item has been replaced with its position.
@@ -39,6 +39,7 @@ pub spec fn Figure.keeps_rules(self, points: [Point], max_edge: Int) -> Bool {
       and lists_long_edges(@stuck, sides(@corners)[..1], max_edge)
     :polygon => not is_in_line(points)
       and @is_polygon_of(points)
+      and @is_dug_from_hull(points)
       and lists_long_edges(@stuck, sides(@corners), max_edge)
   }
 }
@@ -65,6 +66,13 @@ spec fn Figure.is_polygon_of(self, points: [Point]) -> Bool {
     and every corner in @corners { points.has(corner) }
 }
 
+// The boundary starts at the lowest point, and is what the digs make of the convex hull.
+spec fn Figure.is_dug_from_hull(self, points: [Point]) -> Bool {
+  @corners.first() is some(start)
+    and (every point in points { not precedes(point, start) })
+    and any band: List<Point> { is_hull(band, points) and digs_lead(band, @digs, @corners) }
+}
+
 pub proof fn order_and_repeats_are_ignored(
   found: Figure,
   points: [Point],
@@ -74,4 +82,8 @@ pub proof fn order_and_repeats_are_ignored(
   require found.keeps_rules(points, max_edge), has_same_points(points, others)
 
   claim found.keeps_rules(others, max_edge)
+
+  prove every band: List<Point> {
+    if is_hull(band, points) { is_hull(band, others) }
+  }
 }

@@ -5,8 +5,8 @@ part proofs/digger
 import ./geometry { Edge, Notch, Point }
 import ./hull
 import ./terms {
-  dug, encloses, is_ascending, is_in_line, is_simple, is_too_long, lists_long_edges, shoelace,
-  sides,
+  digs_lead, dug, encloses, is_hull, is_ascending, is_in_line, is_simple, is_too_long,
+  lists_long_edges, shoelace, sides,
 }
 import ./tree { Tree }
 
@@ -19,13 +19,15 @@ pub type Digger {
   pub readonly stuck: List<Edge> = [],
   pub readonly twice_area: i128,
 
-  // All the points, and those that the tree links into the outline, in order.
+  // For proofs: all the points, their hull, and those that the tree now links into the outline.
   pub readonly points: ProofOnly<List<Point>>,
+  pub readonly band: ProofOnly<List<Point>>,
   pub readonly corners: ProofOnly<List<Point>>,
 }
-  claim is_simple(@corners) and @corners.first() == @start
+  claim is_simple(@corners) and @corners.first() == @start and @points.first() == @start
   claim encloses(@corners, @points)
   claim @twice_area == shoelace(@corners)
+  claim is_hull(@band, @points) and digs_lead(@band, @digs, @corners)
   claim every corner in @corners { @points.has(corner) }
   claim mirrors(@tree, @points, @corners, sides(@corners))
   claim share(@waiting.items(), @stuck, sides(@corners))
@@ -57,6 +59,7 @@ pub fn Digger.new(points: [Point]) -> Digger {
     waiting,
     twice_area: hull.twice_area(band),
     points: proof_only(points),
+    band: proof_only(band),
     corners: proof_only(band),
   }
 }
@@ -128,6 +131,7 @@ fn Digger.dig_longest(edit self) {
 
   proof tree_follows_dig(tree_before, @tree, @points, @corners, notch)
   proof heap_follows_dig(left_waiting, @waiting.items(), @stuck, @corners, notch)
+  proof replay_follows_dig(@band, @digs, @corners, notch)
   @corners = proof_only(dug(@corners, notch))
   @digs.push(notch)
   @twice_area -= notch.base.leftward(notch.tip)

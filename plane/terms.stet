@@ -184,3 +184,16 @@ pub spec fn dug(corners: [Point], notch: Notch) -> [Point] {
   at = sides(corners).find(notch.base) else return corners
   corners[..at + 1] + [notch.tip] + corners[at + 1..]
 }
+
+// The corners after some digs, made in order.
+pub spec fn replayed(corners: [Point], digs: [Notch]) -> [Point] {
+  last = digs.last() else return corners
+  dug(replayed(corners, digs[..digs.size - 1]), last)
+}
+
+// Whether the digs lead from `start` to `end`. Each has to add a corner, so none can be skipped.
+pub spec fn digs_lead(start: [Point], digs: [Notch], end: [Point]) -> Bool {
+  opaque
+
+  end == replayed(start, digs) and end.size == start.size + digs.size
+}

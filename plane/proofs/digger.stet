@@ -3,7 +3,7 @@ part of digger
 
 import ./rings {
   dig_adds_a_corner, dig_cuts_away_its_triangle, dig_splits_a_side, fits, hull_is_simple,
-  sides_join_corners, sound_dig_keeps_simple,
+  replay_follows_dig, sides_join_corners, sound_dig_keeps_simple,
 }
 import ./winding { sound_dig_keeps_points }
 

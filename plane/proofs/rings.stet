@@ -1,6 +1,6 @@
 // What a dig does to a ring of corners, and why a sound one leaves it simple.
 import ../geometry { Edge, Notch, Point }
-import ../terms { dug, is_hull, is_simple, shoelace, sides, swept, touches, turn }
+import ../terms { digs_lead, dug, is_hull, is_simple, shoelace, sides, swept, touches, turn }
 import ./edges { touch_is_a_collision }
 import ./lines { triangle_is_swept }
 
@@ -98,6 +98,14 @@ pub proof fn dig_cuts_away_its_triangle(corners: [Point], notch: Notch) {
 
   dig_changes_sum(corners, notch, side => swept(side))
   triangle_is_swept(notch.base.from, notch.tip, notch.base.to)
+}
+
+pub proof fn replay_follows_dig(start: [Point], digs: [Notch], corners: [Point], notch: Notch) {
+  require digs_lead(start, digs, corners), fits(corners, notch)
+
+  claim digs_lead(start, digs + [notch], dug(corners, notch))
+
+  dig_adds_a_corner(corners, notch)
 }
 
 pub proof fn hull_is_simple(corners: [Point], points: [Point]) {
