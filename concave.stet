@@ -8,7 +8,7 @@ import ./plane/digger { Digger }
 import ./plane/geometry { Coordinate, Point }
 import ./plane/proofs/lines { one_line_holds_all }
 import ./plane/terms { is_ascending }
-import ./rules { figure, order_and_repeats_are_ignored }
+import ./rules { all_items, figure, order_and_repeats_are_ignored }
 
 // The items at fewer than three positions, or all in one line, don't make a polygon.
 pub type Shape = empty | point | segment | polygon
@@ -57,8 +57,16 @@ pub fn outline<T: Owned + Copy>(
   spec points = items.map(item => placed(position(item)))
 
   claim succeeds == every item in items { is_in_range(position(item)) }
+  claim if fails far {
+    items.find_where(item => not is_in_range(position(item))) == far.index
+  }
+
   claim if succeeds {
     figure(result, item => placed(position(item))).keeps_rules(points, max_edge)
+  }
+
+  claim if succeeds {
+    all_items(result, item => is_first_there(items, item, position))
   }
 
   // The area depends only on which positions there are. See `tighter_is_never_larger`.
@@ -78,14 +86,16 @@ pub fn outline<T: Owned + Copy>(
 fn first_indexes<T>(items: [T], position: fn(T) -> (Int, Int)) -> Map<Point, Size>
     fails OutOfRange {
   claim succeeds == every item in items { is_in_range(position(item)) }
+  claim if fails far {
+    items.find_where(item => not is_in_range(position(item))) == far.index
+  }
+
   claim if succeeds {
     every item in items { result.has(placed(position(item))) }
   }
 
   claim if succeeds {
-    every point, index in result {
-      index < items.size and placed(position(items[index])) == point
-    }
+    every point, index in result { is_first_at(items, index, point, position) }
   }
 
   var first_at = Map<Point, Size>()
@@ -99,6 +109,24 @@ fn first_indexes<T>(items: [T], position: fn(T) -> (Int, Int)) -> Map<Point, Siz
 }
 
 fn point_at(x: Int, y: Int) -> Point? { Point { x: try Coordinate.of(x), y: try Coordinate.of(y) } }
+
+// Whether this is one of the items, and no earlier one has its position.
+spec fn is_first_there<T>(items: [T], item: T, position: fn(T) -> (Int, Int)) -> Bool {
+  any index in 0..items.size {
+    identical(items[index], item) and is_first_at(items, index, placed(position(item)), position)
+  }
+}
+
+spec fn is_first_at<T>(
+  items: [T],
+  index: Int,
+  point: Point,
+  position: fn(T) -> (Int, Int),
+) -> Bool {
+  0 <= index < items.size
+    and placed(position(items[index])) == point
+    and every earlier in 0..index { placed(position(items[earlier])) != point }
+}
 
 spec fn is_in_range(position: (Int, Int)) -> Bool {
   limit = 1_000_000_000_000_000_000

@@ -28,6 +28,13 @@ pub spec fn figure<T: Owned>(outline: Outline<T>, place: fn(T) -> Point) -> Figu
   }
 }
 
+// Whether every item that an outline names passes a test.
+pub spec fn all_items<T: Owned>(outline: Outline<T>, passes: fn(T) -> Bool) -> Bool {
+  (every item in outline.boundary { passes(item) })
+    and (every dig in outline.digs { passes(dig.from) and passes(dig.through) and passes(dig.to) })
+    and every edge in outline.stuck { passes(edge.from) and passes(edge.to) }
+}
+
 pub spec fn Figure.keeps_rules(self, points: [Point], max_edge: Int) -> Bool {
   opaque
 
