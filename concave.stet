@@ -141,6 +141,7 @@ internal spec fn placed(position: (Int, Int)) -> Point {
 fn outline_of_points(points: [Point], max_edge: Int) -> Outline<Point> {
   proved require is_ascending(points)
   claim figure(result, point => point).keeps_rules(points, max_edge)
+  claim all_items(result, point => points.has(point))
 
   if points.is_empty() { return Outline { shape: :empty, boundary: [] } }
   if points is [only] { return Outline { shape: :point, boundary: [only] } }

@@ -2,6 +2,7 @@
 //
 // Each takes any `position` function, so `outline`'s own claims are proved here for all of those.
 import ./concave { areas_follow_settings, outline, placed }
+import ./plane/hull { add_area }
 
 pub fn tighter_is_never_larger<T: Owned + Copy>(
   items: [T],
@@ -29,6 +30,20 @@ pub fn only_a_far_position_is_refused<T: Owned + Copy>(
   claim succeeds == every item in items {
     -limit <= position(item).0 <= limit and -limit <= position(item).1 <= limit
   }
+
+  _ = outline(items, max_edge, position)
+}
+
+// The limit is how many entries a Map can hold.
+pub fn every_call_ends<T: Owned + Copy>(
+  items: [T],
+  max_edge: Int,
+  position: pure fn(T) -> (Int, Int),
+) {
+  require items.size < 1 << 32
+
+  claim terminates
+  claim never panics except [add_area, "deep recursion"]
 
   _ = outline(items, max_edge, position)
 }

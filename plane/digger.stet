@@ -27,8 +27,13 @@ pub type Digger {
   claim is_simple(@corners) and @corners.first() == @start and @points.first() == @start
   claim encloses(@corners, @points)
   claim @twice_area == shoelace(@corners)
+  claim @digs.size <= @corners.size <= @points.size and @waiting.size + @stuck.size == @corners.size
   claim is_hull(@band, @points) and digs_lead(@band, @digs, @corners)
   claim every corner in @corners { @points.has(corner) }
+  claim every dig in @digs {
+    @points.has(dig.base.from) and @points.has(dig.tip) and @points.has(dig.base.to)
+  }
+  claim every edge in @stuck { @points.has(edge.from) and @points.has(edge.to) }
   claim mirrors(@tree, @points, @corners, sides(@corners))
   claim share(@waiting.items(), @stuck, sides(@corners))
   claim is_longest_first(@waiting.items())
@@ -40,6 +45,7 @@ pub fn Digger.new(points: [Point]) -> Digger {
   band = hull.convex_hull(points)
   proof hull_is_simple(band, points)
   prove band.all_distinct(corner => corner) and every corner in band { points.has(corner) }
+  proof pigeonhole(band, corner => corner, points)
   var tree = Tree.of(points), waiting = Heap<Edge>()
   for i, from in band {
     invariant mirrors(tree, points, band[..i], sides(band)[..i])
@@ -74,8 +80,12 @@ pub fn Digger.dig_down_to(edit self, max_edge: Int) {
   }
 
   while @has_edge_over(max_edge) {
+    // Each turn adds a corner or a stuck side, and there can't be more of either than of points.
+    spec turns_left = 2 * @points.size - @turns_taken()
+
     invariant (old self).leads_to(self, max_edge) and @points == old @points
     invariant every edge in @stuck { (old @stuck).has(edge) or is_too_long(edge, max_edge) }
+    decreases turns_left
 
     spec before = self
     @dig_longest()
@@ -119,6 +129,7 @@ fn Digger.dig_longest(edit self) {
   spec was_waiting = @waiting.items()
   edge = @waiting.pop(goes_before) else return
   proof popped_edge_is_a_side(was_waiting, @waiting.items(), @stuck, sides(@corners), edge)
+  prove @points.has(edge.from) and @points.has(edge.to) by { sides_join_corners(@corners) }
   notch = choose_notch(@tree, edge) else return @stuck.push(edge)
   proof chosen_dig_keeps_rules(@tree, @points, @corners, notch)
 
@@ -134,7 +145,7 @@ fn Digger.dig_longest(edit self) {
   proof replay_follows_dig(@band, @digs, @corners, notch)
   @corners = proof_only(dug(@corners, notch))
   @digs.push(notch)
-  @twice_area -= notch.base.leftward(notch.tip)
+  @twice_area = hull.add_area(@twice_area, -notch.base.leftward(notch.tip))
 }
 
 // The outline's points, counterclockwise from the first of all the points.
@@ -144,7 +155,10 @@ pub fn Digger.boundary(self) -> List<Point> {
   proof sides_join_corners(@corners)
   var points: List<Point> = [@start]
   loop {
+    spec corners_left = @corners.size - points.size
+
     invariant 1 <= points.size <= @corners.size and points == @corners[..points.size]
+    decreases corners_left
 
     prove sides(@corners).has(sides(@corners)[points.size - 1])
     next = @tree.next(points[points.size - 1]) else panic("the outline is a closed ring")

@@ -59,8 +59,15 @@ pub fn twice_area(hull: [Point]) -> i128 {
         + swept(Edge { from: hull[i - 1], to: hull[0] })
 
     proof triangle_is_swept(hull[i - 1], hull[i], hull[0])
-    total += Edge { from: hull[i - 1], to: hull[i] }.leftward(hull[0])
+    total = add_area(total, Edge { from: hull[i - 1], to: hull[i] }.leftward(hull[0]))
   }
 
   total
+}
+
+// Twice the area of the largest square is under a twentieth of what an i128 holds. That no simple
+// polygon has more isn't proved, so this is the one check that `every_call_ends` leaves to run
+// time.
+pub fn add_area(total: i128, change: i128) -> i128 {
+  total.checked_add(change) else panic("an outline is no larger than the square around it")
 }

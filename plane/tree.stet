@@ -1,5 +1,8 @@
 // A k-d tree that holds all the points, and the outline as a link from each of its points to the
 // next. It finds what's near an edge without looking at the rest.
+
+part proofs/tree
+
 import ./bounds {
   Bounds, colliding_edge_is_not_skipped, covered_point_is_not_skipped, surrounds, union,
 }
@@ -60,9 +63,12 @@ spec fn Content.has_inner(self, point: Point) -> Bool {
   }
 }
 
-// Makes a tree in which every point is an inner one. The points have to be distinct.
-// allow(may-not-terminate): each call halves a side of the rectangle around its points.
+// Makes a tree in which every point is an inner one.
+// allow(deep-input): each call halves a side of the rectangle around its points.
 pub fn Tree.of(points: [Point]) -> Tree {
+  proved require points.all_distinct(point => point)
+  decreases points.size
+  claim terminates
   claim every point: Point { result.has_inner(point) == points.has(point) }
   claim every point: Point { result.has_point(point) == points.has(point) }
   claim every edge: Edge { not result.has_edge(edge) }
@@ -70,12 +76,15 @@ pub fn Tree.of(points: [Point]) -> Tree {
   var inner: Bounds? = none
   for at, point in points {
     invariant every done in points[..at] { surrounds(inner, done) }
+    invariant if inner is some(bounds) { is_snug(bounds, points[..at]) }
 
     inner = union(inner, Bounds.around(point, point))
   }
 
   if points.size > leaf_size and inner is some(bounds) {
     cut = Cut.halving(bounds)
+    proof cut_leaves_neither_half_empty(points, bounds)
+    proof halves_stay_distinct(points, cut)
     lower = Tree.of(points.filter(point => cut.is_lower(point)))
     upper = Tree.of(points.filter(point => not cut.is_lower(point)))
     Tree { content: :halves(cut, lower, upper), inner, edges: none }

@@ -67,6 +67,7 @@ proof fn chosen_dig_keeps_rules(tree: Tree, points: [Point], corners: [Point], n
     and points.has(notch.tip)
     and corners.size >= 3
     and notch.base.leftward(notch.tip) > 0
+  claim after.size == corners.size + 1 and after.size <= points.size
   claim is_simple(after) and encloses(after, points)
   claim shoelace(after) == shoelace(corners) - notch.base.leftward(notch.tip)
   claim after.first() == corners.first() and every corner in after { points.has(corner) }
@@ -76,6 +77,7 @@ proof fn chosen_dig_keeps_rules(tree: Tree, points: [Point], corners: [Point], n
   sound_dig_keeps_simple(corners, notch)
   sound_dig_keeps_points(corners, notch, points)
   dig_cuts_away_its_triangle(corners, notch)
+  pigeonhole(after, corner => corner, points)
 }
 
 proof fn tree_follows_dig(
