@@ -2,6 +2,7 @@
 
 part proofs/digger
 
+import ./bounds { Bounds, shortening_tip_is_in_reach, shortening_tip_is_not_skipped }
 import ./geometry { Edge, Notch, Point }
 import ./hull
 import ./terms {
@@ -173,6 +174,27 @@ fn goes_before(a: Edge, b: Edge) -> Bool {
 
 fn choose_notch(tree: Tree, edge: Edge) -> Notch? {
   claim if result is some(notch) { notch.base == edge and is_allowed(tree, notch) }
+  claim every tip: Point {
+    if result is none and Notch { base: edge, tip }.shortens() {
+      not is_allowed(tree, Notch { base: edge, tip })
+    }
+  }
+
+  prove every tip: Point {
+    if edge.leftward(tip) > 0 and Notch { base: edge, tip }.shortens() {
+      Notch { base: edge, tip }.is_within_reach()
+    }
+  } by {
+    shortening_tip_is_in_reach(Notch { base: edge, tip })
+  }
+
+  prove every tip: Point {
+    every bounds: Bounds {
+      if bounds.holds(tip) and Notch { base: edge, tip }.shortens() { bounds.may_shorten(edge) }
+    }
+  } by {
+    shortening_tip_is_not_skipped(bounds, Notch { base: edge, tip })
+  }
 
   // The nearest point may make an edge longer, or no dig could enter a bay with straight walls.
   nearest = try tree.shallowest(edge, _ => true, _ => true)
@@ -198,6 +220,8 @@ spec fn is_allowed(tree: Tree, notch: Notch) -> Bool {
 
 // Whether a dig goes inward, strands no point, and keeps the outline from meeting itself.
 fn is_sound(tree: Tree, notch: Notch) -> Bool {
+  claim if tree.has_inner(notch.tip) { result == is_allowed(tree, notch) }
+
   notch.base.leftward(notch.tip) > 0
     and not tree.has_point_in(notch)
     and not tree.has_edge_across(notch)

@@ -4,7 +4,8 @@
 part proofs/tree
 
 import ./bounds {
-  Bounds, colliding_edge_is_not_skipped, covered_point_is_not_skipped, surrounds, union,
+  Bounds, colliding_edge_is_not_skipped, covered_point_is_not_skipped, surrounds,
+  tip_in_reach_is_not_skipped, union,
 }
 import ./geometry { Coordinate, Edge, Notch, Point }
 
@@ -276,13 +277,32 @@ fn Tree.improve(
 ) {
   claim best == old best
     or (best is some(notch) and notch.base == base and @has_inner(notch.tip) and accepts(notch))
+  claim every tip: Point {
+    if best is none and @has_inner(tip) and Notch { base, tip }.is_within_reach() {
+      is_ruled_out(tip, may_accept) or not accepts(Notch { base, tip })
+    }
+  }
+
+  prove every tip: Point {
+    if @has_inner(tip) and Notch { base, tip }.is_within_reach() {
+      @inner is some(bounds) and bounds.least_depth(base) is not none
+    }
+  } by {
+    if @inner is some(bounds) { tip_in_reach_is_not_skipped(bounds, Notch { base, tip }) }
+  }
 
   bounds = @inner else return
   depth = bounds.least_depth(base) else return
   if not (beats(depth, bounds.low, best) and may_accept(bounds)) { return }
 
   match @content {
-    :leaf(sites) => for site in sites {
+    :leaf(sites) => for at, site in sites {
+      invariant best is not none or every done in sites[..at] {
+        if done.next is none and Notch { base, tip: done.point }.is_within_reach() {
+          not accepts(Notch { base, tip: done.point })
+        }
+      }
+
       notch = Notch { base, tip: site.point }
       is_candidate = site.next is none and notch.is_within_reach()
       if is_candidate and beats(notch.depth(), notch.tip, best) and accepts(notch) { best = notch }
@@ -296,6 +316,11 @@ fn Tree.improve(
       far.improve(edit best, base, may_accept, accepts)
     }
   }
+}
+
+// Whether the point is in some rectangle that a search may skip.
+spec fn is_ruled_out(point: Point, may_accept: fn(Bounds) -> Bool) -> Bool {
+  any bounds: Bounds { bounds.holds(point) and not may_accept(bounds) }
 }
 
 fn Tree.is_nearer_than(self, other: Tree, base: Edge) -> Bool {

@@ -1,4 +1,4 @@
-// Why a search may skip a rectangle for which `may_meet` is false.
+// Why a search may skip the rectangles that it does.
 part of bounds
 
 import ../terms { Weights, meet_at, touches, turn }
@@ -82,4 +82,63 @@ proof fn meeting_is_in_reach(bounds: Bounds, line: Edge, side: Edge, edge: Edge,
   )
   corners_are_extreme(bounds, line, edge.from)
   corners_are_extreme(bounds, line, edge.to)
+}
+
+pub proof fn tip_in_reach_is_not_skipped(bounds: Bounds, notch: Notch) {
+  require bounds.holds(notch.tip), notch.is_within_reach()
+
+  claim bounds.least_depth(notch.base) is some(depth) and depth <= notch.depth()
+
+  spec base = notch.base
+  spec goes_east = base.to.x > base.from.x
+  spec goes_north = base.to.y > base.from.y
+  corners_are_extreme(bounds, base, notch.tip)
+  prove base.forward(bounds.corner(not goes_east, not goes_north)) <= base.forward(notch.tip)
+  prove base.forward(notch.tip) <= base.forward(bounds.corner(goes_east, goes_north))
+}
+
+pub proof fn shortening_tip_is_not_skipped(bounds: Bounds, notch: Notch) {
+  require bounds.holds(notch.tip), notch.shortens()
+
+  claim bounds.may_shorten(notch.base)
+
+  nothing_inside_is_nearer(bounds, notch.base.from, notch.tip)
+  nothing_inside_is_nearer(bounds, notch.base.to, notch.tip)
+}
+
+proof fn nothing_inside_is_nearer(bounds: Bounds, point: Point, inside: Point) {
+  require bounds.holds(inside)
+
+  claim bounds.squared_distance_to(point) <= squared_distance(point, inside)
+  claim squared_distance(point, inside) == squared_distance(inside, point)
+
+  spec nearest = highest(bounds.low, lowest(bounds.high, point))
+  square_grows(nearest.x - point.x, inside.x - point.x)
+  square_grows(nearest.y - point.y, inside.y - point.y)
+}
+
+pub proof fn shortening_tip_is_in_reach(notch: Notch) {
+  require notch.base.leftward(notch.tip) > 0, notch.shortens()
+
+  claim notch.is_within_reach()
+
+  spec whole = notch.base.squared_length()
+  spec first = notch.way_in().squared_length()
+  spec ahead = notch.base.forward(notch.tip)
+  spec aside = notch.base.leftward(notch.tip)
+  prove notch.way_out().squared_length() == first - 2 * ahead + whole
+  prove aside * aside + ahead * ahead == whole * first
+  leg_is_shorter(aside, ahead, whole, first)
+}
+
+proof fn leg_is_shorter(leg: Int, other_leg: Int, whole: Int, part: Int) {
+  require 0 <= part < whole, leg * leg + other_leg * other_leg == whole * part
+
+  claim leg <= whole
+}
+
+proof fn square_grows(a: Int, b: Int) {
+  require 0 <= a <= b or b <= a <= 0
+
+  claim a * a <= b * b
 }
