@@ -2,7 +2,7 @@
 import ./concave { Outline, Shape }
 import ./plane/geometry { Edge, Notch, Point }
 import ./plane/terms {
-  digs_lead, encloses, has_same_points, is_hull, is_in_line, is_on_segment, is_simple,
+  digs_lead, encloses, has_same_points, is_hull, is_in_line, is_on_segment, is_simple, is_vacant,
   lists_long_edges, sides, precedes, shoelace,
 }
 
@@ -73,10 +73,12 @@ spec fn Figure.is_polygon_of(self, points: [Point]) -> Bool {
     and every corner in @corners { points.has(corner) }
 }
 
-// The boundary starts at the lowest point, and is what the digs make of the convex hull.
+// The boundary starts at the lowest point, and is what the digs make of the convex hull. No dig
+// cuts away a point.
 spec fn Figure.is_dug_from_hull(self, points: [Point]) -> Bool {
   @corners.first() is some(start)
     and (every point in points { not precedes(point, start) })
+    and (every dig in @digs { is_vacant(dig, points) })
     and any band: List<Point> { is_hull(band, points) and digs_lead(band, @digs, @corners) }
 }
 

@@ -6,7 +6,7 @@ import ./bounds { Bounds, shortening_tip_is_in_reach, shortening_tip_is_not_skip
 import ./geometry { Edge, Notch, Point }
 import ./hull
 import ./terms {
-  digs_lead, dug, encloses, is_hull, is_ascending, is_in_line, is_simple, is_too_long,
+  digs_lead, dug, encloses, is_hull, is_ascending, is_in_line, is_simple, is_too_long, is_vacant,
   lists_long_edges, shoelace, sides,
 }
 import ./tree { Tree }
@@ -35,6 +35,8 @@ pub type Digger {
     @points.has(dig.base.from) and @points.has(dig.tip) and @points.has(dig.base.to)
   }
   claim every edge in @stuck { @points.has(edge.from) and @points.has(edge.to) }
+  claim every dig in @digs { is_vacant(dig, @points) }
+  claim every corner in @band { @corners.has(corner) }
   claim mirrors(@tree, @points, @corners, sides(@corners))
   claim share(@waiting.items(), @stuck, sides(@corners))
   claim is_longest_first(@waiting.items())
@@ -132,7 +134,7 @@ fn Digger.dig_longest(edit self) {
   proof popped_edge_is_a_side(was_waiting, @waiting.items(), @stuck, sides(@corners), edge)
   prove @points.has(edge.from) and @points.has(edge.to) by { sides_join_corners(@corners) }
   notch = choose_notch(@tree, edge) else return @stuck.push(edge)
-  proof chosen_dig_keeps_rules(@tree, @points, @corners, notch)
+  proof chosen_dig_keeps_rules(@tree, @points, @band, @corners, notch)
 
   spec tree_before = @tree
   spec left_waiting = @waiting.items()

@@ -177,6 +177,24 @@ pub spec fn swept(edge: Edge) -> Int {
   edge.from.x * edge.to.y - edge.to.x * edge.from.y
 }
 
+// Whether a point is in a notch's triangle or on its border. The tip has to be left of the base.
+pub spec fn is_covered(notch: Notch, point: Point) -> Bool {
+  Edge { from, to } = notch.base
+  turn(from, to, point) >= 0
+    and turn(to, notch.tip, point) >= 0
+    and turn(notch.tip, from, point) >= 0
+}
+
+// Whether a notch goes inward, and its triangle holds none of the points but its own three corners.
+pub spec fn is_vacant(notch: Notch, points: [Point]) -> Bool {
+  opaque
+
+  Edge { from, to } = notch.base
+  turn(from, to, notch.tip) > 0 and every point in points {
+    point == from or point == to or point == notch.tip or not is_covered(notch, point)
+  }
+}
+
 // The corners after a dig, which puts its tip between the ends of its base.
 pub spec fn dug(corners: [Point], notch: Notch) -> [Point] {
   opaque

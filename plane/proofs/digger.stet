@@ -1,6 +1,7 @@
 // How the digger's tree and lists follow its ring of corners.
 part of digger
 
+import ./clearing { dig_covers_no_corner }
 import ./rings {
   dig_adds_a_corner, dig_cuts_away_its_triangle, dig_splits_a_side, fits, hull_is_simple,
   replay_follows_dig, sides_join_corners, sound_dig_keeps_simple,
@@ -53,13 +54,20 @@ proof fn popped_edge_is_a_side(
   claim edges.has(edge) and share(after, stuck + [edge], edges)
 }
 
-proof fn chosen_dig_keeps_rules(tree: Tree, points: [Point], corners: [Point], notch: Notch) {
+proof fn chosen_dig_keeps_rules(
+  tree: Tree,
+  points: [Point],
+  band: [Point],
+  corners: [Point],
+  notch: Notch,
+) {
   require mirrors(tree, points, corners, sides(corners)),
     is_allowed(tree, notch),
     sides(corners).has(notch.base)
   require is_simple(corners),
     encloses(corners, points),
     every corner in corners { points.has(corner) }
+  require is_hull(band, points), every corner in band { corners.has(corner) }
 
   spec after = dug(corners, notch)
 
@@ -68,6 +76,7 @@ proof fn chosen_dig_keeps_rules(tree: Tree, points: [Point], corners: [Point], n
     and corners.size >= 3
     and notch.base.leftward(notch.tip) > 0
   claim after.size == corners.size + 1 and after.size <= points.size
+  claim is_vacant(notch, points) and every corner in band { after.has(corner) }
   claim is_simple(after) and encloses(after, points)
   claim shoelace(after) == shoelace(corners) - notch.base.leftward(notch.tip)
   claim after.first() == corners.first() and every corner in after { points.has(corner) }
@@ -77,6 +86,7 @@ proof fn chosen_dig_keeps_rules(tree: Tree, points: [Point], corners: [Point], n
   sound_dig_keeps_simple(corners, notch)
   sound_dig_keeps_points(corners, notch, points)
   dig_cuts_away_its_triangle(corners, notch)
+  dig_covers_no_corner(corners, notch, band, points)
   pigeonhole(after, corner => corner, points)
 }
 

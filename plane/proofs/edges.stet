@@ -13,7 +13,7 @@ pub spec fn collide(a: Edge, b: Edge) -> Bool {
     or is_partway(b, a.to)
 }
 
-spec fn separates(line: Edge, edge: Edge) -> Bool {
+pub spec fn separates(line: Edge, edge: Edge) -> Bool {
   start = turn(line.from, line.to, edge.from)
   end = turn(line.from, line.to, edge.to)
   start < 0 < end or end < 0 < start
@@ -55,22 +55,36 @@ proof fn crossing_touches(a: Edge, b: Edge) {
 
   claim touches(a, b)
 
-  // Each end is weighted by how far the other one is from the line that it crosses.
-  spec a_from = turn(b.from, b.to, a.to)
-  spec a_to = -turn(b.from, b.to, a.from)
-  spec b_from = -turn(a.from, a.to, b.to)
-  spec b_to = turn(a.from, a.to, b.from)
-  prove a_from + a_to == b_from + b_to
-  prove a_from * a.from.x + a_to * a.to.x == b_from * b.from.x + b_to * b.to.x
-  prove a_from * a.from.y + a_to * a.to.y == b_from * b.from.y + b_to * b.to.y
-  if a_from > 0 {
-    meeting_touches(a, b, Weights { a_from, a_to, b_from, b_to })
+  spec at = crossing_weights(a, b)
+  if at.a_from > 0 {
+    meeting_touches(a, b, at)
   } else {
-    meeting_touches(a, b, Weights { a_from: -a_from, a_to: -a_to, b_from: -b_from, b_to: -b_to })
+    meeting_touches(a, b, Weights {
+      a_from: -at.a_from,
+      a_to: -at.a_to,
+      b_from: -at.b_from,
+      b_to: -at.b_to,
+    })
   }
 }
 
-proof fn meeting_touches(a: Edge, b: Edge, at: Weights) {
+// Where two edges' lines cross. Each end is weighted by how far the other is from the other line.
+pub spec fn crossing_weights(a: Edge, b: Edge) -> Weights {
+  claim result.a_from + result.a_to == result.b_from + result.b_to
+  claim result.a_from * a.from.x + result.a_to * a.to.x
+    == result.b_from * b.from.x + result.b_to * b.to.x
+  claim result.a_from * a.from.y + result.a_to * a.to.y
+    == result.b_from * b.from.y + result.b_to * b.to.y
+
+  Weights {
+    a_from: turn(b.from, b.to, a.to),
+    a_to: -turn(b.from, b.to, a.from),
+    b_from: -turn(a.from, a.to, b.to),
+    b_to: turn(a.from, a.to, b.from),
+  }
+}
+
+pub proof fn meeting_touches(a: Edge, b: Edge, at: Weights) {
   require meet_at(a, b, at)
 
   claim touches(a, b) and touches(b, a)

@@ -74,3 +74,30 @@ pub proof fn triangle_is_swept(a: Point, b: Point, c: Point) {
       + swept(Edge { from: b, to: c })
       - swept(Edge { from: a, to: c })
 }
+
+// A point is a mean of a triangle's corners, each weighted by the area that's opposite it. So the
+// corners' weighted distances from it cancel out.
+pub proof fn ranks_balance(a: Point, b: Point, c: Point, point: Point) {
+  spec to_a = rank(a, true) - rank(point, true)
+  spec to_b = rank(b, true) - rank(point, true)
+  spec to_c = rank(c, true) - rank(point, true)
+
+  claim turn(b, c, point) + turn(c, a, point) + turn(a, b, point) == turn(a, b, c)
+  claim can_cancel(turn(b, c, point), to_a, turn(c, a, point), to_b, turn(a, b, point), to_c)
+
+  terms_cancel(turn(b, c, point), to_a, turn(c, a, point), to_b, turn(a, b, point), to_c)
+}
+
+// Whether three products are all zero, or two of them have opposite signs.
+pub spec fn can_cancel(a: Int, of_a: Int, b: Int, of_b: Int, c: Int, of_c: Int) -> Bool {
+  (agree(a, of_a) or agree(b, of_b) or agree(c, of_c))
+    == (agree(-a, of_a) or agree(-b, of_b) or agree(-c, of_c))
+}
+
+spec fn agree(a: Int, b: Int) -> Bool { (a > 0 and b > 0) or (a < 0 and b < 0) }
+
+pub proof fn terms_cancel(a: Int, of_a: Int, b: Int, of_b: Int, c: Int, of_c: Int) {
+  require a * of_a + b * of_b + c * of_c == 0
+
+  claim can_cancel(a, of_a, b, of_b, c, of_c)
+}
