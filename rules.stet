@@ -2,8 +2,8 @@
 import ./concave { Outline, Shape }
 import ./plane/geometry { Edge, Notch, Point }
 import ./plane/terms {
-  digs_lead, encloses, has_same_points, is_hull, is_in_line, is_on_segment, is_simple, is_vacant,
-  lists_long_edges, sides, precedes, shoelace,
+  digs_lead, encloses, has_same_points, is_hull, is_in_line, is_on_segment, is_simple, is_stuck,
+  is_vacant, lists_long_edges, sides, precedes, shoelace,
 }
 
 // An outline in which each item has been replaced with its position.
@@ -48,6 +48,7 @@ pub spec fn Figure.keeps_rules(self, points: [Point], max_edge: Int) -> Bool {
       and @is_polygon_of(points)
       and @is_dug_from_hull(points)
       and lists_long_edges(@stuck, sides(@corners), max_edge)
+      and every edge in @stuck { is_stuck(edge, @corners, points) }
   }
 }
 

@@ -6,8 +6,8 @@ import ./bounds { Bounds, shortening_tip_is_in_reach, shortening_tip_is_not_skip
 import ./geometry { Edge, Notch, Point }
 import ./hull
 import ./terms {
-  digs_lead, dug, encloses, is_hull, is_ascending, is_in_line, is_simple, is_too_long, is_vacant,
-  lists_long_edges, shoelace, sides,
+  digs_lead, dug, encloses, is_hull, is_ascending, is_in_line, is_simple, is_stuck, is_too_long,
+  is_vacant, lists_long_edges, shoelace, sides,
 }
 import ./tree { Tree }
 
@@ -37,6 +37,7 @@ pub type Digger {
   claim every edge in @stuck { @points.has(edge.from) and @points.has(edge.to) }
   claim every dig in @digs { is_vacant(dig, @points) }
   claim every corner in @band { @corners.has(corner) }
+  claim every edge in @stuck { is_stuck(edge, @corners, @points) }
   claim mirrors(@tree, @points, @corners, sides(@corners))
   claim share(@waiting.items(), @stuck, sides(@corners))
   claim is_longest_first(@waiting.items())
@@ -133,7 +134,11 @@ fn Digger.dig_longest(edit self) {
   edge = @waiting.pop(goes_before) else return
   proof popped_edge_is_a_side(was_waiting, @waiting.items(), @stuck, sides(@corners), edge)
   prove @points.has(edge.from) and @points.has(edge.to) by { sides_join_corners(@corners) }
-  notch = choose_notch(@tree, edge) else return @stuck.push(edge)
+  notch = choose_notch(@tree, edge) else {
+    proof edge_without_a_dig_is_stuck(@tree, @points, @corners, edge)
+    return @stuck.push(edge)
+  }
+
   proof chosen_dig_keeps_rules(@tree, @points, @band, @corners, notch)
 
   spec tree_before = @tree
@@ -145,6 +150,7 @@ fn Digger.dig_longest(edit self) {
 
   proof tree_follows_dig(tree_before, @tree, @points, @corners, notch)
   proof heap_follows_dig(left_waiting, @waiting.items(), @stuck, @corners, notch)
+  proof stuck_edges_stay_stuck(@stuck, @corners, notch, @points)
   proof replay_follows_dig(@band, @digs, @corners, notch)
   @corners = proof_only(dug(@corners, notch))
   @digs.push(notch)

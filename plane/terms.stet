@@ -195,6 +195,25 @@ pub spec fn is_vacant(notch: Notch, points: [Point]) -> Bool {
   }
 }
 
+// Whether a notch's base could be dug into two shorter edges, without cutting away a point or
+// making the outline touch itself.
+pub spec fn can_shorten(notch: Notch, corners: [Point], points: [Point]) -> Bool {
+  opaque
+
+  way_in = Edge { from: notch.base.from, to: notch.tip }
+  way_out = Edge { from: notch.tip, to: notch.base.to }
+  max(squared(way_in), squared(way_out)) < squared(notch.base)
+    and is_vacant(notch, points)
+    and not corners.has(notch.tip)
+    and every side in sides(corners) { not touches(way_in, side) and not touches(way_out, side) }
+}
+
+pub spec fn is_stuck(edge: Edge, corners: [Point], points: [Point]) -> Bool {
+  opaque
+
+  every tip in points { not can_shorten(Notch { base: edge, tip }, corners, points) }
+}
+
 // The corners after a dig, which puts its tip between the ends of its base.
 pub spec fn dug(corners: [Point], notch: Notch) -> [Point] {
   opaque

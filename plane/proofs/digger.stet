@@ -1,11 +1,14 @@
 // How the digger's tree and lists follow its ring of corners.
 part of digger
 
+import ../terms { can_shorten }
 import ./clearing { dig_covers_no_corner }
+import ./edges { collision_is_a_touch }
 import ./rings {
   dig_adds_a_corner, dig_cuts_away_its_triangle, dig_splits_a_side, fits, hull_is_simple,
   replay_follows_dig, sides_join_corners, sound_dig_keeps_simple,
 }
+import ./stuck { stuck_edges_stay_stuck }
 import ./winding { sound_dig_keeps_points }
 
 // Whether the tree has just these points, of which just these corners are linked, by these edges.
@@ -52,6 +55,39 @@ proof fn popped_edge_is_a_side(
   require share(before, stuck, edges), is_permutation(after + [edge], before)
 
   claim edges.has(edge) and share(after, stuck + [edge], edges)
+  claim every other in stuck { edges.has(other) }
+}
+
+proof fn edge_without_a_dig_is_stuck(tree: Tree, points: [Point], corners: [Point], edge: Edge) {
+  require mirrors(tree, points, corners, sides(corners)),
+    is_simple(corners),
+    sides(corners).has(edge)
+  require every tip: Point {
+    if Notch { base: edge, tip }.shortens() { not is_allowed(tree, Notch { base: edge, tip }) }
+  }
+
+  claim is_stuck(edge, corners, points)
+
+  prove every tip in points { not can_shorten(Notch { base: edge, tip }, corners, points) } by {
+    possible_dig_is_allowed(tree, points, corners, Notch { base: edge, tip })
+  }
+}
+
+proof fn possible_dig_is_allowed(tree: Tree, points: [Point], corners: [Point], notch: Notch) {
+  require mirrors(tree, points, corners, sides(corners)),
+    is_simple(corners),
+    sides(corners).has(notch.base)
+  require points.has(notch.tip), can_shorten(notch, corners, points)
+
+  claim notch.shortens() and is_allowed(tree, notch)
+
+  sides_join_corners(corners)
+  prove every side in sides(corners) { not notch.collides_with(side) } by {
+    collision_is_a_touch(
+      if notch.way_in().collides_with(side) { notch.way_in() } else { notch.way_out() },
+      side,
+    )
+  }
 }
 
 proof fn chosen_dig_keeps_rules(

@@ -1,7 +1,7 @@
 // Why an edge can't get out of a triangle without running into one of its sides.
 import ../geometry { Edge, Notch, Point }
 import ../terms { is_covered, is_partway, turn }
-import ./edges { collide, crossing_weights, meeting_touches, touch_is_a_collision }
+import ./edges { collide, crossing_weights, meeting_touches, separates, touch_is_a_collision }
 import ./lines { can_cancel, ranks_balance, terms_cancel, three_on_a_line }
 
 pub proof fn leaving_collides(notch: Notch, edge: Edge) {
@@ -14,6 +14,18 @@ pub proof fn leaving_collides(notch: Notch, edge: Edge) {
   claim collide(edge, notch.base) or collide(edge, notch.way_in()) or collide(edge, notch.way_out())
 
   two_sides_fix_a_corner(from, to, notch.tip, edge.from)
+  line_meets_triangle(from, to, notch.tip, edge)
+}
+
+// Pasch's axiom: an edge that goes in through the base, and doesn't end inside, goes out again.
+pub proof fn entering_collides(notch: Notch, edge: Edge) {
+  spec (from, to) = (notch.base.from, notch.base.to)
+
+  require turn(from, to, notch.tip) > 0, separates(edge, notch.base)
+  require turn(from, to, edge.from) < 0 < turn(from, to, edge.to), not is_covered(notch, edge.to)
+
+  claim collide(edge, notch.way_in()) or collide(edge, notch.way_out())
+
   line_meets_triangle(from, to, notch.tip, edge)
 }
 
