@@ -6,8 +6,8 @@ import ./bounds { Bounds, shortening_tip_is_in_reach, shortening_tip_is_not_skip
 import ./geometry { Edge, Notch, Point }
 import ./hull
 import ./terms {
-  digs_lead, dug, encloses, is_hull, is_ascending, is_in_line, is_simple, is_stuck, is_too_long,
-  is_vacant, lists_long_edges, shoelace, sides,
+  digs_lead, dug, encloses, is_hull, is_ascending, is_simple, is_stuck, is_too_long, is_vacant,
+  lists_long_edges, shoelace, sides,
 }
 import ./tree { Tree }
 
@@ -42,10 +42,18 @@ pub type Digger {
   claim share(@waiting.items(), @stuck, sides(@corners))
   claim is_longest_first(@waiting.items())
 
+// The points have to be sorted and distinct, and not all in one line. That's checked as it runs,
+// since a `proved require` on a `pub` function would have every importer repeat the package's
+// proofs.
 pub fn Digger.new(points: [Point]) -> Digger {
-  proved require is_ascending(points) and not is_in_line(points)
+  require every i in 1..points.size { points[i - 1] < points[i] }
+  require any point in points {
+    Edge { from: points[0], to: points[points.size - 1] }.leftward(point) != 0
+  }
+
   claim result.points == points and result.stuck.is_empty()
 
+  prove is_ascending(points) by { neighbors_settle_order(points) }
   band = hull.convex_hull(points)
   proof hull_is_simple(band, points)
   prove band.all_distinct(corner => corner) and every corner in band { points.has(corner) }

@@ -6,7 +6,7 @@ import ./geometry { Edge, Point }
 import ./terms { encloses, is_ascending, is_hull, is_in_line, precedes, shoelace, swept }
 
 // Returns the hull counterclockwise from the first point, with every point that lies along a side.
-pub fn convex_hull(points: [Point]) -> List<Point> {
+internal fn convex_hull(points: [Point]) -> List<Point> {
   proved require is_ascending(points) and not is_in_line(points)
   claim is_hull(result, points) and result[0] == points[0]
   claim encloses(result, points)
@@ -47,7 +47,7 @@ fn chain(points: [Point]) -> List<Point> {
 }
 
 // Twice the area of a hull, which is always a whole number.
-pub fn twice_area(hull: [Point]) -> i128 {
+internal fn twice_area(hull: [Point]) -> i128 {
   proved require hull.size >= 3
   claim result == shoelace(hull)
 

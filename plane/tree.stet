@@ -66,7 +66,7 @@ spec fn Content.has_inner(self, point: Point) -> Bool {
 
 // Makes a tree in which every point is an inner one.
 // allow(deep-input): each call halves a side of the rectangle around its points.
-pub fn Tree.of(points: [Point]) -> Tree {
+internal fn Tree.of(points: [Point]) -> Tree {
   proved require points.all_distinct(point => point)
   decreases points.size
   claim terminates

@@ -1,7 +1,7 @@
 // How the digger's tree and lists follow its ring of corners.
 part of digger
 
-import ../terms { can_shorten }
+import ../terms { can_shorten, precedes }
 import ./clearing { dig_covers_no_corner }
 import ./edges { collision_is_a_touch }
 import ./rings {
@@ -32,6 +32,12 @@ spec fn share(waiting: [Edge], stuck: [Edge], edges: [Edge]) -> Bool {
 }
 
 spec fn is_longest_first(waiting: [Edge]) -> Bool { is_heap(waiting, (a, b) => goes_before(a, b)) }
+
+proof fn neighbors_settle_order(points: [Point]) {
+  require every i in 1..points.size { precedes(points[i - 1], points[i]) }
+
+  claim is_ascending(points)
+}
 
 proof fn only_stuck_edges_are_long(waiting: [Edge], stuck: [Edge], edges: [Edge], max_edge: Int) {
   require share(waiting, stuck, edges), is_longest_first(waiting)
