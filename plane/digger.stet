@@ -25,22 +25,23 @@ pub type Digger {
   pub readonly band: ProofOnly<List<Point>>,
   pub readonly corners: ProofOnly<List<Point>>,
 }
-  claim is_simple(@corners) and @corners.first() == @start and @points.first() == @start
-  claim encloses(@corners, @points)
-  claim @twice_area == shoelace(@corners)
-  claim @digs.size <= @corners.size <= @points.size and @waiting.size + @stuck.size == @corners.size
+  // The outline keeps the rules.
+  claim is_simple(@corners) and encloses(@corners, @points) and @twice_area == shoelace(@corners)
+  claim @corners.first() == @start and @points.first() == @start
   claim is_hull(@band, @points) and digs_lead(@band, @digs, @corners)
+  claim every dig in @digs { is_vacant(dig, @points) }
+  claim every edge in @stuck { is_stuck(edge, @corners, @points) }
+  // The tree and the lists agree with it.
+  claim mirrors(@tree, @points, @corners, sides(@corners))
+  claim share(@waiting.items(), @stuck, sides(@corners)) and is_longest_first(@waiting.items())
+  claim @digs.size <= @corners.size <= @points.size and @waiting.size + @stuck.size == @corners.size
+  // No corner of the hull is lost, and no point is made up.
+  claim every corner in @band { @corners.has(corner) }
   claim every corner in @corners { @points.has(corner) }
+  claim every edge in @stuck { @points.has(edge.from) and @points.has(edge.to) }
   claim every dig in @digs {
     @points.has(dig.base.from) and @points.has(dig.tip) and @points.has(dig.base.to)
   }
-  claim every edge in @stuck { @points.has(edge.from) and @points.has(edge.to) }
-  claim every dig in @digs { is_vacant(dig, @points) }
-  claim every corner in @band { @corners.has(corner) }
-  claim every edge in @stuck { is_stuck(edge, @corners, @points) }
-  claim mirrors(@tree, @points, @corners, sides(@corners))
-  claim share(@waiting.items(), @stuck, sides(@corners))
-  claim is_longest_first(@waiting.items())
 
 // The points have to be sorted and distinct, and not all in one line. That's checked as it runs,
 // since a `proved require` on a `pub` function would have every importer repeat the package's
@@ -111,6 +112,8 @@ pub fn Digger.dig_down_to(edit self, max_edge: Int) {
 // Some turns lead from this state to `end`. Each begins with an edge over `max_edge` still waiting,
 // and with no less area than there is at the end.
 spec fn Digger.leads_to(self, end: Digger, max_edge: Int) -> Bool {
+  opaque
+
   turns = end.turns_taken() - @turns_taken()
   turns >= 0 and identical(end, @after(turns)) and every turn in 0..turns {
     @after(turn).has_edge_over(max_edge) and @after(turn).twice_area >= end.twice_area

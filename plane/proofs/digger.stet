@@ -190,3 +190,25 @@ proof fn one_more_turn(start: Digger, before: Digger, after: Digger, max_edge: I
 
   claim start.leads_to(after, max_edge)
 }
+
+// Two settings take the same turns, until the looser one stops.
+proof fn tighter_takes_more_turns(
+  start: Digger,
+  snug: Digger,
+  roomy: Digger,
+  tight: Int,
+  loose: Int,
+) {
+  about start.leads_to(snug, tight), start.leads_to(roomy, loose)
+
+  require start.leads_to(snug, tight), not snug.has_edge_over(tight)
+  require start.leads_to(roomy, loose), tight <= loose
+
+  claim snug.twice_area <= roomy.twice_area
+
+  spec snug_turns = snug.turns_taken() - start.turns_taken()
+  spec roomy_turns = roomy.turns_taken() - start.turns_taken()
+  prove not snug.has_edge_over(loose)
+  prove identical(snug, start.after(snug_turns)) and identical(roomy, start.after(roomy_turns))
+  prove roomy_turns <= snug_turns
+}
