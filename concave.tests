@@ -71,3 +71,10 @@ test "the largest coordinates are exact, and larger ones are refused" {
   beyond = each(far + 1, -far - 1, Int.min_value())
   expect wrap([(0, 0), each((beyond, 0), (0, beyond))], 0) fails OutOfRange { index: 1 }
 }
+
+test "a refusal names the first item that's out of range" {
+  far = 10.pow(18) + 1
+  expect wrap([(0, 0), (1, 1), (far, 0), (0, far)], 0) fails OutOfRange { index: 2 }
+  expect "{OutOfRange { index: 2 }}"
+    == "item 2 has a coordinate that isn't between -10^18 and 10^18"
+}
