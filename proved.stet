@@ -16,6 +16,8 @@ pub fn tighter_is_never_larger<T: Owned + Copy>(
 
   snug = outline(items, tight, position).twice_area
   roomy = outline(items, loose, position).twice_area
+
+  // Both calls dig the same points in the same order, and the looser one stops first.
   proof areas_follow_settings(items.map(item => placed(position(item))), tight, loose, snug, roomy)
   snug <= roomy
 }

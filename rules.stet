@@ -3,7 +3,7 @@ import ./concave { Outline, Shape }
 import ./plane/geometry { Edge, Notch, Point }
 import ./plane/terms {
   digs_lead, encloses, has_same_points, is_hull, is_in_line, is_on_segment, is_simple, is_stuck,
-  is_vacant, lists_long_edges, sides, precedes, shoelace,
+  is_vacant, lists_long_edges, precedes, shoelace, sides,
 }
 
 // An outline in which each item has been replaced with its position.

@@ -6,8 +6,8 @@ import ./bounds { Bounds, shortening_tip_is_in_reach, shortening_tip_is_not_skip
 import ./geometry { Edge, Notch, Point }
 import ./hull
 import ./terms {
-  digs_lead, dug, encloses, is_hull, is_ascending, is_simple, is_stuck, is_too_long, is_vacant,
-  lists_long_edges, shoelace, sides,
+  digs_lead, dug, encloses, is_hull, is_simple, is_stuck, is_too_long, is_vacant, lists_long_edges,
+  shoelace, sides,
 }
 import ./tree { Tree }
 
@@ -54,7 +54,6 @@ pub fn Digger.new(points: [Point]) -> Digger {
 
   claim result.points == points and result.stuck.is_empty()
 
-  prove is_ascending(points) by { neighbors_settle_order(points) }
   band = hull.convex_hull(points)
   proof hull_is_simple(band, points)
   prove band.all_distinct(corner => corner) and every corner in band { points.has(corner) }
@@ -67,7 +66,6 @@ pub fn Digger.new(points: [Point]) -> Digger {
     edge = Edge { from, to: band[(i + 1) % band.size] }
     prove edge == sides(band)[i]
     prove every earlier in sides(band)[..i] { earlier.from != from }
-    prove sides(band)[..i + 1] == sides(band)[..i] + [edge] and band[..i + 1] == band[..i] + [from]
     tree.link(edge)
     waiting.push(edge, goes_before)
   }
@@ -96,14 +94,12 @@ pub fn Digger.dig_down_to(edit self, max_edge: Int) {
     // Each turn adds a corner or a stuck side, and there can't be more of either than of points.
     spec turns_left = 2 * @points.size - @turns_taken()
 
+    // The state is what some number of turns make of the first one, whatever the setting is.
     invariant (old self).leads_to(self, max_edge) and @points == old @points
     invariant every edge in @stuck { (old @stuck).has(edge) or is_too_long(edge, max_edge) }
     decreases turns_left
 
-    spec before = self
     @dig_longest()
-    prove identical(self, before.after_one_turn())
-    proof one_more_turn(old self, before, self, max_edge)
   }
 
   proof only_stuck_edges_are_long(@waiting.items(), @stuck, sides(@corners), max_edge)

@@ -33,6 +33,7 @@ fn chain(points: [Point]) -> List<Point> {
     invariant is_chain(path, done, is_rising) and path.last() == done.last()
 
     while path is [.., from, to] and Edge { from, to }.leftward(point) < 0 {
+      // Every point that has been dropped is on the left of the edge that's about to be added.
       invariant is_chain(path, done, is_rising) and passes_under(path, point, done, is_rising)
 
       proof popping_keeps_chain(path, point, done, is_rising)
@@ -52,13 +53,11 @@ internal fn twice_area(hull: [Point]) -> i128 {
   claim result == shoelace(hull)
 
   var total: i128 = 0
-  proof triangle_is_swept(hull[0], hull[1], hull[0])
   for i in 2..hull.size {
     invariant total
       == sides(hull)[..i - 1].sum(side => swept(side))
         + swept(Edge { from: hull[i - 1], to: hull[0] })
 
-    proof triangle_is_swept(hull[i - 1], hull[i], hull[0])
     total = add_area(total, Edge { from: hull[i - 1], to: hull[i] }.leftward(hull[0]))
   }
 

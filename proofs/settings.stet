@@ -1,7 +1,7 @@
 // Compares two calls that differ only in their setting.
 part of concave
 
-import ../plane/terms { has_same_points, precedes }
+import ../plane/terms { has_same_points }
 
 // Whether the points, once they're sorted and distinct, are given this area.
 internal spec fn is_area_of(points: [Point], max_edge: Int, twice_area: Int) -> Bool {
@@ -39,6 +39,8 @@ internal proof fn areas_follow_settings(
     }
   } by {
     there_is_one_order(a, b)
+
+    // So both calls start from the same hull.
     tighter_digs_further(a, tight, loose)
   }
 }
@@ -47,8 +49,6 @@ proof fn there_is_one_order(a: [Point], b: [Point]) {
   require is_ascending(a), is_ascending(b), has_same_points(a, b)
 
   claim a == b
-
-  same_members_sorted(a, b, (p, q) => precedes(p, q))
 }
 
 proof fn tighter_digs_further(points: [Point], tight: Int, loose: Int) {

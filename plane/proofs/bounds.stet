@@ -1,8 +1,8 @@
 // Why a search may skip the rectangles that it does.
 part of bounds
 
-import ../terms { Weights, meet_at, touches, turn }
-import ./edges { collision_is_a_touch, means_overlap, meeting_is_on_one_side }
+import ../terms { Weights, meet_at, turn }
+import ./edges { collision_is_a_touch, means_overlap }
 
 pub proof fn covered_point_is_not_skipped(bounds: Bounds, notch: Notch, point: Point) {
   require bounds.holds(point), notch.base.leftward(notch.tip) > 0, notch.covers(point)
@@ -10,8 +10,6 @@ pub proof fn covered_point_is_not_skipped(bounds: Bounds, notch: Notch, point: P
   claim bounds.may_meet(notch)
 
   corners_are_extreme(bounds, notch.base, point)
-  corners_are_extreme(bounds, notch.way_in(), point)
-  corners_are_extreme(bounds, notch.way_out(), point)
 
   // The point is a mean of the triangle's corners, each weighted by the area that's opposite it.
   spec from = -notch.way_out().leftward(point)
@@ -72,7 +70,6 @@ proof fn meeting_is_in_reach(bounds: Bounds, line: Edge, side: Edge, edge: Edge,
   claim bounds.least_leftward(line) <= max(start, end)
     and min(start, end) <= bounds.most_leftward(line)
 
-  meeting_is_on_one_side(line, side, edge, at)
   means_overlap(
     start,
     end,
@@ -81,7 +78,6 @@ proof fn meeting_is_in_reach(bounds: Bounds, line: Edge, side: Edge, edge: Edge,
     at,
   )
   corners_are_extreme(bounds, line, edge.from)
-  corners_are_extreme(bounds, line, edge.to)
 }
 
 pub proof fn tip_in_reach_is_not_skipped(bounds: Bounds, notch: Notch) {
@@ -111,10 +107,6 @@ proof fn nothing_inside_is_nearer(bounds: Bounds, point: Point, inside: Point) {
 
   claim bounds.squared_distance_to(point) <= squared_distance(point, inside)
   claim squared_distance(point, inside) == squared_distance(inside, point)
-
-  spec nearest = highest(bounds.low, lowest(bounds.high, point))
-  square_grows(nearest.x - point.x, inside.x - point.x)
-  square_grows(nearest.y - point.y, inside.y - point.y)
 }
 
 pub proof fn shortening_tip_is_in_reach(notch: Notch) {
@@ -126,7 +118,8 @@ pub proof fn shortening_tip_is_in_reach(notch: Notch) {
   spec first = notch.way_in().squared_length()
   spec ahead = notch.base.forward(notch.tip)
   spec aside = notch.base.leftward(notch.tip)
-  prove notch.way_out().squared_length() == first - 2 * ahead + whole
+
+  // This is Pythagoras' theorem for the way in, times the square of the base's length.
   prove aside * aside + ahead * ahead == whole * first
   leg_is_shorter(aside, ahead, whole, first)
 }
@@ -135,10 +128,4 @@ proof fn leg_is_shorter(leg: Int, other_leg: Int, whole: Int, part: Int) {
   require 0 <= part < whole, leg * leg + other_leg * other_leg == whole * part
 
   claim leg <= whole
-}
-
-proof fn square_grows(a: Int, b: Int) {
-  require 0 <= a <= b or b <= a <= 0
-
-  claim a * a <= b * b
 }

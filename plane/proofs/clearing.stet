@@ -5,7 +5,7 @@
 import ../geometry { Edge, Notch, Point }
 import ../terms { is_covered, is_hull, is_simple, sides, turn }
 import ./edges { collide, collision_is_a_touch }
-import ./rings { fits, sides_join_corners }
+import ./rings { fits }
 import ./triangles { border_point_is_partway, leaving_collides }
 
 spec fn is_clear_of(notch: Notch, side: Edge) -> Bool {
@@ -26,7 +26,6 @@ pub proof fn dig_covers_no_corner(corners: [Point], notch: Notch, band: [Point],
     is_an_end(notch.base, corner) or not is_covered(notch, corner)
   }
 
-  sides_join_corners(corners)
   prove every side in sides(corners) { is_clear_of(notch, side) } by {
     if side != notch.base and collide(side, notch.base) { collision_is_a_touch(side, notch.base) }
   }
@@ -51,7 +50,6 @@ pub proof fn dig_covers_no_corner(corners: [Point], notch: Notch, band: [Point],
     2
   }
 
-  prove not is_an_end(notch.base, band[outer]) and corners.has(band[outer])
   hull_corner_is_not_covered(corners, notch, band, points, outer)
 }
 
@@ -92,17 +90,9 @@ proof fn all_corners_are_alike(corners: [Point], at: Int, passes: fn(Point) -> B
 
   spec last = corners.size - 1
   spec first = if at == last { 1 } else { 0 }
-  prove every i in first + 1..at { passes(corners[i - 1]) == passes(corners[i]) } by {
-    prove sides(corners).has(sides(corners)[i - 1])
-  }
-
-  prove every i in at + 3..corners.size { passes(corners[i - 1]) == passes(corners[i]) } by {
-    prove sides(corners).has(sides(corners)[i - 1])
-  }
 
   run_is_alike(corners, first, at, passes)
   run_is_alike(corners, at + 2, corners.size, passes)
-  prove sides(corners).has(sides(corners)[last])
   prove if 0 < at < last - 1 { passes(corners[last]) == passes(corners[0]) }
 }
 
@@ -130,10 +120,5 @@ proof fn hull_corner_is_not_covered(
 
   claim not is_covered(notch, band[outer])
 
-  prove sides(band).has(sides(band)[outer])
-
-  if is_covered(notch, band[outer]) {
-    border_point_is_partway(notch, sides(band)[outer])
-    if corners.find(band[outer]) is some(at) { prove is_clear_of(notch, sides(corners)[at]) }
-  }
+  if is_covered(notch, band[outer]) { border_point_is_partway(notch, sides(band)[outer]) }
 }

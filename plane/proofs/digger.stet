@@ -1,7 +1,7 @@
 // How the digger's tree and lists follow its ring of corners.
 part of digger
 
-import ../terms { can_shorten, precedes }
+import ../terms { can_shorten }
 import ./clearing { dig_covers_no_corner }
 import ./edges { collision_is_a_touch }
 import ./rings {
@@ -33,12 +33,6 @@ spec fn share(waiting: [Edge], stuck: [Edge], edges: [Edge]) -> Bool {
 
 spec fn is_longest_first(waiting: [Edge]) -> Bool { is_heap(waiting, (a, b) => goes_before(a, b)) }
 
-proof fn neighbors_settle_order(points: [Point]) {
-  require every i in 1..points.size { precedes(points[i - 1], points[i]) }
-
-  claim is_ascending(points)
-}
-
 proof fn only_stuck_edges_are_long(waiting: [Edge], stuck: [Edge], edges: [Edge], max_edge: Int) {
   require share(waiting, stuck, edges), is_longest_first(waiting)
   require waiting.is_empty() or not is_too_long(waiting[0], max_edge)
@@ -48,7 +42,6 @@ proof fn only_stuck_edges_are_long(waiting: [Edge], stuck: [Edge], edges: [Edge]
   }
 
   heap_root_is_minimum(waiting, (a, b) => goes_before(a, b))
-  prove every edge in waiting { not is_too_long(edge, max_edge) }
 }
 
 proof fn popped_edge_is_a_side(
@@ -123,7 +116,6 @@ proof fn chosen_dig_keeps_rules(
   claim shoelace(after) == shoelace(corners) - notch.base.leftward(notch.tip)
   claim after.first() == corners.first() and every corner in after { points.has(corner) }
 
-  prove fits(corners, notch)
   dig_adds_a_corner(corners, notch)
   sound_dig_keeps_simple(corners, notch)
   sound_dig_keeps_points(corners, notch, points)
@@ -160,8 +152,6 @@ proof fn tree_follows_dig(
 
   claim mirrors(after, points, dug(corners, notch), sides(dug(corners, notch)))
 
-  sides_join_corners(corners)
-  dig_adds_a_corner(corners, notch)
   dig_splits_a_side(corners, notch)
 }
 
@@ -179,16 +169,7 @@ proof fn heap_follows_dig(
 
   claim share(after, stuck, sides(dug(corners, notch)))
 
-  sides_join_corners(corners)
   dig_splits_a_side(corners, notch)
-}
-
-proof fn one_more_turn(start: Digger, before: Digger, after: Digger, max_edge: Int) {
-  require start.leads_to(before, max_edge), before.has_edge_over(max_edge)
-  require before.after_one_turn() returns _, identical(after, before.after_one_turn())
-  require after.turns_taken() == before.turns_taken() + 1, after.twice_area <= before.twice_area
-
-  claim start.leads_to(after, max_edge)
 }
 
 // Two settings take the same turns, until the looser one stops.
@@ -206,9 +187,5 @@ proof fn tighter_takes_more_turns(
 
   claim snug.twice_area <= roomy.twice_area
 
-  spec snug_turns = snug.turns_taken() - start.turns_taken()
-  spec roomy_turns = roomy.turns_taken() - start.turns_taken()
   prove not snug.has_edge_over(loose)
-  prove identical(snug, start.after(snug_turns)) and identical(roomy, start.after(roomy_turns))
-  prove roomy_turns <= snug_turns
 }

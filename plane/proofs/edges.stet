@@ -1,7 +1,7 @@
 // Why the code's test of whether two edges collide agrees with what it means for them to touch.
 import ../geometry { Edge, Point }
 import ../terms { Weights, is_partway, meet_at, touches, turn }
-import ./lines { rank, three_on_a_line }
+import ./lines { rank }
 
 // Whether each edge has its ends on opposite sides of the other's line, or an end is partway along
 // the other edge.
@@ -41,8 +41,11 @@ proof fn end_touches(a: Edge, b: Edge, end: Point) {
   spec is_rising = rank(a.from, true) < rank(a.to, true)
   spec ahead = rank(a.to, is_rising) - rank(end, is_rising)
   spec behind = rank(end, is_rising) - rank(a.from, is_rising)
+
+  // The end is a mean of `a`'s ends, each weighted by how far away the other is.
   prove ahead * a.from.x + behind * a.to.x == (ahead + behind) * end.x
-  prove ahead * a.from.y + behind * a.to.y == (ahead + behind) * end.y
+    and ahead * a.from.y + behind * a.to.y == (ahead + behind) * end.y
+
   if end == b.from {
     meeting_touches(a, b, Weights { a_from: ahead, a_to: behind, b_from: ahead + behind, b_to: 0 })
   } else {
@@ -108,12 +111,6 @@ pub proof fn touch_is_a_collision(a: Edge, b: Edge) {
   } by {
     meeting_collides(a, b, at)
   }
-
-  prove every at: Weights {
-    if meet_at(b, a, at) { collide(b, a) }
-  } by {
-    meeting_collides(b, a, at)
-  }
 }
 
 proof fn meeting_collides(a: Edge, b: Edge, at: Weights) {
@@ -123,19 +120,9 @@ proof fn meeting_collides(a: Edge, b: Edge, at: Weights) {
   claim collide(a, b)
 
   meeting_is_on_one_side(a, a, b, at)
-  meeting_is_on_one_side(b, a, b, at)
   means_overlap(0, 0, turn(a.from, a.to, b.from), turn(a.from, a.to, b.to), at)
   means_overlap(turn(b.from, b.to, a.from), turn(b.from, b.to, a.to), 0, 0, at)
   means_overlap(rank(a.from, true), rank(a.to, true), rank(b.from, true), rank(b.to, true), at)
-  if turn(a.from, a.to, b.from) == 0 and turn(a.from, a.to, b.to) == 0 {
-    three_on_a_line(a.from, a.to, b.from, b.to, a.from)
-    three_on_a_line(a.from, a.to, b.from, b.to, a.to)
-  }
-
-  if turn(b.from, b.to, a.from) == 0 and turn(b.from, b.to, a.to) == 0 {
-    three_on_a_line(b.from, b.to, a.from, a.to, b.from)
-    three_on_a_line(b.from, b.to, a.from, a.to, b.to)
-  }
 }
 
 // The point where two edges meet is equally far from a line, whichever edge it's worked out from.
@@ -147,18 +134,6 @@ pub proof fn meeting_is_on_one_side(line: Edge, a: Edge, b: Edge, at: Weights) {
 
   claim at.a_from * turn(p, q, a.from) + at.a_to * turn(p, q, a.to)
     == at.b_from * turn(p, q, b.from) + at.b_to * turn(p, q, b.to)
-
-  prove at.a_from * turn(p, q, a.from)
-      + at.a_to * turn(p, q, a.to)
-      - at.b_from * turn(p, q, b.from)
-      - at.b_to * turn(p, q, b.to)
-    == (q.x - p.x) * (
-      at.a_from * a.from.y + at.a_to * a.to.y - at.b_from * b.from.y - at.b_to * b.to.y
-    )
-      - (q.y - p.y) * (
-        at.a_from * a.from.x + at.a_to * a.to.x - at.b_from * b.from.x - at.b_to * b.to.x
-      )
-      + (q.y * p.x - q.x * p.y) * (at.a_from + at.a_to - at.b_from - at.b_to)
 }
 
 // Two weighted means can only be equal if neither pair of values is all above the other.
@@ -175,9 +150,7 @@ pub proof fn means_overlap(a_from: Int, a_to: Int, b_from: Int, b_to: Int, at: W
   claim (a == b == c == d) or (min(a, b) < max(c, d) and min(c, d) < max(a, b))
 
   mean_is_inside(a, b, at.a_from, at.a_to)
-  mean_is_inside(c, d, at.b_from, at.b_to)
   order_survives_scaling(min(a, b), max(c, d), at.a_from + at.a_to)
-  order_survives_scaling(min(c, d), max(a, b), at.a_from + at.a_to)
 }
 
 proof fn mean_is_inside(a: Int, b: Int, of_a: Int, of_b: Int) {

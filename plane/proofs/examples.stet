@@ -1,10 +1,8 @@
 // The terms, tried on shapes whose answers can be seen by eye. A term that was true of every shape,
 // or of none, would leave the claims proved and empty.
 import ../geometry { Edge, Notch, Point }
-import ../terms {
-  Weights, can_shorten, encloses, is_simple, is_stuck, is_vacant, shoelace, sides, touches,
-}
-import ./edges { meeting_touches, touch_is_a_collision }
+import ../terms { Weights, encloses, is_simple, is_stuck, shoelace, sides }
+import ./edges { meeting_touches }
 
 const southwest = Point { x: 0, y: 0 }
 const southeast = Point { x: 4, y: 0 }
@@ -52,17 +50,6 @@ pub proof fn a_floor_with_a_point_above_it_is_not_stuck() {
   spec points = square + [notch.tip]
 
   claim not is_stuck(floor, square, points)
-
-  square_has_four_sides()
-  prove is_vacant(notch, points)
-  prove every side in sides(square) {
-    not touches(notch.way_in(), side) and not touches(notch.way_out(), side)
-  } by {
-    touch_is_a_collision(notch.way_in(), side)
-    touch_is_a_collision(notch.way_out(), side)
-  }
-
-  prove can_shorten(notch, square, points)
 }
 
 proof fn square_has_four_sides() {

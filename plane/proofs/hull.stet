@@ -2,7 +2,7 @@
 part of hull
 
 import ../terms { crossing, is_partway, sides, turn, winding }
-import ./lines { one_line_holds_all, rank, triangle_is_swept, turns_are_in_order }
+import ./lines { one_line_holds_all, rank, turns_are_in_order }
 
 spec fn is_ranked(points: [Point], is_rising: Bool) -> Bool {
   every j in 0..points.size {
@@ -62,10 +62,6 @@ proof fn shortcut_passes_under(from: Point, to: Point, next: Point, point: Point
 
   if rank(point, is_rising) < rank(to, is_rising) {
     turns_are_in_order(from, point, to, next, is_rising)
-  }
-
-  if rank(to, is_rising) < rank(point, is_rising) {
-    turns_are_in_order(from, to, point, next, is_rising)
   }
 }
 
@@ -173,8 +169,6 @@ proof fn chains_make_hull(points: [Point], lower: [Point], upper: [Point]) {
 
   spec first = points[0]
   spec last = points[points.size - 1]
-  prove is_half(lower, first, last, points, true)
-  prove is_half(upper, last, first, points, false)
   halves_make_hull(points, lower, upper, first, last)
   prove every point in points {
     if not joined(lower, upper).has(point) { winding(joined(lower, upper), point) == 1 }
@@ -280,8 +274,6 @@ proof fn pinch_is_flat(
 
   if first != below { turns_are_in_order(first, below, pinch, last, true) }
   if above != last { turns_are_in_order(first, pinch, above, last, true) }
-  prove turn(first, pinch, last) == 0
-  prove turn(first, last, below) == 0 and turn(first, last, above) == 0
   same_line_same_side(first, last, below, pinch, point)
   same_line_same_side(first, last, pinch, above, point)
 }
@@ -315,10 +307,6 @@ proof fn halves_go_around(
 
   claim winding(joined(lower, upper), point) == 1
 
-  prove every i in 0..lower.size - 1 { lower[i] != point } by {
-    prove joined(lower, upper)[i] == lower[i]
-  }
-
   prove point != last by { prove joined(lower, upper)[lower.size - 1] == last }
   prove every i in 0..lower.size - 1 {
     crossing(steps(lower)[i], point)
@@ -327,7 +315,6 @@ proof fn halves_go_around(
 
   crossings_telescope(lower, point, lower.size - 1)
   prove every i in 0..upper.size - 1 { crossing(steps(upper)[i], point) == 0 }
-  prove steps(upper).sum(side => crossing(side, point)) == 0
   sides_of_joined(lower, upper)
 }
 

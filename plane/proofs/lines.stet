@@ -1,6 +1,6 @@
 // Lemmas about points and lines, which hold the algebra that the other proofs need.
-import ../geometry { Edge, Point }
-import ../terms { is_in_line, swept, turn }
+import ../geometry { Point }
+import ../terms { is_in_line, turn }
 
 pub proof fn one_line_holds_all(points: [Point], from: Point, to: Point) {
   require from != to, every point in points { turn(from, to, point) == 0 }
@@ -57,22 +57,13 @@ pub proof fn turns_are_in_order(a: Point, b: Point, c: Point, d: Point, is_risin
   spec bc = rank(c, is_rising) - rank(b, is_rising)
   spec cd = rank(d, is_rising) - rank(c, is_rising)
   sum_blends(turn(a, b, d), turn(a, b, c), turn(a, c, d), ab + bc, ab + bc + cd, ab)
-  sum_blends(turn(a, b, d), turn(a, b, c), turn(b, c, d), bc, bc + cd, ab)
   sum_blends(turn(a, c, d), turn(a, b, c), turn(b, c, d), bc, cd, ab + bc)
-  sum_blends(turn(a, c, d), turn(a, b, d), turn(b, c, d), bc + cd, cd, ab + bc + cd)
 }
 
 proof fn sum_blends(mix: Int, a: Int, b: Int, of_mix: Int, of_a: Int, of_b: Int) {
   require of_mix > 0, of_a > 0, of_b > 0, mix * of_mix == a * of_a + b * of_b
 
   claim blends(mix, a, b)
-}
-
-pub proof fn triangle_is_swept(a: Point, b: Point, c: Point) {
-  claim turn(a, b, c)
-    == swept(Edge { from: a, to: b })
-      + swept(Edge { from: b, to: c })
-      - swept(Edge { from: a, to: c })
 }
 
 // A point is a mean of a triangle's corners, each weighted by the area that's opposite it. So the

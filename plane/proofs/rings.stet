@@ -2,7 +2,6 @@
 import ../geometry { Edge, Notch, Point }
 import ../terms { digs_lead, dug, is_hull, is_simple, shoelace, sides, swept, touches, turn }
 import ./edges { touch_is_a_collision }
-import ./lines { triangle_is_swept }
 
 // Whether the notch leads from one of the ring's sides to a point that isn't a corner yet.
 pub spec fn fits(corners: [Point], notch: Notch) -> Bool {
@@ -40,14 +39,6 @@ proof fn dig_splices_sides(corners: [Point], notch: Notch, at: Int) {
 
   claim sides(dug(corners, notch))
     == sides(corners)[..at] + [notch.way_in(), notch.way_out()] + sides(corners)[at + 1..]
-
-  prove dug(corners, notch) == corners[..at + 1] + [notch.tip] + corners[at + 1..]
-  prove every i in 0..at { sides(dug(corners, notch))[i] == sides(corners)[i] }
-  prove sides(dug(corners, notch))[at] == notch.way_in()
-  prove sides(dug(corners, notch))[at + 1] == notch.way_out()
-  prove every i in at + 2..corners.size + 1 {
-    sides(dug(corners, notch))[i] == sides(corners)[i - 1]
-  }
 }
 
 pub proof fn dig_splits_a_side(corners: [Point], notch: Notch) {
@@ -60,19 +51,7 @@ pub proof fn dig_splits_a_side(corners: [Point], notch: Notch) {
         or (sides(corners).has(edge) and edge != notch.base))
   }
 
-  if sides(corners).find(notch.base) is some(at) {
-    dig_splices_sides(corners, notch, at)
-    one_becomes_two(sides(corners), at, notch.way_in(), notch.way_out())
-  }
-}
-
-proof fn one_becomes_two(edges: [Edge], at: Int, first: Edge, second: Edge) {
-  require 0 <= at < edges.size, every i in 0..edges.size { i == at or edges[i] != edges[at] }
-
-  claim every edge: Edge {
-    (edges[..at] + [first, second] + edges[at + 1..]).has(edge)
-      == (edge == first or edge == second or (edges.has(edge) and edge != edges[at]))
-  }
+  if sides(corners).find(notch.base) is some(at) { dig_splices_sides(corners, notch, at) }
 }
 
 pub proof fn dig_changes_sum(corners: [Point], notch: Notch, measure: fn(Edge) -> Int) {
@@ -84,10 +63,7 @@ pub proof fn dig_changes_sum(corners: [Point], notch: Notch, measure: fn(Edge) -
       + measure(notch.way_in())
       + measure(notch.way_out())
 
-  if sides(corners).find(notch.base) is some(at) {
-    dig_splices_sides(corners, notch, at)
-    prove sides(corners) == sides(corners)[..at] + [notch.base] + sides(corners)[at + 1..]
-  }
+  if sides(corners).find(notch.base) is some(at) { dig_splices_sides(corners, notch, at) }
 }
 
 pub proof fn dig_cuts_away_its_triangle(corners: [Point], notch: Notch) {
@@ -97,15 +73,12 @@ pub proof fn dig_cuts_away_its_triangle(corners: [Point], notch: Notch) {
     == shoelace(corners) - turn(notch.base.from, notch.base.to, notch.tip)
 
   dig_changes_sum(corners, notch, side => swept(side))
-  triangle_is_swept(notch.base.from, notch.tip, notch.base.to)
 }
 
 pub proof fn replay_follows_dig(start: [Point], digs: [Notch], corners: [Point], notch: Notch) {
   require digs_lead(start, digs, corners), fits(corners, notch)
 
   claim digs_lead(start, digs + [notch], dug(corners, notch))
-
-  dig_adds_a_corner(corners, notch)
 }
 
 pub proof fn hull_is_simple(corners: [Point], points: [Point]) {
@@ -113,7 +86,6 @@ pub proof fn hull_is_simple(corners: [Point], points: [Point]) {
 
   claim is_simple(corners)
 
-  sides_join_corners(corners)
   prove every a in sides(corners) {
     every b in sides(corners) { a == b or not touches(a, b) }
   } by {

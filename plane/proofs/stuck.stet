@@ -5,7 +5,7 @@ import ../terms {
 }
 import ./edges { collide, collision_is_a_touch, separates, touch_is_a_collision }
 import ./lines { ranks_balance }
-import ./rings { dig_adds_a_corner, dig_splits_a_side, fits, sides_join_corners }
+import ./rings { dig_adds_a_corner, fits, sides_join_corners }
 import ./triangles { entering_collides }
 
 pub proof fn stuck_edges_stay_stuck(stuck: [Edge], corners: [Point], dig: Notch, points: [Point]) {
@@ -38,7 +38,6 @@ proof fn dig_clears_no_way(notch: Notch, corners: [Point], dig: Notch, points: [
   if can_shorten(notch, dug(corners, dig), points) {
     sides_join_corners(corners)
     dig_adds_a_corner(corners, dig)
-    dig_splits_a_side(corners, dig)
     prove sides(dug(corners, dig)).has(dig.way_in()) and sides(dug(corners, dig)).has(dig.way_out())
     base_hands_on_touch(dig, notch.way_in(), points)
     base_hands_on_touch(dig, notch.way_out(), points)

@@ -20,9 +20,6 @@ proof fn cut_leaves_neither_half_empty(points: [Point], bounds: Bounds) {
 
   claim points.filter(point => cut.is_lower(point)).size < points.size
   claim points.filter(point => not cut.is_lower(point)).size < points.size
-
-  prove any point in points { cut.is_lower(point) }
-  prove any point in points { not cut.is_lower(point) }
 }
 
 proof fn halves_stay_distinct(points: [Point], cut: Cut) {

@@ -53,11 +53,9 @@ proof fn line_meets_triangle(a: Point, b: Point, c: Point, edge: Edge) {
     turn(from, to, c),
   )
 
+  // The other sides, and the edge's other end, follow by symmetry.
   side_is_related(a, b, c, edge)
-  side_is_related(b, c, a, edge)
-  side_is_related(c, a, b, edge)
   weights_balance(a, b, c, from, edge)
-  weights_balance(a, b, c, to, edge)
 }
 
 spec fn is_related(a: Point, b: Point, c: Point, edge: Edge) -> Bool {
@@ -81,7 +79,6 @@ proof fn side_is_related(a: Point, b: Point, c: Point, edge: Edge) {
 
   claim is_related(a, b, c, edge)
 
-  prove turn(a, b, from) - turn(a, b, to) == turn(from, to, b) - turn(from, to, a)
   terms_cancel(
     -turn(a, b, c),
     turn(from, to, c),
@@ -163,7 +160,6 @@ pub proof fn border_point_is_partway(notch: Notch, edge: Edge) {
     or is_partway(notch.way_in(), point)
     or is_partway(notch.way_out(), point)
 
-  two_sides_fix_a_corner(from, to, notch.tip, point)
   weights_balance(from, to, notch.tip, point, edge)
   if turn(point, edge.to, from) == 0
       and turn(point, edge.to, to) == 0

@@ -1,8 +1,8 @@
 // Why a dig leaves a point inside the outline, unless its triangle covers that point.
 import ../geometry { Notch, Point }
-import ../terms { crossing, dug, encloses, sides, turn, winding }
+import ../terms { crossing, dug, encloses, turn, winding }
 import ./lines { ranks_balance }
-import ./rings { dig_adds_a_corner, dig_changes_sum, fits }
+import ./rings { dig_changes_sum, fits }
 
 pub proof fn sound_dig_keeps_points(corners: [Point], notch: Notch, points: [Point]) {
   require encloses(corners, points),
@@ -12,7 +12,6 @@ pub proof fn sound_dig_keeps_points(corners: [Point], notch: Notch, points: [Poi
 
   claim encloses(dug(corners, notch), points)
 
-  dig_adds_a_corner(corners, notch)
   prove every point in points {
     if not dug(corners, notch).has(point) {
       winding(dug(corners, notch), point) == winding(corners, point)
