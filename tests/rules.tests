@@ -16,6 +16,7 @@ fn checked_outline(spots: [Spot], max_edge: Size) -> concave.Outline<Spot> {
   }
 
   expect found.shape == :polygon and model.is_simple(ring)
+  expect found.twice_area > 0
 
   var replayed = model.band(spots)
   for dig in found.digs {
