@@ -16,4 +16,5 @@
 ## Other rules
 - A point's distance from an edge is how far it is from the edge's line, plus how far it is past the nearer end, if it's past one.
 - Of two edges that are equally long, the one whose start has the lower x, and then the lower y, is dug first. A tie between two points is settled in the same way.
+- A dig is also rejected if another point would lie partway along one of its new edges. So every point that's on a polygon's outline is in `boundary`.
 - An edge is tried once. If it can't be dug then, it stays.

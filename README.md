@@ -45,17 +45,28 @@ Of several items at one position, the first stands for them all. A coordinate be
 The demo draws an island's outline at three settings. In the benchmark, 100,000 points took under half a second at a snug setting, and about a second at a setting of 0. A million took up to 6 and 25 seconds, in under 500 MB.
 
 ## What's proved and what's tested
-These are proved, for calls that return. The first two are stated for items that are `(x, y)` pairs.
-- A tighter setting never gives a larger `twice_area`. That this number is twice the boundary's area is only tested.
-- A call fails if a coordinate is beyond ±10^18, and never otherwise.
-- The triangle that's chosen for a dig has no inner point in it or on it, apart from the one that's dug to. The proof shares the code's test of whether a point is in a triangle, which is only tested.
-- Measuring an edge or a triangle never overflows. Adding up the area is checked at run time.
+These are proved of what `outline` returns:
+- **Every point is inside or on the outline.** It's a corner, or the polygon winds around it once.
+- **A polygon never crosses or touches itself.** No corner repeats, and two sides have no point in common but a corner of both.
+- **A tighter setting never gives a larger area,** and `twice_area` is twice the area of `boundary`, by the shoelace formula.
+- **Points in one line come back as a segment** between the two outermost. One position gives a point, none gives an empty outline, and anything else gives a polygon.
+- **`stuck` has each edge that's too long, once, and no other.** None could be dug into two shorter edges without its triangle holding another point, or a new edge touching the outline.
+- **Replaying the digs on the convex hull gives the boundary,** which starts at the lowest point. No dig's triangle has another point in it or on it.
+- Every item in the result is yours, and is the first at its position.
+- A call fails if a coordinate is beyond ±10^18, and never otherwise. It names the first such item.
+
+It's also proved that every call ends, if it has fewer than 2^32 items, and that it can't panic except in two ways:
+- Adding up the area is checked for overflow at run time. The largest square takes under a twentieth of the range, but it isn't proved that no outline is larger.
+- The tree of points is walked by recursion, so the stack could run out. The tree should be at most 122 levels deep, which isn't proved.
+
+The proofs suppose that memory doesn't run out, and that your `position` returns, has no effects and always gives an item the same position. The package only copies items, so they were made for items that are Ints with any such function, and for the demo's and the benchmark's own.
 
 These are only tested:
-- Every point is inside or on the final outline, which never crosses or touches itself.
-- Points in one line come back as a segment.
-- `stuck` lists exactly the edges that are too long, and none could be dug into two shorter ones.
-- Replaying the digs on the convex hull gives the boundary.
-- Every call ends, and none panics.
+- Which edge is dug next and to which point, how ties are settled, and the order of `stuck`.
+- That a polygon's area is positive, so that it runs counterclockwise.
+- That a tighter setting continues a looser one's digs, and that the order of the items has no effect on where the outline runs.
+- Speed. test/large.sh outlines a million points within a time limit.
 
 The tests compare the package with a slow model that shares none of its code, on every subset of a 4 by 3 grid and on many generated scatters.
+
+To review the claims, read those on `outline`, and then rules.stet, proved.stet and plane/terms.stet, which defines words such as "simple" and "touches" without calling the package's code. The lemmas are in proofs/ and plane/proofs/.
