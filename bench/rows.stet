@@ -5,6 +5,7 @@ import random
 type Spot = (Int, Int)
 
 const count = 40_000
+const drawn_cases = 30
 
 // Rows take about as long as a scatter. They'd take up to 100 times as long if each dig had to
 // look at every point that it runs beside.
@@ -23,10 +24,37 @@ fn road() -> List<Spot> {
   spots.map(((along, aside)) => (along - aside, along + aside))
 }
 
+// Some parallel rows, at any slope. The points are exactly in line, or rounded to whole numbers.
+fn draw_rows(edit rng: random.Rng) -> List<Spot> {
+  rows = 2 + rng.below(7)
+  var asides: List<Int> = [0]
+  for row in 1..rows { asides.push(asides[row - 1] + 100 * (1 + rng.below(6))) }
+
+  var spots = List.filled_by(count, i => (i / rows * 100, asides[i % rows]))
+  if rng.below(2) == 0 {
+    spots.extend([(-300, -1000), (-300, asides[rows - 1] + 1000)])
+  }
+
+  (run, rise) = (1 + rng.below(9), rng.below(10))
+  quarter_turns = rng.below(4)
+  divisor = if rng.below(3) == 0 { 7 } else { 1 }
+  spots.map(((along, aside)) => {
+    var x = (along * run - aside * rise) / divisor, y = (along * rise + aside * run) / divisor
+    for _ in 0..quarter_turns { (x, y) = (-y, x) }
+    (x, y)
+  })
+}
+
 fn main() -> u8 {
   var rng = random.new(1)
   usual = time(List.filled_by(count, _ => (rng.below(20_000), rng.below(20_000))), 0)
-  taken = time(road(), 400)
-  Console.print("a scatter: {usual.ms()} ms, a road: {taken.ms()} ms")
-  if taken > usual * allowed_ratio { 1 } else { 0 }
+  Console.print("a scatter: {usual.ms()} ms")
+
+  var times: List<Duration> = [time(road(), 400)]
+  for _ in 0..drawn_cases { times.push(time(draw_rows(edit rng), 0)) }
+  Console.print("the road, and then the drawn rows: {times.map(taken => taken.ms())} ms")
+
+  too_slow = times.count(taken => taken > usual * allowed_ratio)
+  Console.print("{too_slow} of {times.size} took over {allowed_ratio} times as long as the scatter")
+  if too_slow > 0 { 1 } else { 0 }
 }
