@@ -13,24 +13,38 @@ pub spec fn Bounds.holds(self, point: Point) -> Bool {
   @low.x <= point.x <= @high.x and @low.y <= point.y <= @high.y
 }
 
-pub spec fn surrounds(bounds: Bounds?, point: Point) -> Bool {
-  bounds is some(rectangle) and rectangle.holds(point)
-}
+// The smallest rectangle around the points, if there are any.
+pub fn Bounds.around(points: [Point]) -> Bounds? {
+  claim if result is some(bounds) { bounds.is_snug(points) } else { points.is_empty() }
+  claim every point in points { result is some(bounds) and bounds.holds(point) }
 
-pub fn Bounds.around(a: Point, b: Point) -> Bounds {
-  Bounds { low: lowest(a, b), high: highest(a, b) }
-}
+  first = try points.first()
+  var bounds = Bounds { low: first, high: first }
+  for at, point in points {
+    invariant bounds.is_snug(points) and every done in points[..at] { bounds.holds(done) }
 
-// The smallest rectangle around both, where none stands for a rectangle around nothing.
-pub fn union(a: Bounds?, b: Bounds?) -> Bounds? {
-  claim every point: Point {
-    if surrounds(a, point) or surrounds(b, point) { surrounds(result, point) }
+    bounds = bounds.union(Bounds { low: point, high: point })
   }
 
-  first = a else return b
-  second = b else return a
-  Bounds { low: lowest(first.low, second.low), high: highest(first.high, second.high) }
+  bounds
 }
+
+// Whether each side of the rectangle has one of the points on it.
+pub spec fn Bounds.is_snug(self, points: [Point]) -> Bool {
+  (any point in points { point.x == @low.x })
+    and (any point in points { point.x == @high.x })
+    and (any point in points { point.y == @low.y })
+    and any point in points { point.y == @high.y }
+}
+
+pub fn Bounds.union(self, other: Bounds) -> Bounds {
+  Bounds { low: lowest(@low, other.low), high: highest(@high, other.high) }
+}
+
+// Both of these have the rectangle on their left.
+pub fn Bounds.bottom(self) -> Edge { Edge { from: @low, to: @corner(true, false) } }
+
+pub fn Bounds.top(self) -> Edge { Edge { from: @high, to: @corner(false, true) } }
 
 fn lowest(a: Point, b: Point) -> Point { Point { x: min(a.x, b.x), y: min(a.y, b.y) } }
 
@@ -57,12 +71,15 @@ pub fn Bounds.may_shorten(self, base: Edge) -> Bool {
 // No notch with its tip in the rectangle is shallower than this. It's none if no tip is in reach.
 pub fn Bounds.least_depth(self, base: Edge) -> i128? {
   if @most_leftward(base) <= 0 { return none }
+  depth = max(0, @least_leftward(base)) + @overshoot(base)
+  if depth <= base.squared_length() { depth } else { none }
+}
+
+// The gap along the base's line between it and the rectangle, times the base's length.
+pub fn Bounds.overshoot(self, base: Edge) -> i128 {
   goes_east = base.to.x > base.from.x
   goes_north = base.to.y > base.from.y
-  rear = @corner(not goes_east, not goes_north)
-  front = @corner(goes_east, goes_north)
-  depth = max(0, @least_leftward(base)) + base.overshoot(rear, front)
-  if depth <= base.squared_length() { depth } else { none }
+  base.overshoot(@corner(not goes_east, not goes_north), @corner(goes_east, goes_north))
 }
 
 fn Bounds.most_leftward(self, edge: Edge) -> i128 {

@@ -1,5 +1,7 @@
 import ./samples { Cell, at, edge }
 
+fn around(a: Point, b: Point) -> Bounds { Bounds { low: lowest(a, b), high: highest(a, b) } }
+
 test "a rectangle isn't skipped if a notch meets something in it" (
   a: Cell,
   b: Cell,
@@ -11,14 +13,14 @@ test "a rectangle isn't skipped if a notch meets something in it" (
     notch = Notch { base: edge(a.point(), b.point()), tip: at(i / 11 - 5, i % 11 - 5) }
     if notch.base.leftward(notch.tip) > 0
         and (notch.covers(other.from) or notch.collides_with(other)) {
-      expect Bounds.around(other.from, other.to).may_meet(notch)
+      expect around(other.from, other.to).may_meet(notch)
     }
   }
 }
 
 test "a rectangle isn't skipped if it has a good tip" (a: Cell, b: Cell, c: Cell, d: Cell) {
   base = edge(a.point(), b.point())
-  bounds = Bounds.around(c.point(), d.point())
+  bounds = around(c.point(), d.point())
   for x in bounds.low.x..=bounds.high.x {
     for y in bounds.low.y..=bounds.high.y {
       notch = Notch { base, tip: at(x, y) }
@@ -32,8 +34,8 @@ test "a rectangle isn't skipped if it has a good tip" (a: Cell, b: Cell, c: Cell
 
 test "a rectangle that's far away, or behind the base, is skipped" {
   notch = Notch { base: edge(at(0, 0), at(10, 10)), tip: at(4, 6) }
-  behind = Bounds.around(at(11, -2), at(12, 0))
-  far = Bounds.around(at(-30, 30), at(-20, 40))
+  behind = around(at(11, -2), at(12, 0))
+  far = around(at(-30, 30), at(-20, 40))
   bounds = each(behind, far)
   expect not bounds.may_meet(notch) and bounds.least_depth(notch.base) is none
   expect not far.may_shorten(notch.base)

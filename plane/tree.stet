@@ -3,9 +3,9 @@
 
 part proofs/tree
 
-import ./bounds {
-  Bounds, colliding_edge_is_not_skipped, covered_point_is_not_skipped, surrounds,
-  tip_in_reach_is_not_skipped, union,
+import ./bounds { Bounds }
+import ./fence {
+  Fence, fence_may_hold_tip, fence_may_meet_edge, fence_may_meet_point, surrounds, union,
 }
 import ./geometry { Coordinate, Edge, Notch, Point }
 
@@ -20,7 +20,7 @@ type Cut = at_x(Coordinate) | at_y(Coordinate)
 type Content = leaf(List<Site>) | halves(Cut, Tree, Tree)
 
 // `inner` surrounds the inner points, and `edges` surrounds the edges that start in this tree.
-pub type Tree { content: Content, inner: Bounds?, edges: Bounds? }
+pub type Tree { content: Content, inner: Fence?, edges: Fence? }
   claim every point: Point {
     if @content.has_inner(point) { surrounds(@inner, point) }
   }
@@ -74,24 +74,19 @@ internal fn Tree.of(points: [Point]) -> Tree {
   claim every point: Point { result.has_point(point) == points.has(point) }
   claim every edge: Edge { not result.has_edge(edge) }
 
-  var inner: Bounds? = none
-  for at, point in points {
-    invariant every done in points[..at] { surrounds(inner, done) }
-    invariant if inner is some(bounds) { is_snug(bounds, points[..at]) }
-
-    inner = union(inner, Bounds.around(point, point))
-  }
-
-  if points.size > leaf_size and inner is some(bounds) {
+  content: Content = if points.size > leaf_size and Bounds.around(points) is some(bounds) {
     cut = Cut.halving(bounds)
     proof cut_leaves_neither_half_empty(points, bounds)
     proof halves_stay_distinct(points, cut)
     lower = Tree.of(points.filter(point => cut.is_lower(point)))
     upper = Tree.of(points.filter(point => not cut.is_lower(point)))
-    Tree { content: :halves(cut, lower, upper), inner, edges: none }
+    :halves(cut, lower, upper)
   } else {
-    Tree { content: :leaf(points.map(point => Site { point, next: none })), inner, edges: none }
+    :leaf(points.map(point => Site { point, next: none }))
   }
+
+  inner = content.around_inner()
+  Tree { content, inner, edges: none }
 }
 
 // Each cut halves a side of under 2^61, so a path down the tree has at most 122 of them.
@@ -142,39 +137,37 @@ pub fn Tree.link(edit self, edge: Edge) {
   @edges = @content.around_edges()
 }
 
-fn Content.around_inner(self) -> Bounds? {
+fn Content.around_inner(self) -> Fence? {
   claim every point: Point {
     if @has_inner(point) { surrounds(result, point) }
   }
 
   match self {
     :leaf(sites) => {
-      var bounds: Bounds? = none
+      var points = List<Point>()
       for site in sites {
-        if site.next is none {
-          bounds = union(bounds, Bounds.around(site.point, site.point))
-        }
+        if site.next is none { points.push(site.point) }
       }
 
-      bounds
+      Fence.around(points)
     }
     :halves(_, lower, upper) => union(lower.inner, upper.inner)
   }
 }
 
-fn Content.around_edges(self) -> Bounds? {
+fn Content.around_edges(self) -> Fence? {
   claim every edge: Edge {
     if @has_edge(edge) { surrounds(result, edge.from) and surrounds(result, edge.to) }
   }
 
   match self {
     :leaf(sites) => {
-      var bounds: Bounds? = none
+      var ends = List<Point>()
       for site in sites {
-        if site.next is some(next) { bounds = union(bounds, Bounds.around(site.point, next)) }
+        if site.next is some(next) { ends.extend([site.point, next]) }
       }
 
-      bounds
+      Fence.around(ends)
     }
     :halves(_, lower, upper) => union(lower.edges, upper.edges)
   }
@@ -212,13 +205,13 @@ pub fn Tree.has_point_in(self, notch: Notch) -> Bool {
 
   prove every point: Point {
     if @has_inner(point) and notch.strands(point) {
-      @inner is some(bounds) and bounds.may_meet(notch)
+      @inner is some(fence) and fence.may_meet(notch)
     }
   } by {
-    if @inner is some(bounds) { covered_point_is_not_skipped(bounds, notch, point) }
+    if @inner is some(fence) { fence_may_meet_point(fence, notch, point) }
   }
 
-  if not (@inner is some(bounds) and bounds.may_meet(notch)) { return false }
+  if not (@inner is some(fence) and fence.may_meet(notch)) { return false }
   match @content {
     :leaf(sites) =>
       sites.any(site => site.next is none and site.point != notch.tip and notch.covers(site.point))
@@ -240,13 +233,13 @@ pub fn Tree.has_edge_across(self, notch: Notch) -> Bool {
 
   prove every edge: Edge {
     if @has_edge(edge) and notch.base.leftward(notch.tip) > 0 and notch.collides_with(edge) {
-      @edges is some(bounds) and bounds.may_meet(notch)
+      @edges is some(fence) and fence.may_meet(notch)
     }
   } by {
-    if @edges is some(bounds) { colliding_edge_is_not_skipped(bounds, notch, edge) }
+    if @edges is some(fence) { fence_may_meet_edge(fence, notch, edge) }
   }
 
-  if not (@edges is some(bounds) and bounds.may_meet(notch)) { return false }
+  if not (@edges is some(fence) and fence.may_meet(notch)) { return false }
   match @content {
     :leaf(sites) => sites.any(
       site => site.next is some(to) and notch.collides_with(Edge { from: site.point, to })
@@ -264,7 +257,7 @@ pub fn Tree.shallowest(
   accepts: pure fn(Notch) -> Bool,
 ) -> Notch? {
   var best: Notch? = none
-  @improve(edit best, base, may_accept, accepts)
+  @improve(edit best, base, @least_depth(base), may_accept, accepts)
   best
 }
 
@@ -272,9 +265,11 @@ fn Tree.improve(
   self,
   edit best: Notch?,
   base: Edge,
+  least_depth: i128?,
   may_accept: fn(Bounds) -> Bool,
   accepts: pure fn(Notch) -> Bool,
 ) {
+  proved require least_depth == @least_depth(base)
   claim best == old best
     or (best is some(notch) and notch.base == base and @has_inner(notch.tip) and accepts(notch))
   claim every tip: Point {
@@ -285,14 +280,14 @@ fn Tree.improve(
 
   prove every tip: Point {
     if @has_inner(tip) and Notch { base, tip }.is_within_reach() {
-      @inner is some(bounds) and bounds.least_depth(base) is not none
+      least_depth is not none and @inner is some(fence) and fence.bounds.holds(tip)
     }
   } by {
-    if @inner is some(bounds) { tip_in_reach_is_not_skipped(bounds, Notch { base, tip }) }
+    if @inner is some(fence) { fence_may_hold_tip(fence, Notch { base, tip }) }
   }
 
-  bounds = @inner else return
-  depth = bounds.least_depth(base) else return
+  depth = least_depth else return
+  bounds = @inner?.bounds else return
   if not (beats(depth, bounds.low, best) and may_accept(bounds)) { return }
 
   match @content {
@@ -309,11 +304,14 @@ fn Tree.improve(
     }
     :halves(_, lower, upper) => {
       // What's found in the nearer half often rules out the other.
-      is_lower_nearer = lower.is_nearer_than(upper, base)
-      near = if is_lower_nearer { lower } else { upper }
-      far = if is_lower_nearer { upper } else { lower }
-      near.improve(edit best, base, may_accept, accepts)
-      far.improve(edit best, base, may_accept, accepts)
+      (lower_depth, upper_depth) = (lower.least_depth(base), upper.least_depth(base))
+      if lower_depth is some(below) and upper_depth is some(above) and above < below {
+        upper.improve(edit best, base, upper_depth, may_accept, accepts)
+        lower.improve(edit best, base, lower_depth, may_accept, accepts)
+      } else {
+        lower.improve(edit best, base, lower_depth, may_accept, accepts)
+        upper.improve(edit best, base, upper_depth, may_accept, accepts)
+      }
     }
   }
 }
@@ -323,11 +321,7 @@ spec fn is_ruled_out(point: Point, may_accept: fn(Bounds) -> Bool) -> Bool {
   any bounds: Bounds { bounds.holds(point) and not may_accept(bounds) }
 }
 
-fn Tree.is_nearer_than(self, other: Tree, base: Edge) -> Bool {
-  depth = @inner?.least_depth(base) else return false
-  other_depth = other.inner?.least_depth(base) else return true
-  depth <= other_depth
-}
+fn Tree.least_depth(self, base: Edge) -> i128? { @inner?.least_depth(base) }
 
 // A tie goes to the lower tip, so that the answer doesn't depend on the shape of the tree.
 fn beats(depth: i128, tip: Point, best: Notch?) -> Bool {

@@ -25,7 +25,7 @@ proof fn corners_are_extreme(bounds: Bounds, edge: Edge, point: Point) {
   claim bounds.least_leftward(edge) <= edge.leftward(point) <= bounds.most_leftward(edge)
 }
 
-proof fn mean_is_between(mean: Int, a: Int, b: Int, c: Int, of_a: Int, of_b: Int, of_c: Int) {
+pub proof fn mean_is_between(mean: Int, a: Int, b: Int, c: Int, of_a: Int, of_b: Int, of_c: Int) {
   require of_a >= 0, of_b >= 0, of_c >= 0, of_a + of_b + of_c > 0
   require of_a * (a - mean) + of_b * (b - mean) + of_c * (c - mean) == 0
 
@@ -84,6 +84,7 @@ pub proof fn tip_in_reach_is_not_skipped(bounds: Bounds, notch: Notch) {
   require bounds.holds(notch.tip), notch.is_within_reach()
 
   claim bounds.least_depth(notch.base) is some(depth) and depth <= notch.depth()
+  claim bounds.overshoot(notch.base) <= notch.base.overshoot(notch.tip, notch.tip)
 
   spec base = notch.base
   spec goes_east = base.to.x > base.from.x

@@ -1,0 +1,50 @@
+import ./geometry { max_coordinate }
+import ./samples { Cell, at, edge }
+
+// Made in two parts, as a tree's are.
+fn fence_of(points: [Point]) -> Fence? {
+  union(Fence.around(points[..points.size / 2]), Fence.around(points[points.size / 2..]))
+}
+
+test "a fence isn't skipped if a notch could use or meet something in it" (
+  a: Cell,
+  b: Cell,
+  c: Cell,
+  d: Cell,
+  e: Cell,
+) {
+  points = [c.point(), d.point(), e.point()]
+  fence = fence_of(points) else panic("there are points")
+  base = edge(a.point(), b.point())
+  for tip in points {
+    notch = Notch { base, tip }
+    if notch.is_within_reach() {
+      expect fence.least_depth(base) is some(least) and least <= notch.depth()
+    }
+  }
+
+  for i in 0..121 {
+    notch = Notch { base, tip: at(i / 11 - 5, i % 11 - 5) }
+    is_met = points.any(from => notch.covers(from) or notch.collides_with(edge(from, points[0])))
+    if base.leftward(notch.tip) > 0 and is_met { expect fence.may_meet(notch) }
+  }
+}
+
+test "a slanted row is skipped by a notch that's beside it, though its rectangle isn't" {
+  row = fence_of([at(0, 0), at(30, 20), at(60, 40), at(90, 60)]) else panic("there are points")
+  notch = each(
+    Notch { base: edge(at(0, 1), at(90, 61)), tip: at(45, 32) },
+    Notch { base: edge(at(90, 59), at(0, -1)), tip: at(45, 28) },
+    Notch { base: edge(at(20, 40), at(20, 38)), tip: at(21, 39) },
+  )
+
+  expect row.bounds.may_meet(notch) and row.bounds.least_depth(notch.base) is not none
+  expect not row.may_meet(notch) and row.least_depth(notch.base) is none
+}
+
+test "a rail that would go out of range stays level" {
+  far = max_coordinate
+  fence = Fence.around([at(-far, -far), at(0, -far), at(far, far)]) else panic("there are points")
+  expect fence.floor == edge(at(-far, -far), at(far, -far))
+  expect fence.ceiling == edge(at(far, far), at(-far, -far))
+}
