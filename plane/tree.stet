@@ -1,21 +1,21 @@
 // A k-d tree that holds all the points, and the outline as a link from each of its points to the
 // next. It finds what's near an edge without looking at the rest.
 
-part proofs/tree
-
 import ./bounds { Bounds }
+import ./cut { Cut, halves_are_smaller_and_distinct, halving_divides }
 import ./fence {
   Fence, fence_may_hold_tip, fence_may_meet_edge, fence_may_meet_point, surrounds, union,
 }
-import ./geometry { Coordinate, Edge, Notch, Point }
+import ./geometry { Edge, Notch, Point }
 
 const leaf_size = 8
 
+// A path down the tree has at most this many cuts between rows. Each of its other cuts halves a
+// side of under 2^61, so there are at most 122 of those.
+const max_row_cuts = 32
+
 // A point on the outline has a next one, and an inner point doesn't.
 data Site { point: Point, next: Point? }
-
-// A line across one axis. The points that are on it belong to the lower half.
-type Cut = at_x(Coordinate) | at_y(Coordinate)
 
 type Content = leaf(List<Site>) | halves(Cut, Tree, Tree)
 
@@ -65,8 +65,8 @@ spec fn Content.has_inner(self, point: Point) -> Bool {
 }
 
 // Makes a tree in which every point is an inner one.
-// allow(deep-input): each call halves a side of the rectangle around its points.
-internal fn Tree.of(points: [Point]) -> Tree {
+// allow(deep-input): see `max_row_cuts`.
+internal fn Tree.of(points: [Point], row_cuts: Size = max_row_cuts) -> Tree {
   proved require points.all_distinct(point => point)
   decreases points.size
   claim terminates
@@ -75,11 +75,13 @@ internal fn Tree.of(points: [Point]) -> Tree {
   claim every edge: Edge { not result.has_edge(edge) }
 
   content: Content = if points.size > leaf_size and Bounds.around(points) is some(bounds) {
-    cut = Cut.halving(bounds)
-    proof cut_leaves_neither_half_empty(points, bounds)
-    proof halves_stay_distinct(points, cut)
-    lower = Tree.of(points.filter(point => cut.is_lower(point)))
-    upper = Tree.of(points.filter(point => not cut.is_lower(point)))
+    lane = if row_cuts > 0 { Cut.between_rows(points, bounds) } else { none }
+    row_cuts_left = row_cuts - Int(lane is not none)
+    cut = lane else Cut.halving(bounds)
+    proof halving_divides(points, bounds)
+    proof halves_are_smaller_and_distinct(points, cut)
+    lower = Tree.of(points.filter(point => cut.is_lower(point)), row_cuts_left)
+    upper = Tree.of(points.filter(point => not cut.is_lower(point)), row_cuts_left)
     :halves(cut, lower, upper)
   } else {
     :leaf(points.map(point => Site { point, next: none }))
@@ -87,23 +89,6 @@ internal fn Tree.of(points: [Point]) -> Tree {
 
   inner = content.around_inner()
   Tree { content, inner, edges: none }
-}
-
-// Each cut halves a side of under 2^61, so a path down the tree has at most 122 of them.
-fn Cut.halving(bounds: Bounds) -> Cut {
-  Bounds { low, high } = bounds
-  if high.x - low.x >= high.y - low.y {
-    :at_x((low.x + high.x).floor_div(2))
-  } else {
-    :at_y((low.y + high.y).floor_div(2))
-  }
-}
-
-fn Cut.is_lower(self, point: Point) -> Bool {
-  match self {
-    :at_x(x) => point.x <= x
-    :at_y(y) => point.y <= y
-  }
 }
 
 // Adds an edge from one of the tree's points, in place of any that already starts there.

@@ -87,6 +87,17 @@ test "the rules hold for clusters that are far apart" (seed: u64) {
   check_settings(spots, [100, 20, 0])
 }
 
+// These are long and narrow enough for the tree to cut between the rows.
+test "the rules hold for slanted rows with some points missing" (seed: u64) {
+  set_time_limit(120s)
+  var rng = random.new(seed)
+  (run, rise) = (rng.below(11) - 5, 1 + rng.below(5))
+  spots = scatter(seed, 70, 40, 3)
+    .map(((along, aside)) => { (along * run - aside * rise, along * rise + aside * run) })
+
+  check_settings(spots, [3 * rise, 0])
+}
+
 // The model is too slow to dig this many, but it can still judge the outline.
 test "a large scatter with a bay keeps every spot in a simple outline" {
   set_time_limit(120s)
