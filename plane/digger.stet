@@ -2,7 +2,8 @@
 
 part proofs/digger
 
-import ./bounds { Bounds, shortening_tip_is_in_reach, shortening_tip_is_not_skipped }
+import ./bounds { shortening_tip_is_in_reach, shortening_tip_is_not_skipped }
+import ./fence { Fence, hidden_tip_strands }
 import ./geometry { Edge, Notch, Point }
 import ./hull
 import ./terms {
@@ -204,11 +205,13 @@ fn choose_notch(tree: Tree, edge: Edge) -> Notch? {
   }
 
   prove every tip: Point {
-    every bounds: Bounds {
-      if bounds.holds(tip) and Notch { base: edge, tip }.shortens() { bounds.may_shorten(edge) }
+    every fence: Fence {
+      if fence.holds(tip) and Notch { base: edge, tip }.shortens() {
+        fence.bounds.may_shorten(edge)
+      }
     }
   } by {
-    shortening_tip_is_not_skipped(bounds, Notch { base: edge, tip })
+    shortening_tip_is_not_skipped(fence.bounds, Notch { base: edge, tip })
   }
 
   // The nearest point may make an edge longer, or no dig could enter a bay with straight walls.
@@ -216,9 +219,24 @@ fn choose_notch(tree: Tree, edge: Edge) -> Notch? {
   if is_sound(tree, nearest) { return nearest }
 
   // The others may not, or a long edge would drive a thin crack into a cluster.
+  first =
+    try tree.shallowest(edge, fence => fence.bounds.may_shorten(edge), notch => notch.shortens())
+
+  // A dig to a point behind the first of them would strand it, so those needn't be tried one by
+  // one.
+  prove every tip: Point {
+    every fence: Fence {
+      if fence.holds(tip) and fence.is_behind(first) {
+        not is_allowed(tree, Notch { base: edge, tip })
+      }
+    }
+  } by {
+    hidden_tip_strands(fence, first, tip)
+  }
+
   tree.shallowest(
     edge,
-    bounds => bounds.may_shorten(edge),
+    fence => fence.bounds.may_shorten(edge) and not fence.is_behind(first),
     notch => notch.shortens() and is_sound(tree, notch),
   )
 }

@@ -125,6 +125,11 @@ pub fn Fence.least_depth(self, base: Edge) -> i128? {
   if depth <= base.squared_length() { depth } else { none }
 }
 
+// If this is true, a dig from the notch's base to any point in the fence would cover its tip.
+pub fn Fence.is_behind(self, notch: Notch) -> Bool {
+  @least_leftward(notch.way_in()) > 0 and @least_leftward(notch.way_out()) > 0
+}
+
 // Whether the rails cut off most of the rectangle. If not, they aren't worth the time to test.
 fn Fence.is_thin(self) -> Bool {
   @ceiling.from.y - @floor.to.y + @ceiling.to.y - @floor.from.y < @bounds.high.y - @bounds.low.y

@@ -48,3 +48,11 @@ test "a rail that would go out of range stays level" {
   expect fence.floor == edge(at(-far, -far), at(far, -far))
   expect fence.ceiling == edge(at(far, far), at(-far, -far))
 }
+
+test "a fence is behind a tip only if all of it is" {
+  notch = Notch { base: edge(at(0, 0), at(10, 0)), tip: at(5, 2) }
+  (point, is_behind) =
+    each((at(9, 5), true), (at(5, 2), false), (at(9, 3), false), (at(1, 3), false))
+  fence = Fence.around([at(4, 6), point]) else panic("there are points")
+  expect fence.is_behind(notch) == is_behind
+}

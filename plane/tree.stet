@@ -234,11 +234,11 @@ pub fn Tree.has_edge_across(self, notch: Notch) -> Bool {
 }
 
 // Of the notches from an edge to the inner points in its reach, returns the shallowest that
-// `accepts` allows. The search skips any rectangle for which `may_accept` is false.
+// `accepts` allows. The search skips any fence for which `may_accept` is false.
 pub fn Tree.shallowest(
   self,
   base: Edge,
-  may_accept: fn(Bounds) -> Bool,
+  may_accept: fn(Fence) -> Bool,
   accepts: pure fn(Notch) -> Bool,
 ) -> Notch? {
   var best: Notch? = none
@@ -251,12 +251,16 @@ fn Tree.improve(
   edit best: Notch?,
   base: Edge,
   least_depth: i128?,
-  may_accept: fn(Bounds) -> Bool,
+  may_accept: fn(Fence) -> Bool,
   accepts: pure fn(Notch) -> Bool,
 ) {
   proved require least_depth == @least_depth(base)
   claim best == old best
-    or (best is some(notch) and notch.base == base and @has_inner(notch.tip) and accepts(notch))
+    or (best is some(notch)
+      and notch.base == base
+      and notch.is_within_reach()
+      and @has_inner(notch.tip)
+      and accepts(notch))
   claim every tip: Point {
     if best is none and @has_inner(tip) and Notch { base, tip }.is_within_reach() {
       is_ruled_out(tip, may_accept) or not accepts(Notch { base, tip })
@@ -265,15 +269,15 @@ fn Tree.improve(
 
   prove every tip: Point {
     if @has_inner(tip) and Notch { base, tip }.is_within_reach() {
-      least_depth is not none and @inner is some(fence) and fence.bounds.holds(tip)
+      least_depth is not none and surrounds(@inner, tip)
     }
   } by {
     if @inner is some(fence) { fence_may_hold_tip(fence, Notch { base, tip }) }
   }
 
   depth = least_depth else return
-  bounds = @inner?.bounds else return
-  if not (beats(depth, bounds.low, best) and may_accept(bounds)) { return }
+  fence = @inner else return
+  if not (beats(depth, fence.bounds.low, best) and may_accept(fence)) { return }
 
   match @content {
     :leaf(sites) => for at, site in sites {
@@ -301,9 +305,9 @@ fn Tree.improve(
   }
 }
 
-// Whether the point is in some rectangle that a search may skip.
-spec fn is_ruled_out(point: Point, may_accept: fn(Bounds) -> Bool) -> Bool {
-  any bounds: Bounds { bounds.holds(point) and not may_accept(bounds) }
+// Whether the point is in some fence that a search may skip.
+spec fn is_ruled_out(point: Point, may_accept: fn(Fence) -> Bool) -> Bool {
+  any fence: Fence { fence.holds(point) and not may_accept(fence) }
 }
 
 fn Tree.least_depth(self, base: Edge) -> i128? { @inner?.least_depth(base) }

@@ -172,3 +172,12 @@ proof fn gain_is_limited(whole: Int, gain: Int, ahead: Int, along: Int, aside: I
 
   claim gain <= max(0, along) + max(max(along, -along), inward)
 }
+
+pub proof fn hidden_tip_strands(fence: Fence, notch: Notch, tip: Point) {
+  require fence.holds(tip), fence.is_behind(notch), notch.base.leftward(notch.tip) > 0
+
+  claim Notch { base: notch.base, tip }.strands(notch.tip)
+
+  rails_are_extreme(fence, notch.way_in(), tip)
+  rails_are_extreme(fence, notch.way_out(), tip)
+}
