@@ -108,9 +108,7 @@ pub fn Tree.link(edit self, edge: Edge) {
   }
 
   match edit @content {
-    :leaf(sites) => for edit site in sites {
-      if site.point == edge.from { site.next = edge.to }
-    }
+    :leaf(sites) => link_site(edit sites, edge)
     :halves(cut, lower, upper) => if cut.is_lower(edge.from) {
       lower.link(edge)
     } else {
@@ -122,6 +120,18 @@ pub fn Tree.link(edit self, edge: Edge) {
   @edges = @content.around_edges()
 }
 
+fn link_site(edit sites: List<Site>, edge: Edge) {
+  claim sites.size == old sites.size and every at in 0..sites.size {
+    sites[at].point == (old sites)[at].point
+      and sites[at].next
+        == if sites[at].point == edge.from { some(edge.to) } else { (old sites)[at].next }
+  }
+
+  for edit site in sites {
+    if site.point == edge.from { site.next = edge.to }
+  }
+}
+
 fn Content.around_inner(self) -> Fence? {
   claim every point: Point {
     if @has_inner(point) { surrounds(result, point) }
@@ -130,7 +140,11 @@ fn Content.around_inner(self) -> Fence? {
   match self {
     :leaf(sites) => {
       var points = List<Point>()
-      for site in sites {
+      for at, site in sites {
+        invariant every done in sites[..at] {
+          if done.next is none { points.has(done.point) }
+        }
+
         if site.next is none { points.push(site.point) }
       }
 
@@ -148,7 +162,11 @@ fn Content.around_edges(self) -> Fence? {
   match self {
     :leaf(sites) => {
       var ends = List<Point>()
-      for site in sites {
+      for at, site in sites {
+        invariant every done in sites[..at] {
+          if done.next is some(next) { ends.has(done.point) and ends.has(next) }
+        }
+
         if site.next is some(next) { ends.extend([site.point, next]) }
       }
 
