@@ -20,11 +20,7 @@ pub fn Bounds.around(points: [Point]) -> Bounds? {
 
   first = try points.first()
   var bounds = Bounds { low: first, high: first }
-  for at, point in points {
-    invariant bounds.is_snug(points) and every done in points[..at] { bounds.holds(done) }
-
-    bounds = bounds.union(Bounds { low: point, high: point })
-  }
+  for point in points { bounds = bounds.union(Bounds { low: point, high: point }) }
 
   bounds
 }

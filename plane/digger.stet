@@ -57,7 +57,6 @@ pub fn Digger.new(points: [Point]) -> Digger {
 
   band = hull.convex_hull(points)
   proof hull_is_simple(band, points)
-  prove band.all_distinct(corner => corner) and every corner in band { points.has(corner) }
   proof pigeonhole(band, corner => corner, points)
   var tree = Tree.of(points), waiting = Heap<Edge>()
   for i, from in band {

@@ -78,6 +78,8 @@ internal fn Tree.of(points: [Point], row_cuts: Size = max_row_cuts) -> Tree {
     lane = if row_cuts > 0 { Cut.between_rows(points, bounds) } else { none }
     row_cuts_left = row_cuts - Int(lane is not none)
     cut = lane else Cut.halving(bounds)
+
+    // Either kind of cut has points on both sides, so the recursion ends.
     proof halving_divides(points, bounds)
     proof halves_are_smaller_and_distinct(points, cut)
     lower = Tree.of(points.filter(point => cut.is_lower(point)), row_cuts_left)

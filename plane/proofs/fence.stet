@@ -1,4 +1,5 @@
-// Why a search may skip the fences that it does.
+// Why a search may skip the fences that it does. A lemma has a step for each test that it covers,
+// even where the prover could find one from its mirror image.
 part of fence
 
 import ../bounds {
@@ -42,14 +43,6 @@ proof fn an_end_is_extreme(rail: Edge, edge: Edge, point: Point) {
   spec end = edge.leftward(rail.to) - edge.leftward(point)
   prove (rail.to.x - point.x) * start + (point.x - rail.from.x) * end + run * rail.leftward(point)
     == 0
-  terms_balance(rail.to.x - point.x, start, point.x - rail.from.x, end, run, rail.leftward(point))
-}
-
-proof fn terms_balance(of_a: Int, a: Int, of_b: Int, b: Int, of_c: Int, c: Int) {
-  require min(min(of_a, of_b), of_c) >= 0 or max(max(of_a, of_b), of_c) <= 0
-  require of_a + of_b != 0, c >= 0, of_a * a + of_b * b + of_c * c == 0
-
-  claim min(a, b) <= 0
 }
 
 proof fn wider_fence_holds(fence: Fence, wider: Fence, point: Point) {

@@ -308,6 +308,8 @@ proof fn halves_go_around(
   claim winding(joined(lower, upper), point) == 1
 
   prove point != last by { prove joined(lower, upper)[lower.size - 1] == last }
+
+  // A step of the lower chain crosses the ray just when it passes the point.
   prove every i in 0..lower.size - 1 {
     crossing(steps(lower)[i], point)
       == Int(precedes(lower[i], point)) - Int(precedes(lower[i + 1], point))
