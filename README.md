@@ -51,7 +51,7 @@ These are proved of what `outline` returns:
 - **A tighter setting never gives a larger area,** and `twice_area` is twice the area of `boundary`, by the shoelace formula.
 - **Points in one line come back as a segment** between the two outermost. One position gives a point, none gives an empty outline, and anything else gives a polygon.
 - **`stuck` has each edge that's too long, once, and no other.** None could be dug into two shorter edges without its triangle holding another point, or a new edge touching the outline.
-- **Replaying the digs on the convex hull gives the boundary,** which starts at the lowest point. No dig's triangle has another point in it or on it.
+- **Replaying the digs on the convex hull gives the boundary,** which starts at the lowest point. Only an edge that's too long is dug, and no dig's triangle has another point in it or on it.
 - Every item in the result is yours, and is the first at its position.
 - A call fails if a coordinate is beyond ±10^18, and never otherwise. It names the first such item.
 

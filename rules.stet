@@ -3,7 +3,7 @@ import ./concave { Outline, Shape }
 import ./plane/geometry { Edge, Notch, Point }
 import ./plane/terms {
   digs_lead, encloses, has_same_points, is_hull, is_in_line, is_on_segment, is_simple, is_stuck,
-  is_vacant, lists_long_edges, precedes, shoelace, sides,
+  is_too_long, is_vacant, lists_long_edges, precedes, shoelace, sides,
 }
 
 // An outline in which each item has been replaced with its position.
@@ -47,6 +47,7 @@ pub spec fn Figure.keeps_rules(self, points: [Point], max_edge: Int) -> Bool {
     :polygon => not is_in_line(points)
       and @is_polygon_of(points)
       and @is_dug_from_hull(points)
+      and (every dig in @digs { is_too_long(dig.base, max_edge) })
       and lists_long_edges(@stuck, sides(@corners), max_edge)
       and every edge in @stuck { is_stuck(edge, @corners, points) }
   }

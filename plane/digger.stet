@@ -53,7 +53,7 @@ pub fn Digger.new(points: [Point]) -> Digger {
     Edge { from: points[0], to: points[points.size - 1] }.leftward(point) != 0
   }
 
-  claim result.points == points and result.stuck.is_empty()
+  claim result.points == points and result.stuck.is_empty() and result.digs.is_empty()
 
   band = hull.convex_hull(points)
   proof hull_is_simple(band, points)
@@ -86,6 +86,7 @@ pub fn Digger.new(points: [Point]) -> Digger {
 pub fn Digger.dig_down_to(edit self, max_edge: Int) {
   claim (old self).leads_to(self, max_edge) and not @has_edge_over(max_edge)
   claim @points == old @points
+  claim every dig in @digs { (old @digs).has(dig) or is_too_long(dig.base, max_edge) }
   claim if every edge in old @stuck { is_too_long(edge, max_edge) } {
     lists_long_edges(@stuck, sides(@corners), max_edge)
   }
@@ -97,6 +98,7 @@ pub fn Digger.dig_down_to(edit self, max_edge: Int) {
     // The state is what some number of turns make of the first one, whatever the setting is.
     invariant (old self).leads_to(self, max_edge) and @points == old @points
     invariant every edge in @stuck { (old @stuck).has(edge) or is_too_long(edge, max_edge) }
+    invariant every dig in @digs { (old @digs).has(dig) or is_too_long(dig.base, max_edge) }
     decreases turns_left
 
     @dig_longest()
@@ -136,6 +138,7 @@ fn Digger.dig_longest(edit self) {
   claim @twice_area <= old @twice_area and @points == old @points
   claim @turns_taken() == (old self).turns_taken() + Int(old @waiting.size > 0)
   claim every edge in @stuck { (old @stuck).has(edge) or (old @waiting).peek() == edge }
+  claim every dig in @digs { (old @digs).has(dig) or (old @waiting).peek() == dig.base }
 
   spec was_waiting = @waiting.items()
   edge = @waiting.pop(goes_before) else return
