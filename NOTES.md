@@ -2,6 +2,9 @@
 
 ## Open questions about the spec
 - **What is "a nearby inner point"?** We take it to be one that's no farther from the edge than the edge is long. The nearest is tried first, even if a new edge would be longer than the old one, since no dig could otherwise enter a bay with straight walls. If that dig is rejected, the others are tried, nearest first, but only those that give two shorter edges. Trying them all would cut thin cracks deep into a cluster.
+- **Should a dig be allowed to make an edge much longer?** Today there's no limit, since each dig to the nearest point may lengthen it again. Take three rows of 100 points, 100 apart along a row and 500 between rows. A setting of 500 gives their rectangle, but 499 gives an edge that's 9,813 long. Allowing only shorter edges would stop that, but would leave a bay with straight walls undug.
+- **Does "couldn't be dug" have to mean that no dig was possible?** Today it means that the nearest point was rejected, and that no other gives two shorter edges. In random scatters, about 1 stuck edge in 40 still had a sound dig to a nearby point, which wouldn't have given two shorter edges.
+- **May a dig go to a point that's already on the outline?** We say no, since the spec has "inner point". So points along the two arms of an exact L come back as a triangle, with its long side stuck.
 - **How large may a position be?** The spec gives no limit. Coordinates from -10^18 to 10^18 are accepted, which lets all the geometry be exact in 128 bits. Others are refused.
 - **Is a long segment an edge that couldn't be dug?** We say yes, and report it once.
 

@@ -26,7 +26,7 @@ fn main() {
 }
 ```
 
-The 10 is the longest edge that you'd like to keep, so a smaller number gives a tighter fit. A few times the usual gap between neighbors is a good start. The result holds your own items:
+The 10 is the longest edge that you'd like to keep, so a smaller number gives a tighter fit. A few times the usual gap between neighbors is a good start. If your points are in rows, keep it above the gap between the rows, or the outline will run in between them and leave long edges in `stuck`. The result holds your own items:
 
 | Field | What it is |
 |-|-|
@@ -42,7 +42,9 @@ Of several items at one position, the first stands for them all. A coordinate be
     stet build demo/main.stet -o tmp/demo && tmp/demo > tmp/island.svg
     stet build bench/main.stet -o tmp/bench && tmp/bench 100000
 
-The demo draws an island's outline at three settings. In the benchmark, 100,000 points took under half a second at a snug setting, and about a second at a setting of 0. A million took up to 6 and 25 seconds, in under 500 MB.
+The demo draws an island's outline at three settings. In the benchmark, 100,000 points took up to 0.7 seconds at a snug setting, and 1.5 at a setting of 0. A million took up to 11 and 36 seconds, in about 500 MB.
+
+Some shapes are slower, and their time grows faster than their size. At a setting of 0, a slanted grid of a million points took nearly two minutes, and the worst that we found for 44,000, in two uneven bundles of rows, took 9 seconds.
 
 ## What's proved and what's tested
 These are proved of what `outline` returns:
@@ -57,7 +59,7 @@ These are proved of what `outline` returns:
 
 It's also proved that every call ends, if it has fewer than 2^32 items, and that it can't panic except in two ways:
 - Adding up the area is checked for overflow at run time. The largest square takes under a twentieth of the range, but it isn't proved that no outline is larger.
-- The tree of points is walked by recursion, so the stack could run out. The tree should be at most 122 levels deep, which isn't proved.
+- The tree of points is walked by recursion, so the stack could run out. The tree should be at most 154 levels deep, which isn't proved.
 
 The proofs suppose that memory doesn't run out, and that your `position` returns, has no effects and always gives an item the same position. The package only copies items, so they were made for items that are Ints with any such function, and for the demo's and the benchmark's own.
 
@@ -65,7 +67,7 @@ These are only tested:
 - Which edge is dug next and to which point, how ties are settled, and the order of `stuck`.
 - That a polygon's area is positive, so that it runs counterclockwise.
 - That a tighter setting continues a looser one's digs, and that the order of the items has no effect on where the outline runs.
-- Speed. test/large.sh outlines a million points within a time limit.
+- Speed. test/large.sh outlines a million points within a time limit, and test/rows.sh checks that long rows of points aren't far slower than a scatter.
 
 The tests compare the package with a slow model that shares none of its code, on every subset of a 4 by 3 grid and on many generated scatters.
 

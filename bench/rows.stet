@@ -7,8 +7,8 @@ type Spot = (Int, Int)
 const count = 40_000
 const drawn_cases = 30
 
-// Rows take about as long as a scatter. They'd take up to 100 times as long if each dig had to
-// look at every point that it runs beside.
+// Rows take up to three times as long as a scatter. They'd take up to 100 times as long if each dig
+// had to look at every point that it runs beside.
 const allowed_ratio = 8
 
 fn time(spots: [Spot], max_edge: Int) -> Duration {

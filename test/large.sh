@@ -2,7 +2,7 @@
 # Outlines a million points with an optimized build.
 #
 # No claim is about speed, and a search that stopped skipping the far parts of the tree would still
-# be right. But it would run far past this limit, where a good run takes about ten seconds.
+# be right. But it would run far past this limit, where a good run takes about half a minute.
 set -e
 folder=$(mktemp -d)
 trap 'rm -rf "$folder"' EXIT
