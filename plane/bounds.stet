@@ -37,6 +37,19 @@ pub fn Bounds.union(self, other: Bounds) -> Bounds {
   Bounds { low: lowest(@low, other.low), high: highest(@high, other.high) }
 }
 
+pub fn Bounds.at(point: Point) -> Bounds { Bounds { low: point, high: point } }
+
+pub fn Bounds.width(self) -> Int { @high.x - @low.x }
+
+pub fn Bounds.height(self) -> Int { @high.y - @low.y }
+
+// Whether a straight step that's no longer than `reach` leads from one rectangle to the other.
+pub fn Bounds.is_within(self, reach: Int, other: Bounds) -> Bool {
+  run = max(0, max(other.low.x - @high.x, @low.x - other.high.x))
+  rise = max(0, max(other.low.y - @high.y, @low.y - other.high.y))
+  reach >= 0 and i128(run) * run + i128(rise) * rise <= i128(reach) * reach
+}
+
 // Both of these have the rectangle on their left.
 pub fn Bounds.bottom(self) -> Edge { Edge { from: @low, to: @corner(true, false) } }
 
