@@ -2,7 +2,7 @@
 
 must not panic
 
-import ./terms { is_too_long, squared, turn }
+import ./terms { crossing, is_too_long, squared, turn }
 
 // Within this limit, a few products of differences of coordinates add up to less than 2^127.
 pub const max_coordinate = 1_000_000_000_000_000_000
@@ -57,6 +57,16 @@ pub fn Edge.collides_with(self, other: Edge) -> Bool {
     or @passes_through(other.to)
     or other.passes_through(@from)
     or other.passes_through(@to)
+}
+
+// How the edge crosses the ray that runs down from a point: 1 if it goes from left to right, -1 if
+// it goes from right to left, and 0 if it misses.
+pub fn Edge.crossing(self, point: Point) -> Int {
+  claim result == crossing(self, point)
+
+  if @from < point < @to and @leftward(point) > 0 { return 1 }
+  if @to < point < @from and @leftward(point) < 0 { return -1 }
+  0
 }
 
 fn Edge.separates_ends_of(self, other: Edge) -> Bool {

@@ -43,6 +43,15 @@ fn crosses_ray(a: Spot, b: Spot, spot: Spot) -> Bool {
   (a.1 <= spot.1 < b.1 and turn(a, b, spot) > 0) or (b.1 <= spot.1 < a.1 and turn(a, b, spot) < 0)
 }
 
+// Whether two outlines have a point in common. Either may be a segment or a single spot.
+pub fn meet(ring: [Spot], other: [Spot]) -> Bool {
+  ring.any(corner => holds_all(other, [corner]))
+    or other.any(corner => holds_all(ring, [corner]))
+    or sides(ring).any(
+      ((a, b)) => sides(other).any(((c, d)) => straddles(a, b, c, d) and straddles(c, d, a, b))
+    )
+}
+
 pub fn is_in_line(spots: [Spot]) -> Bool {
   spots.all(a => spots.all(b => turn(spots[0], a, b) == 0))
 }
