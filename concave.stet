@@ -138,7 +138,7 @@ internal spec fn placed(position: (Int, Int)) -> Point {
   if is_in_range(position) { Point { x: position.0, y: position.1 } } else { Point { x: 0, y: 0 } }
 }
 
-fn outline_of_points(points: [Point], max_edge: Int) -> Outline<Point> {
+internal fn outline_of_points(points: [Point], max_edge: Int) -> Outline<Point> {
   proved require is_ascending(points)
   claim figure(result, point => point).keeps_rules(points, max_edge)
   claim all_items(result, point => points.has(point))

@@ -1,0 +1,40 @@
+// Decides which positions go together. Only the gap has a say in that.
+
+import ./concave { outline_of_points }
+import ./plane/bounds { Bounds }
+import ./plane/clusters { clusters }
+import ./plane/geometry { Point }
+import ./plane/region { Region }
+
+// A group is fresh until its outline has been compared with the others.
+type Group { points: List<Point>, region: Region, is_fresh: Bool }
+
+// Divides some distinct points into groups whose outlines, at a setting of `gap`, don't meet.
+internal fn separate_groups(points: [Point], gap: Int) -> List<List<Point>> {
+  linked = clusters(points.map(Bounds.at), gap, (_, _) => true)
+  var groups = linked.map(indexes => Group.of(indexes.map(index => points[index]), gap))
+
+  // A joined group's outline needn't cover the old ones, so it would change the answer to outline
+  // any before the whole round's meetings are known.
+  loop {
+    meetings =
+      clusters(groups.map(group => group.region.bounds()), 0, (a, b) => groups[a].meets(groups[b]))
+    if meetings.size == groups.size { return groups.map(group => group.points) }
+    groups = meetings.map(indexes => join(groups, indexes, gap))
+  }
+}
+
+fn Group.of(points: [Point], gap: Int) -> Group {
+  sorted = points.sorted()
+  region = Region.of(outline_of_points(sorted, gap).boundary)
+  Group { points: sorted, region, is_fresh: true }
+}
+
+fn Group.meets(self, other: Group) -> Bool {
+  (@is_fresh or other.is_fresh) and @region.meets(other.region)
+}
+
+fn join(groups: [Group], indexes: [Size], gap: Int) -> Group {
+  if indexes is [only] { return Group { ..groups[only], is_fresh: false } }
+  Group.of(indexes.flat_map(index => groups[index].points), gap)
+}

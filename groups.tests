@@ -1,0 +1,26 @@
+import /tests/model { Spot }
+import ./plane/samples { at }
+
+fn grouped(spots: [Spot], gap: Int) -> List<List<Spot>> {
+  separate_groups(spots.map(((x, y)) => at(x, y)), gap)
+    .map(group => group.map(point => (Int(point.x), Int(point.y))).sorted())
+    .sorted()
+}
+
+const corner: List<Spot> = [(0, 0), (0, 10), (0, 20), (0, 30), (10, 0), (20, 0), (30, 0)]
+
+test "a chain of short steps makes one group" {
+  expect grouped([(6, 8), (0, 0), (3, 4), (9, 13)], 5) == [[(0, 0), (3, 4), (6, 8)], [(9, 13)]]
+  expect grouped([(0, 0), (3, 4)], each(0, 4)) == [[(0, 0)], [(3, 4)]]
+  expect grouped([], 5).is_empty()
+}
+
+test "groups are joined if their outlines meet" {
+  expect grouped(corner + [(15, 15)], 10).size == 1
+  expect grouped(corner + [(15, 16)], 10) == [corner, [(15, 16)]]
+}
+
+test "a joined group's outline can take in another" {
+  expect grouped(corner + [(24, 10)], 10).size == 2
+  expect grouped(corner + [(24, 10), (15, 15), (20, 20), (25, 25)], 10).size == 1
+}
