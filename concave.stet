@@ -2,10 +2,11 @@
 
 pub module
 
-part proofs/settings
+part patches, proofs/settings
 
 import ./plane/digger { Digger }
 import ./plane/geometry { Coordinate, Point }
+import ./plane/hull { add_area }
 import ./plane/proofs/lines { one_line_holds_all }
 import ./plane/terms { is_ascending }
 import ./rules { all_items, figure, order_and_repeats_are_ignored }

@@ -9,7 +9,8 @@ import ./plane/region { Region }
 // A group is fresh until its outline has been compared with the others.
 type Group { points: List<Point>, region: Region, is_fresh: Bool }
 
-// Divides some distinct points into groups whose outlines, at a setting of `gap`, don't meet.
+// Divides some distinct points into groups whose outlines, at a setting of `gap`, don't meet. Each
+// group is sorted.
 internal fn separate_groups(points: [Point], gap: Int) -> List<List<Point>> {
   linked = clusters(points.map(Bounds.at), gap, (_, _) => true)
   var groups = linked.map(indexes => Group.of(indexes.map(index => points[index]), gap))
