@@ -34,9 +34,7 @@ test "outlines that only come close don't meet" {
 fn draw_outline(edit rng: random.Rng, most: Size) -> List<Spot> {
   (x, y, side) = (rng.below(10), rng.below(10), 1 + rng.below(most))
   spots = List.filled_by(1 + rng.below(most), _ => (x + rng.below(side), y + rng.below(side)))
-  if not model.is_in_line(spots) { return model.outline(spots, 0).ring }
-  line = spots.sorted()
-  Set.of([line[0], line[line.size - 1]]).keys()
+  model.corners(spots, 0)
 }
 
 test "outlines meet just when the model says so" (seed: u64) {

@@ -114,6 +114,52 @@ pub fn outline(spots: [Spot], max_edge: Size) -> Answer {
   }
 }
 
+// The corners of any outline, even that of a single spot or of spots in one line.
+pub fn corners(spots: [Spot], max_edge: Size) -> List<Spot> {
+  if not is_in_line(spots) { return outline(spots, max_edge).ring }
+  line = spots.sorted()
+  Set.of([line[0], line[line.size - 1]]).keys()
+}
+
+// Joins all the groups that are linked, directly or through others. `is_linked` takes two indexes.
+fn joined(groups: [List<Spot>], is_linked: fn(Size, Size) -> Bool) -> List<List<Spot>> {
+  var left = List.filled_by(groups.size, i => i), all = List<List<Spot>>()
+  while left.pop() is some(first) {
+    var reached: List<Int> = [first]
+    while left.find_where(i => reached.any(other => is_linked(i, other))) is some(at) {
+      reached.push(left.remove(at))
+    }
+
+    all.push(reached.flat_map(i => groups[i]))
+  }
+
+  all
+}
+
+// `rounds` is how many times some groups were joined because their outlines met.
+pub data Split { members: List<List<Spot>>, strays: List<Spot>, rounds: Int }
+
+pub fn split(spots: [Spot], gap: Size, least_count: Int) -> Split {
+  alone: List<List<Spot>> = spots.map(spot => [spot])
+  var groups = joined(alone, (a, b) => squared(spots[a], spots[b]) <= gap * gap), rounds = 0
+  loop {
+    rings = groups.map(group => corners(group, gap))
+    groups = joined(groups, (a, b) => meet(rings[a], rings[b]))
+    if groups.size == rings.size { break }
+    rounds += 1
+  }
+
+  kept = groups
+    .filter(group => group.size >= least_count)
+    .sorted_by(group => (-group.size, group.sorted()[0]))
+
+  Split {
+    members: kept.map(group => spots.filter(spot => group.has(spot))),
+    strays: spots.filter(spot => not kept.any(group => group.has(spot))),
+    rounds,
+  }
+}
+
 const square: List<Spot> = [(0, 0), (4, 0), (4, 4), (0, 4)]
 
 test "the model rejects outlines that cross, touch or double back" {
