@@ -24,3 +24,10 @@ test "a joined group's outline can take in another" {
   expect grouped(corner + [(24, 10)], 10).size == 2
   expect grouped(corner + [(24, 10), (15, 15), (20, 20), (25, 25)], 10).size == 1
 }
+
+test "the longest steps are measured exactly" {
+  far = 10.pow(18)
+  ends: List<Spot> = [(-far, -far), (far, far)]
+  expect grouped(ends, each(2_828_427_124_746_190_098, Int.max_value())).size == 1
+  expect grouped(ends, 2_828_427_124_746_190_097).size == 2
+}

@@ -43,11 +43,31 @@ pub fn Bounds.width(self) -> Int { @high.x - @low.x }
 
 pub fn Bounds.height(self) -> Int { @high.y - @low.y }
 
-// Whether a straight step that's no longer than `reach` leads from one rectangle to the other.
-pub fn Bounds.is_within(self, reach: Int, other: Bounds) -> Bool {
-  run = max(0, max(other.low.x - @high.x, @low.x - other.high.x))
-  rise = max(0, max(other.low.y - @high.y, @low.y - other.high.y))
-  reach >= 0 and i128(run) * run + i128(rise) * rise <= i128(reach) * reach
+pub fn Bounds.overlaps(self, other: Bounds) -> Bool {
+  other.low.x <= @high.x
+    and @low.x <= other.high.x
+    and other.low.y <= @high.y
+    and @low.y <= other.high.y
+}
+
+// Drops points that are too far to matter. Anywhere in the rectangle that's within `reach` of one
+// of the points is also within reach of one that's kept.
+pub fn Bounds.shortlist(self, points: [Point], reach: Int) -> List<Point> {
+  var near = points.filter(point => @squared_distance_to(point) <= i128(reach) * reach)
+
+  // Without this, two slanted rows that are only just out of a long reach would take quadratic
+  // time.
+  middle = Point { x: (@low.x + @high.x) / 2, y: (@low.y + @high.y) / 2 }
+  best = copy near.min_by(point => squared_distance(point, middle)) else return near
+  near.retain(point => not @is_all_nearer(best, point))
+  near
+}
+
+// Whether the whole rectangle is nearer to `point` than to `rival`. The corner that's farthest in
+// the rival's direction decides.
+fn Bounds.is_all_nearer(self, point: Point, rival: Point) -> Bool {
+  corner = @corner(rival.x > point.x, rival.y > point.y)
+  squared_distance(point, corner) < squared_distance(rival, corner)
 }
 
 // Both of these have the rectangle on their left.

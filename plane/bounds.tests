@@ -40,3 +40,27 @@ test "a rectangle that's far away, or behind the base, is skipped" {
   expect not bounds.may_meet(notch) and bounds.least_depth(notch.base) is none
   expect not far.may_shorten(notch.base)
 }
+
+test "a rectangle is reached by a straight step to its nearest part" {
+  bounds = Bounds { low: at(-2, -1), high: at(2, 1) }
+  point = each(at(5, 5), at(-6, -4), at(7, 0), at(1, -6))
+  expect bounds.shortlist([point], 5) == [point] and bounds.shortlist([point], 4).is_empty()
+}
+
+test "a shortlist reaches all of a rectangle that the whole list does" (
+  a: Cell,
+  b: Cell,
+  cells: List<Cell>,
+) {
+  bounds = around(a.point(), b.point())
+  points = cells.map(cell => cell.point())
+  for reach in 0..8 {
+    near = bounds.shortlist(points, reach)
+    for x in bounds.low.x..=bounds.high.x {
+      for y in bounds.low.y..=bounds.high.y {
+        expect near.any(point => squared_distance(point, at(x, y)) <= reach * reach)
+          == points.any(point => squared_distance(point, at(x, y)) <= reach * reach)
+      }
+    }
+  }
+}

@@ -1,33 +1,35 @@
-// Finds which rectangles are linked, directly or through others, without trying every pair.
+// Finds which items are linked, directly or through others, without trying every pair.
 
 import ./bounds { Bounds }
 
 const leaf_size = 8
 
-data Entry { index: Size, bounds: Bounds }
+data Entry<T: Owned> { item: T, bounds: Bounds }
 
-type Content = leaf(List<Entry>) | halves(Pool, Pool)
+type Content<T: Owned> = leaf(List<Entry<T>>) | halves(Pool<T>, Pool<T>)
 
-// A tree of rectangles. Its bounds shrink as they're taken out, and are none once it's empty.
-type Pool { content: Content, bounds: Bounds? }
+// A tree of items. Its bounds shrink as they're taken out, and are none once it's empty.
+type Pool<T: Owned> { content: Content<T>, bounds: Bounds? }
 
-// Returns each cluster as indexes into `boxes`. Two boxes are linked if they're no more than
-// `reach` apart and `links` accepts their indexes, which it must do either way round.
-pub fn clusters(
-  boxes: [Bounds],
-  reach: Int,
-  links: pure fn(Size, Size) -> Bool,
-) -> List<List<Size>> {
-  var unreached =
-    Pool.of(List.filled_by(boxes.size, index => Entry { index, bounds: boxes[index] }))
-  var found = List<List<Size>>()
+// Divides the items into clusters. `links` has to give the same answer either way round.
+//
+// `shortlist` picks the items that are worth trying against those in a rectangle. Anything there
+// that's linked to an item which it leaves out has to be linked to one that it keeps.
+pub fn clusters<T: Owned + Copy>(
+  items: [T],
+  bounds_of: pure fn(T) -> Bounds,
+  shortlist: pure fn([T], Bounds) -> List<T>,
+  links: pure fn(T, T) -> Bool,
+) -> List<List<T>> {
+  var unreached = Pool.of(items.map(item => Entry { item, bounds: bounds_of(item) }))
+  var found = List<List<T>>()
   while unreached.pop() is some(seed) {
-    // A box is taken out when it's first reached, so a wide reach doesn't find it over and over.
-    var cluster = List<Size>(), wave: List<Entry> = [seed]
+    // An item is taken out when it's first reached, so it isn't found once for each of its links.
+    var cluster = List<T>(), wave: List<T> = [seed]
     while not wave.is_empty() {
-      cluster.append(wave.map(entry => entry.index))
-      front = Pool.of(wave.take())
-      unreached.take_linked(edit wave, front, reach, links)
+      front = wave.take()
+      unreached.take_linked(edit wave, front, shortlist, links)
+      cluster.append(front)
     }
 
     found.push(cluster)
@@ -37,11 +39,11 @@ pub fn clusters(
 }
 
 // allow(deep-input): each level halves the entries.
-fn Pool.of(take entries: List<Entry>) -> Pool {
+fn Pool.of(take entries: List<Entry<T>>) -> Pool<T> {
   decreases entries.size
   claim terminates
 
-  content: Content = if entries.size > leaf_size
+  content: Content<T> = if entries.size > leaf_size
       and Bounds.around(entries.map(entry => entry.bounds.low)) is some(spread) {
     is_wide = spread.width() >= spread.height()
     entries.sort_by_int(entry => if is_wide { entry.bounds.low.x } else { entry.bounds.low.y })
@@ -72,11 +74,11 @@ fn union(a: Bounds?, b: Bounds?) -> Bounds? {
   first.union(second)
 }
 
-// Takes out any one entry.
-fn Pool.pop(edit self) -> Entry? {
+// Takes out any one item.
+fn Pool.pop<T: Owned + Copy>(edit self) -> T? {
   if @bounds is none { return none }
   popped = match edit @content {
-    :leaf(entries) => entries.pop()
+    :leaf(entries) => entries.pop().map(entry => entry.item)
     :halves(lower, upper) => lower.pop() else upper.pop()
   }
 
@@ -84,39 +86,29 @@ fn Pool.pop(edit self) -> Entry? {
   popped
 }
 
-// Moves each entry that's linked to one in `front` to `taken`.
-fn Pool.take_linked(
+// Moves each item that's linked to one in `front` to `taken`.
+fn Pool.take_linked<T: Owned + Copy>(
   edit self,
-  edit taken: List<Entry>,
-  front: Pool,
-  reach: Int,
-  links: pure fn(Size, Size) -> Bool,
+  edit taken: List<T>,
+  front: [T],
+  shortlist: pure fn([T], Bounds) -> List<T>,
+  links: pure fn(T, T) -> Bool,
 ) {
-  if not (@bounds is some(bounds) and front.has_near(bounds, reach, _ => true)) { return }
+  near = shortlist(front, @bounds else return)
+  if near.is_empty() { return }
   match edit @content {
     :leaf(entries) => for entry in entries.take() {
-      if front.has_near(entry.bounds, reach, index => links(index, entry.index)) {
-        taken.push(entry)
+      if near.any(item => links(item, entry.item)) {
+        taken.push(entry.item)
       } else {
         entries.push(entry)
       }
     }
     :halves(lower, upper) => {
-      lower.take_linked(edit taken, front, reach, links)
-      upper.take_linked(edit taken, front, reach, links)
+      lower.take_linked(edit taken, near, shortlist, links)
+      upper.take_linked(edit taken, near, shortlist, links)
     }
   }
 
   @bounds = @content.around()
-}
-
-// Whether an entry that's within reach of `target` has an index that `accepts` allows.
-fn Pool.has_near(self, target: Bounds, reach: Int, accepts: pure fn(Size) -> Bool) -> Bool {
-  if not (@bounds is some(bounds) and bounds.is_within(reach, target)) { return false }
-  match @content {
-    :leaf(entries) =>
-      entries.any(entry => entry.bounds.is_within(reach, target) and accepts(entry.index))
-    :halves(lower, upper) =>
-      lower.has_near(target, reach, accepts) or upper.has_near(target, reach, accepts)
-  }
 }

@@ -47,7 +47,7 @@ fn Run.of(path: [Point]) -> Run {
 // Adds up how the sides cross the ray below a point. A run can't go around a point that's outside
 // its bounds, so then its chord gives the same total.
 fn Run.winding(self, point: Point) -> Int {
-  if @parts is :halves(first, second) and @bounds.is_within(0, Bounds.at(point)) {
+  if @parts is :halves(first, second) and @bounds.overlaps(Bounds.at(point)) {
     first.winding(point) + second.winding(point)
   } else {
     @chord.crossing(point)
@@ -55,7 +55,7 @@ fn Run.winding(self, point: Point) -> Int {
 }
 
 fn Run.touches(self, other: Run) -> Bool {
-  if not @bounds.is_within(0, other.bounds) { return false }
+  if not @bounds.overlaps(other.bounds) { return false }
   if @parts is :halves(first, second) and (other.parts is :one_side or @size() >= other.size()) {
     first.touches(other) or second.touches(other)
   } else if other.parts is :halves(first, second) {
