@@ -31,3 +31,11 @@ test "the longest steps are measured exactly" {
   expect grouped(ends, each(2_828_427_124_746_190_098, Int.max_value())).size == 1
   expect grouped(ends, 2_828_427_124_746_190_097).size == 2
 }
+
+// Had (70, 15) been joined first, the dig to it would have left (15, 82) outside.
+test "all the groups that meet are joined at once" {
+  arms: List<Spot> = List.filled_by(21, i => if i <= 10 { (i * 10, 0) } else { (0, i * 10 - 100) })
+  (first, second) = each(((70, 15), (15, 82)), ((15, 70), (82, 15)))
+  expect not model.holds_all(model.corners(arms + [first], 10), [second])
+  expect grouped(arms + [first, second], 10).size == 1
+}
