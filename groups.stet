@@ -1,49 +1,88 @@
 // Decides which positions go together. Only the gap has a say in that.
 
+part proofs/groups
+
 import ./concave { outline_of_points }
-import ./plane/bounds { Bounds }
+import ./plane/bounds { Bounded, Bounds }
 import ./plane/clusters { clusters }
 import ./plane/geometry { Edge, Point }
 import ./plane/region { Region }
+import ./plane/terms {
+  has_same_points, is_ascending, is_closed, is_partition, is_too_long, squared,
+}
 
 // A group is fresh until its outline has been compared with the others.
 type Group { points: List<Point>, region: Region, is_fresh: Bool }
+  claim not @points.is_empty() and is_ascending(@points)
+
+// Stands for a group in a search, which would otherwise copy its points and its outline.
+data Place { index: Size, box: Bounds }
+
+Place is Bounded {
+  fn bounds(self) -> Bounds { @box }
+}
 
 // Divides some distinct points into groups whose outlines, at a setting of `gap`, don't meet. Each
 // group is sorted.
 internal fn separate_groups(points: [Point], gap: Int) -> List<List<Point>> {
-  var groups = chains(points, gap).map(chain => Group.of(chain, gap))
+  proved require points.all_distinct(point => point)
+  claim is_partition(result, points)
+  claim every group in result { is_ascending(group) and is_closed(group, points, gap) }
+
+  linked = chains(points, gap)
+  proof parts_share_the_whole(linked, points)
+  var groups = linked.map(chain => Group.of(chain, gap))
+  proof order_is_ignored(lists(groups), linked, points, gap)
 
   // A joined group's outline needn't cover the old ones, so it would change the answer to outline
   // any before the whole round's meetings are known.
   loop {
+    invariant is_grouping(lists(groups), points, gap)
+    decreases groups.size
+
     meetings = find_meetings(groups)
+    proof parts_share_the_whole(meetings, every_place(groups))
     if meetings.size == groups.size { return groups.map(group => group.points) }
-    groups = meetings.map(indexes => join(groups, indexes, gap))
+
+    spec joined = meetings.map(places => points_of(groups, places))
+    proof joining_keeps_grouping(groups, meetings, points, gap)
+    proof parts_share_the_whole(joined, points)
+    groups = meetings.map(places => join(groups, places, gap))
+    proof order_is_ignored(lists(groups), joined, points, gap)
   }
 }
 
 // The points that are linked by steps no longer than the gap.
 fn chains(points: [Point], gap: Int) -> List<List<Point>> {
-  clusters(
+  claim is_grouping(result, points, gap)
+
+  linked = clusters(
     points,
-    Bounds.at,
     (front, bounds) => bounds.shortlist(front, gap),
     (from, to) => not Edge { from, to }.is_longer_than(gap),
   )
+
+  proof unlinked_chains_are_closed(linked, points, gap)
+  linked
 }
 
-// The indexes of the groups that meet, directly or through others. One that meets none is alone.
-fn find_meetings(groups: [Group]) -> List<List<Int>> {
+// The groups that meet, directly or through others. One that meets none is alone.
+fn find_meetings(groups: [Group]) -> List<List<Place>> {
+  claim is_partition(result, every_place(groups))
+
+  places = List.filled_by(groups.size, index => Place { index, box: groups[index].region.bounds() })
+  prove places == every_place(groups)
   clusters(
-    List.filled_by(groups.size, index => index),
-    index => groups[index].region.bounds(),
-    (front, bounds) => front.filter(index => groups[index].region.bounds().overlaps(bounds)),
-    (a, b) => groups[a].meets(groups[b]),
+    places,
+    (front, bounds) => front.filter(place => place.box.overlaps(bounds)),
+    (a, b) => a.box.overlaps(b.box) and groups[a.index].meets(groups[b.index]),
   )
 }
 
 fn Group.of(points: [Point], gap: Int) -> Group {
+  proved require not points.is_empty() and points.all_distinct(point => point)
+  claim is_permutation(result.points, points)
+
   sorted = points.sorted()
   region = Region.of(outline_of_points(sorted, gap).boundary)
   Group { points: sorted, region, is_fresh: true }
@@ -53,7 +92,11 @@ fn Group.meets(self, other: Group) -> Bool {
   (@is_fresh or other.is_fresh) and @region.meets(other.region)
 }
 
-fn join(groups: [Group], indexes: [Int], gap: Int) -> Group {
-  if indexes is [only] { return Group { ..groups[only], is_fresh: false } }
-  Group.of(indexes.flat_map(index => groups[index].points), gap)
+fn join(groups: [Group], places: [Place], gap: Int) -> Group {
+  proved require not places.is_empty() and every place in places { place.index < groups.size }
+  proved require points_of(groups, places).all_distinct(point => point)
+  claim is_permutation(result.points, points_of(groups, places))
+
+  if places is [only] { return Group { ..groups[only.index], is_fresh: false } }
+  Group.of(places.flat_map(place => groups[place.index].points), gap)
 }

@@ -9,8 +9,21 @@ import ./geometry { Edge, Notch, Point, squared_distance }
 // The border is part of the rectangle.
 pub data Bounds { low: Point, high: Point }
 
+pub trait Bounded { bounds(self) -> Bounds }
+
+pub Point is Bounded {
+  fn bounds(self) -> Bounds { Bounds { low: self, high: self } }
+}
+
 pub spec fn Bounds.holds(self, point: Point) -> Bool {
   @low.x <= point.x <= @high.x and @low.y <= point.y <= @high.y
+}
+
+pub spec fn Bounds.covers(self, other: Bounds) -> Bool {
+  @low.x <= other.low.x
+    and other.high.x <= @high.x
+    and @low.y <= other.low.y
+    and other.high.y <= @high.y
 }
 
 // The smallest rectangle around the points, if there are any.
@@ -37,8 +50,6 @@ pub fn Bounds.union(self, other: Bounds) -> Bounds {
   Bounds { low: lowest(@low, other.low), high: highest(@high, other.high) }
 }
 
-pub fn Bounds.at(point: Point) -> Bounds { Bounds { low: point, high: point } }
-
 pub fn Bounds.width(self) -> Int { @high.x - @low.x }
 
 pub fn Bounds.height(self) -> Int { @high.y - @low.y }
@@ -53,12 +64,36 @@ pub fn Bounds.overlaps(self, other: Bounds) -> Bool {
 // Drops points that are too far to matter. Anywhere in the rectangle that's within `reach` of one
 // of the points is also within reach of one that's kept.
 pub fn Bounds.shortlist(self, points: [Point], reach: Int) -> List<Point> {
+  claim every to: Point {
+    if @holds(to) and any from in points { squared_distance(from, to) <= reach * reach } {
+      any from in result { squared_distance(from, to) <= reach * reach }
+    }
+  }
+
+  prove every from in points {
+    every to: Point {
+      if @holds(to) { @squared_distance_to(from) <= squared_distance(from, to) }
+    }
+  } by {
+    nothing_inside_is_nearer(self, from, to)
+  }
+
   var near = points.filter(point => @squared_distance_to(point) <= i128(reach) * reach)
 
   // Without this, two slanted rows that are only just out of a long reach would take quadratic
   // time.
   middle = Point { x: (@low.x + @high.x) / 2, y: (@low.y + @high.y) / 2 }
   best = copy near.min_by(point => squared_distance(point, middle)) else return near
+  prove every rival in near {
+    every to: Point {
+      if @holds(to) and @is_all_nearer(best, rival) {
+        squared_distance(best, to) < squared_distance(rival, to)
+      }
+    }
+  } by {
+    farthest_corner_decides(self, best, rival, to)
+  }
+
   near.retain(point => not @is_all_nearer(best, point))
   near
 }

@@ -1,6 +1,15 @@
 import random
 import ./samples { at }
 
+data Tile { index: Size, box: Bounds }
+
+Tile is Bounded {
+  fn bounds(self) -> Bounds { @box }
+}
+
+// Like outlines, some tiles aren't linked even though their rectangles overlap.
+fn links(a: Tile, b: Tile) -> Bool { a.box.overlaps(b.box) and (a.index + b.index) % 5 > 0 }
+
 // Gives each box the lowest index in its cluster, by trying every pair until nothing changes.
 fn plain_leaders(count: Size, is_linked: fn(Size, Size) -> Bool) -> List<Int> {
   var leaders = List.filled_by(count, index => index), is_settled = false
@@ -27,15 +36,9 @@ test "the clusters are those that trying every pair gives" (seed: u64) {
     Bounds { low, high: at(low.x + rng.below(largest + 1), low.y + rng.below(largest + 1)) }
   })
 
-  indexes = List.filled_by(count, index => index)
-  found = clusters(
-    indexes,
-    index => boxes[index],
-    (front, bounds) => front.filter(index => boxes[index].overlaps(bounds)),
-    (a, b) => boxes[a].overlaps(boxes[b]) and (a + b) % 5 > 0,
-  )
-
-  leaders = plain_leaders(count, (a, b) => boxes[a].overlaps(boxes[b]) and (a + b) % 5 > 0)
-  expect found.map(cluster => cluster.sorted()).sorted()
-    == indexes.group_by(index => leaders[index]).values()
+  tiles = List.filled_by(count, index => Tile { index, box: boxes[index] })
+  found = clusters(tiles, (front, bounds) => front.filter(tile => tile.box.overlaps(bounds)), links)
+  leaders = plain_leaders(count, (a, b) => links(tiles[a], tiles[b]))
+  expect found.map(cluster => cluster.map(tile => tile.index).sorted()).sorted()
+    == tiles.map(tile => tile.index).group_by(index => leaders[index]).values()
 }

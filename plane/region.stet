@@ -1,6 +1,6 @@
 // All that's inside or on an outline, kept so that it's quick to tell whether two outlines meet.
 
-import ./bounds { Bounds }
+import ./bounds { Bounded, Bounds }
 import ./geometry { Edge, Point }
 
 // A run of consecutive sides. Its chord goes straight from the run's start to its end.
@@ -35,7 +35,7 @@ fn Run.of(path: [Point]) -> Run {
 
   chord = Edge { from: path[0], to: path[path.size - 1] }
   if path.size == 2 {
-    return Run { bounds: Bounds.at(chord.from).union(Bounds.at(chord.to)), chord, parts: :one_side }
+    return Run { bounds: chord.from.bounds().union(chord.to.bounds()), chord, parts: :one_side }
   }
 
   middle = path.size / 2
@@ -47,7 +47,7 @@ fn Run.of(path: [Point]) -> Run {
 // Adds up how the sides cross the ray below a point. A run can't go around a point that's outside
 // its bounds, so then its chord gives the same total.
 fn Run.winding(self, point: Point) -> Int {
-  if @parts is :halves(first, second) and @bounds.overlaps(Bounds.at(point)) {
+  if @parts is :halves(first, second) and @bounds.overlaps(point.bounds()) {
     first.winding(point) + second.winding(point)
   } else {
     @chord.crossing(point)

@@ -34,6 +34,14 @@ pub spec fn has_same_points(points: [Point], others: [Point]) -> Bool {
   (every point in points { others.has(point) }) and every point in others { points.has(point) }
 }
 
+// Whether the parts have just what the whole has, as many times as it does, and none is empty.
+pub spec fn is_partition<T: Exact>(parts: [List<T>], whole: [T]) -> Bool {
+  opaque
+
+  is_permutation(parts.flat_map(part => part), whole)
+    and every part in parts { not part.is_empty() }
+}
+
 // Whether no three of the points make a triangle.
 pub spec fn is_in_line(points: [Point]) -> Bool {
   every a in points {
@@ -61,6 +69,15 @@ pub spec fn squared(edge: Edge) -> Int {
 
 pub spec fn is_too_long(edge: Edge, max_edge: Int) -> Bool {
   max_edge < 0 or squared(edge) > max_edge * max_edge
+}
+
+// Whether no step of at most `gap` leads from a point in the group to one that's outside it.
+pub spec fn is_closed(group: [Point], points: [Point], gap: Int) -> Bool {
+  opaque
+
+  every from in group {
+    every to in points { group.has(to) or is_too_long(Edge { from, to }, gap) }
+  }
 }
 
 // Whether the list has each of the edges that's too long, once, and nothing else.
