@@ -2,7 +2,7 @@
 
 pub module
 
-part patches, proofs/patches, proofs/settings
+part patches, proofs/patch_settings, proofs/patches, proofs/settings
 
 import ./plane/digger { Digger }
 import ./plane/geometry { Coordinate, Point }

@@ -3,8 +3,8 @@ part of concave
 
 import ./groups { separate_groups }
 import ./plane/proofs/partitions { parts_share_the_whole }
-import ./plane/terms { precedes }
-import ./rules { has_place, is_largest_first, is_near, is_shared_out, keeps_neighbors }
+import ./plane/terms { is_closed, is_partition, precedes }
+import ./patch_rules { crowd, is_largest_first, is_near, is_shared_out, is_taken, keeps_neighbors }
 
 pub data Patch<T: Owned> {
   // In the order given, including any that repeat a position.
@@ -59,23 +59,19 @@ pub fn patches<T: Owned + Copy>(
   }
 
   claim if succeeds {
-    is_shared_out(items, result.member_lists(), result.strays, item => placed(position(item)))
-      and is_largest_first(result.member_lists(), item => placed(position(item)))
+    is_shared_out(items, result.member_lists(), result.strays, position)
+      and is_largest_first(result.member_lists(), position)
   }
 
   claim if succeeds {
     every patch in result.patches {
       patch.members.size >= max(least_count, 1)
-        and keeps_neighbors(patch.members, items, gap, item => placed(position(item)))
+        and keeps_neighbors(patch.members, items, gap, position)
     }
   }
 
-  // A stray is never in a crowd.
   claim if succeeds {
-    every stray in result.strays {
-      items.count(item => is_near(placed(position(stray)), placed(position(item)), gap))
-        < least_count
-    }
+    every stray in result.strays { crowd(stray, items, gap, position) < least_count }
   }
 
   claim if succeeds {
@@ -86,13 +82,21 @@ pub fn patches<T: Owned + Copy>(
     result.twice_area == result.patches.sum(patch => patch.outline.twice_area)
   }
 
+  // The longest edge has no say in the members. See `tighter_patches_are_never_larger`.
+  claim if succeeds { result.is_division_of(items, gap, least_count, position) }
+
   // A setting over the gap would leave outlines larger than the ones that are known not to meet.
   if gap < 0 or gap < max_edge { fail GapTooSmall { gap, max_edge } }
 
-  Division { kept, strays } = divide(items, gap, least_count, position)
+  lowest = lowest_in_group(items.map(position), gap)
+  division = divide(items, lowest, least_count, position)
+  proof division_keeps_rules(division, items, lowest, gap, least_count, position)
+  prove is_lowest_in_group(items.map(position), gap, lowest)
+  prove division.is_given_by(items, gap, least_count, position)
+
   var found = List<Patch<T>>(), twice_area: i128 = 0
-  for at, members in kept {
-    invariant identical(found.map(patch => patch.members), kept[..at])
+  for at, members in division.kept {
+    invariant identical(found.map(patch => patch.members), division.kept[..at])
     invariant every patch in found { patch.is_fitted(max_edge, position) }
     invariant twice_area == found.sum(patch => patch.outline.twice_area)
 
@@ -101,7 +105,7 @@ pub fn patches<T: Owned + Copy>(
     found.push(Patch { members, outline: fitted })
   }
 
-  Patches { patches: found, strays, twice_area }
+  Patches { patches: found, strays: division.strays, twice_area }
 }
 
 internal spec fn Patches.member_lists(self) -> [List<T>] { @patches.map(patch => patch.members) }
@@ -116,103 +120,55 @@ internal spec fn Patch.is_fitted(self, max_edge: Int, position: fn(T) -> (Int, I
     and is_area_of(points, max_edge, @outline.twice_area)
 }
 
-// Each patch's members, and the strays.
-data Division<T: Owned> { kept: List<List<T>>, strays: List<T> }
+// Maps each position to the lowest point in its group, which stands for the group.
+type Labels = Map<(Int, Int), Point>
 
-// This mustn't depend on the longest edge, so that a tighter one gives the same members.
+// Each patch's members, the strays and, for proofs, each patch's lowest point.
+data Division<T: Owned> { kept: List<List<T>>, strays: List<T>, labels: ProofOnly<List<Point>> }
+
 fn divide<T: Owned + Copy>(
   items: [T],
-  gap: Int,
+  lowest: Labels,
   least_count: Int,
   position: fn(T) -> (Int, Int),
-) -> Division<T> fails OutOfRange {
-  claim succeeds == every item in items { is_in_range(position(item)) }
-  claim if fails far {
-    items.find_where(item => not is_in_range(position(item))) == far.index
-  }
-
-  claim if succeeds {
-    is_shared_out(items, result.kept, result.strays, item => placed(position(item)))
-  }
-
-  claim if succeeds {
-    is_largest_first(result.kept, item => placed(position(item)))
-  }
-
-  claim if succeeds {
-    every members in result.kept {
-      members.size >= max(least_count, 1)
-        and (every member in members { is_in_range(position(member)) })
-        and keeps_neighbors(members, items, gap, item => placed(position(item)))
-    }
-  }
-
-  claim if succeeds {
-    every stray in result.strays {
-      items.count(item => is_near(placed(position(stray)), placed(position(item)), gap))
-        < least_count
-    }
-  }
-
-  points = first_indexes(items, position).keys()
-  lowest = lowest_in_group(points, gap)
-  prove every item in items {
-    points.has(placed(position(item))) and lowest.has(position(item))
-  }
-
-  prove every point in points {
-    any item in items { placed(position(item)) == point }
-  }
-
-  prove is_labeled(
-    items,
-    gap,
-    item => placed(position(item)),
-    item => label_at(lowest, position(item)),
-  )
+) -> Division<T> {
+  claim result.is_sorted_out(items, lowest, least_count, position)
 
   groups = group_items(items, lowest, position)
   large = groups.entry_list()
     .filter(group => group.value.size >= least_count)
     .sorted_by(group => (-group.value.size, group.key))
 
-  kept = large.map(group => group.value)
-  strays = items.filter(item => groups[lowest[position(item)]].size < least_count)
   spec labels = large.map(group => group.key)
   prove large.all_distinct(group => group.key)
   prove every key, group in groups {
     if group.size >= least_count { labels.has(key) }
   }
 
-  prove is_sorted_out(items, labels, kept, least_count, item => label_at(lowest, position(item)))
-  proof labels_keep_rules(
-    items,
-    labels,
-    kept,
-    strays,
-    gap,
-    least_count,
-    item => placed(position(item)),
-    item => label_at(lowest, position(item)),
-  )
-  Division { kept, strays }
+  Division {
+    kept: large.map(group => group.value),
+    strays: items.filter(item => groups[lowest[position(item)]].size < least_count),
+    labels: proof_only(labels),
+  }
 }
 
 fn group_items<T: Owned + Copy>(
   items: [T],
-  lowest: Map<(Int, Int), Point>,
+  lowest: Labels,
   position: fn(T) -> (Int, Int),
 ) -> Map<Point, List<T>> {
-  claim every item in items { result.has(label_at(lowest, position(item))) }
+  claim every item in items {
+    lowest.has(position(item)) and result.has(label_at(lowest, position(item)))
+  }
+
   claim every key, group in result {
-    not group.is_empty()
-      and identical(group, with_label(items, key, item => label_at(lowest, position(item))))
+    not group.is_empty() and identical(group, with_label(items, key, lowest, position))
   }
 
   groups = items.group_by(item => lowest[position(item)])
   prove every item in items { lowest.has(position(item)) }
   prove every key, group in groups {
-    identical(group, with_label(items, key, item => label_at(lowest, position(item))))
+    identical(group, with_label(items, key, lowest, position))
   } by {
     filter_same(
       items,
@@ -224,22 +180,19 @@ fn group_items<T: Owned + Copy>(
   groups
 }
 
-// Maps each position to the lowest one in its group, which stands for the group.
-fn lowest_in_group(points: [Point], gap: Int) -> Map<(Int, Int), Point> {
-  proved require points.all_distinct(point => point)
-  claim every point in points {
-    result.get((point.x, point.y)) is some(low)
-      and points.has(low)
-      and result.get((low.x, low.y)) == low
-      and not precedes(point, low)
+fn lowest_in_group(positions: [(Int, Int)], gap: Int) -> Labels fails OutOfRange {
+  claim succeeds == every position in positions { is_in_range(position) }
+  claim if fails far {
+    positions.find_where(position => not is_in_range(position)) == far.index
   }
 
-  claim every a in points {
-    every b in points {
-      if is_near(a, b, gap) { result.get((a.x, a.y)) == result.get((b.x, b.y)) }
-    }
+  claim if succeeds {
+    every position in positions { result.has(position) }
   }
 
+  claim if succeeds { is_labeled(positions, gap, result) }
+
+  points = first_indexes(positions, position => position).keys()
   groups = separate_groups(points, gap)
   proof parts_share_the_whole(groups, points)
   var lowest = Map<(Int, Int), Point>()
@@ -254,5 +207,6 @@ fn lowest_in_group(points: [Point], gap: Int) -> Map<(Int, Int), Point> {
     }
   }
 
+  proof first_points_are_labels(positions, points, groups, lowest, gap)
   lowest
 }

@@ -1,7 +1,10 @@
-// Laws about the package's public call. This file is only here for its proofs.
+// Laws about the package's public calls. This file is only here for its proofs.
 //
-// Each takes any `position` function, so `outline`'s own claims are proved here for all of those.
-import ./concave { areas_follow_settings, outline, placed }
+// Each takes any `position` function, so the calls' own claims are proved here for all of those.
+import ./concave {
+  areas_follow_settings, outline, patches, placed, members_ignore_settings,
+  total_areas_follow_settings,
+}
 import ./plane/hull { add_area }
 
 pub fn tighter_is_never_larger<T: Owned + Copy>(
@@ -48,4 +51,50 @@ pub fn every_call_ends<T: Owned + Copy>(
   claim never panics except [add_area, "deep recursion"]
 
   _ = outline(items, max_edge, position)
+}
+
+pub fn tighter_patches_are_never_larger<T: Owned + Copy>(
+  items: [T],
+  tight: Int,
+  loose: Int,
+  gap: Int,
+  least_count: Int,
+  position: pure fn(T) -> (Int, Int),
+) -> ProofOnly<Bool> {
+  require tight <= loose
+
+  claim if succeeds { result }
+
+  snug = patches(items, tight, gap, least_count, position)
+  roomy = patches(items, loose, gap, least_count, position)
+  proof members_ignore_settings(snug, roomy, items, gap, least_count, position)
+  proof total_areas_follow_settings(snug, roomy, tight, loose, position)
+  proof_only(
+    identical(snug.member_lists(), roomy.member_lists())
+      and identical(snug.strays, roomy.strays)
+      and snug.twice_area <= roomy.twice_area
+  )
+}
+
+// The last four functions are left to check their own lookups and sums at run time.
+pub fn every_call_for_patches_ends<T: Owned + Copy>(
+  items: [T],
+  max_edge: Int,
+  gap: Int,
+  least_count: Int,
+  position: pure fn(T) -> (Int, Int),
+) {
+  require items.size < 1 << 32
+
+  claim terminates
+  claim never panics except [
+    add_area,
+    "deep recursion",
+    concave.divide,
+    concave.group_items,
+    groups.find_meetings,
+    region.Run.winding,
+  ]
+
+  _ = patches(items, max_edge, gap, least_count, position)
 }

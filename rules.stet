@@ -98,64 +98,3 @@ pub proof fn order_and_repeats_are_ignored(
     if is_hull(band, points) { is_hull(band, others) }
   }
 }
-
-// Whether each item is a stray or is in just one patch, in the order given. Items at one position
-// stay together.
-pub spec fn is_shared_out<T: Exact>(
-  items: [T],
-  kept: [List<T>],
-  strays: [T],
-  place: fn(T) -> Point,
-) -> Bool {
-  opaque
-
-  (every members in kept {
-    identical(members, items.filter(item => has_place(members, place(item), place)))
-  })
-    and identical(strays, items.filter(item => not any members in kept {
-      has_place(members, place(item), place)
-    }))
-    and every later in 0..kept.size {
-      every earlier in 0..later {
-        every member in kept[earlier] { not has_place(kept[later], place(member), place) }
-      }
-    }
-}
-
-pub spec fn has_place<T: Exact>(items: [T], point: Point, place: fn(T) -> Point) -> Bool {
-  any item in items { place(item) == point }
-}
-
-// Whether a patch has every item that's within the gap of a member.
-pub spec fn keeps_neighbors<T: Exact>(
-  members: [T],
-  items: [T],
-  gap: Int,
-  place: fn(T) -> Point,
-) -> Bool {
-  opaque
-
-  every member in members {
-    every item in items {
-      if is_near(place(member), place(item), gap) { has_place(members, place(item), place) }
-    }
-  }
-}
-
-pub spec fn is_near(from: Point, to: Point, gap: Int) -> Bool {
-  not is_too_long(Edge { from, to }, gap)
-}
-
-// Whether the patches with more members come first, and of equal ones, that with the lowest point.
-pub spec fn is_largest_first<T: Exact>(kept: [List<T>], place: fn(T) -> Point) -> Bool {
-  opaque
-
-  every later in 0..kept.size {
-    every earlier in 0..later {
-      kept[earlier].size > kept[later].size
-        or (kept[earlier].size == kept[later].size and any lowest in kept[earlier] {
-          every member in kept[later] { precedes(place(lowest), place(member)) }
-        })
-    }
-  }
-}

@@ -18,6 +18,15 @@ spec fn Content.items(self) -> [T] {
   }
 }
 
+spec fn Content.depth(self) -> Int {
+  claim result >= 0
+
+  match self {
+    :leaf(_) => 0
+    :halves(lower, upper) => 1 + max(lower.content.depth(), upper.content.depth())
+  }
+}
+
 spec fn Pool.items(self) -> [T] { @content.items() }
 
 spec fn surrounds<T: Bounded + Owned + Copy>(bounds: Bounds?, items: [T]) -> Bool {
@@ -152,6 +161,7 @@ fn Pool.take_linked(
   shortlist: pure fn([T], Bounds) -> List<T>,
   links: pure fn(T, T) -> Bool,
 ) {
+  decreases @content.depth()
   claim is_permutation(taken + @items(), old taken + old @items())
   claim taken.size >= old taken.size
   claim every item in @items() { (old @items()).has(item) }

@@ -1,107 +1,155 @@
-// Why sorting items out by the lowest point of their group keeps the rules for patches.
+// Why sorting items out by the lowest point in their group keeps the rules for patches. That point
+// is called an item's label.
 part of concave
 
-// The lowest point in the group at a position. No claim depends on what this gives for any other.
-spec fn label_at(lowest: Map<(Int, Int), Point>, position: (Int, Int)) -> Point {
+// No claim depends on what this gives for a position that has no label.
+spec fn label_at(lowest: Labels, position: (Int, Int)) -> Point {
   lowest.get(position) else placed(position)
 }
 
-// Whether items that are within the gap have one label, which is the lowest place that has it.
-spec fn is_labeled<T: Exact>(
+spec fn with_label<T: Exact>(
   items: [T],
-  gap: Int,
-  place: fn(T) -> Point,
-  label: fn(T) -> Point,
-) -> Bool {
+  label: Point,
+  lowest: Labels,
+  position: fn(T) -> (Int, Int),
+) -> [T] {
+  items.filter(item => label_at(lowest, position(item)) == label)
+}
+
+// Whether positions that are within the gap have one label, which is the lowest of those with it.
+spec fn is_labeled(positions: [(Int, Int)], gap: Int, lowest: Labels) -> Bool {
   opaque
 
-  (every item in items {
-    not precedes(place(item), label(item))
-      and any low in items { place(low) == label(item) and label(low) == label(item) }
+  (every spot in positions {
+    not precedes(placed(spot), label_at(lowest, spot)) and any low in positions {
+      placed(low) == label_at(lowest, spot) and label_at(lowest, low) == label_at(lowest, spot)
+    }
   })
-    and every a in items {
-      every b in items {
-        if place(a) == place(b) or is_near(place(a), place(b), gap) { label(a) == label(b) }
+    and every a in positions {
+      every b in positions {
+        if is_near(a, b, gap) { label_at(lowest, a) == label_at(lowest, b) }
       }
     }
 }
 
-spec fn with_label<T: Exact>(items: [T], wanted: Point, label: fn(T) -> Point) -> [T] {
-  items.filter(item => label(item) == wanted)
+spec fn points_to_first(lowest: Labels, group: [Point], count: Int) -> Bool {
+  every i in 0..min(count, group.size) { lowest.get((group[i].x, group[i].y)) == group[0] }
 }
 
-// Whether `kept` has the items with each of the labels, which are those that have enough items.
-spec fn is_sorted_out<T: Exact>(
+proof fn first_points_are_labels(
+  positions: [(Int, Int)],
+  points: [Point],
+  groups: [List<Point>],
+  lowest: Labels,
+  gap: Int,
+) {
+  require every spot in positions { is_in_range(spot) and points.has(placed(spot)) }
+  require every point in points { positions.has((point.x, point.y)) }
+  require is_partition(groups, points)
+  require every group in groups {
+    is_ascending(group)
+      and is_closed(group, points, gap)
+      and points_to_first(lowest, group, group.size)
+  }
+
+  claim every spot in positions { lowest.has(spot) }
+  claim is_labeled(positions, gap, lowest)
+
+  parts_share_the_whole(groups, points)
+  prove every point in points {
+    lowest.get((point.x, point.y)) is some(low)
+      and points.has(low)
+      and lowest.get((low.x, low.y)) == low
+      and not precedes(point, low)
+  }
+
+  prove every a in positions {
+    every b in positions {
+      if is_near(a, b, gap) { lowest.get(a) == lowest.get(b) }
+    }
+  } by {
+    if groups.first_where(group => group.has(placed(a))) is some(group) {
+      prove is_closed(group, points, gap) and points_to_first(lowest, group, group.size)
+      prove group.has(placed(b))
+    }
+  }
+}
+
+// Whether each label that has enough items is a patch, in order, and the other items are strays.
+spec fn Division.is_sorted_out(
+  self,
   items: [T],
-  labels: [Point],
-  kept: [List<T>],
+  lowest: Labels,
   least_count: Int,
-  label: fn(T) -> Point,
+  position: fn(T) -> (Int, Int),
 ) -> Bool {
   opaque
 
-  kept.size == labels.size
-    and (every i in 0..kept.size {
-      identical(kept[i], with_label(items, labels[i], label))
-        and kept[i].size >= max(least_count, 1)
+  @kept.size == @labels.size
+    and (every i in 0..@kept.size {
+      identical(@kept[i], with_label(items, @labels[i], lowest, position))
+        and @kept[i].size >= max(least_count, 1)
     })
     and (every item in items {
-      if with_label(items, label(item), label).size >= least_count { labels.has(label(item)) }
+      is_rare(item, items, lowest, least_count, position)
+        or @labels.has(label_at(lowest, position(item)))
     })
-    and every j in 0..kept.size {
+    and identical(
+      @strays,
+      items.filter(item => is_rare(item, items, lowest, least_count, position)),
+    )
+    and every j in 0..@kept.size {
       every i in 0..j {
-        kept[i].size > kept[j].size
-          or (kept[i].size == kept[j].size and precedes(labels[i], labels[j]))
+        @kept[i].size > @kept[j].size
+          or (@kept[i].size == @kept[j].size and precedes(@labels[i], @labels[j]))
       }
     }
 }
 
-proof fn labels_keep_rules<T: Exact>(
+spec fn is_rare<T: Exact>(
+  item: T,
   items: [T],
-  labels: [Point],
-  kept: [List<T>],
-  strays: [T],
+  lowest: Labels,
+  least_count: Int,
+  position: fn(T) -> (Int, Int),
+) -> Bool {
+  with_label(items, label_at(lowest, position(item)), lowest, position).size < least_count
+}
+
+proof fn division_keeps_rules<T: Owned + Copy>(
+  division: Division<T>,
+  items: [T],
+  lowest: Labels,
   gap: Int,
   least_count: Int,
-  place: fn(T) -> Point,
-  label: fn(T) -> Point,
+  position: fn(T) -> (Int, Int),
 ) {
-  require is_labeled(items, gap, place, label),
-    is_sorted_out(items, labels, kept, least_count, label)
-  require identical(
-    strays,
-    items.filter(item => with_label(items, label(item), label).size < least_count),
-  )
+  require is_labeled(items.map(position), gap, lowest)
+  require division.is_sorted_out(items, lowest, least_count, position)
 
-  claim is_shared_out(items, kept, strays, place)
-  claim is_largest_first(kept, place)
+  spec kept = division.kept
+  spec labels = division.labels
+
+  claim is_shared_out(items, kept, division.strays, position)
+  claim is_largest_first(kept, position)
   claim every members in kept {
     members.size >= max(least_count, 1)
       and (every member in members { items.has(member) })
-      and keeps_neighbors(members, items, gap, place)
+      and keeps_neighbors(members, items, gap, position)
   }
 
-  claim every stray in strays {
-    items.count(item => is_near(place(stray), place(item), gap)) < least_count
-  }
+  claim every stray in division.strays { crowd(stray, items, gap, position) < least_count }
 
   prove kept.size == labels.size
   prove every i in 0..kept.size {
-    identical(kept[i], with_label(items, labels[i], label)) and kept[i].size >= max(least_count, 1)
+    identical(kept[i], with_label(items, labels[i], lowest, position))
+      and kept[i].size >= max(least_count, 1)
   }
 
   prove every i in 0..kept.size {
-    identical(kept[i], items.filter(item => has_place(kept[i], place(item), place)))
-      and keeps_neighbors(kept[i], items, gap, place)
-      and has_place(kept[i], labels[i], place)
-      and (every member in kept[i] {
-        items.has(member) and label(member) == labels[i] and not precedes(place(member), labels[i])
-      })
-      and every item in items {
-        has_place(kept[i], place(item), place) == (label(item) == labels[i])
-      }
+    is_patch_of(kept[i], labels[i], items, lowest, gap, position)
   } by {
-    one_label_makes_a_patch(items, kept[i], labels[i], gap, place, label)
+    one_label_makes_a_patch(kept[i], labels[i], items, lowest, gap, position)
   }
 
   prove every j in 0..kept.size {
@@ -109,56 +157,71 @@ proof fn labels_keep_rules<T: Exact>(
   }
 
   prove every item in items {
-    (with_label(items, label(item), label).size < least_count)
-      == not any members in kept { has_place(members, place(item), place) }
+    is_rare(item, items, lowest, least_count, position)
+      == not any members in kept { is_taken(position(item), members, position) }
   }
 
-  prove every stray in strays {
-    items.count(item => is_near(place(stray), place(item), gap)) < least_count
-  } by {
-    neighbors_share_a_label(items, stray, gap, place, label)
+  prove every stray in division.strays { crowd(stray, items, gap, position) < least_count } by {
+    neighbors_share_a_label(stray, items, lowest, gap, position)
   }
+}
+
+spec fn is_patch_of<T: Exact>(
+  members: [T],
+  label: Point,
+  items: [T],
+  lowest: Labels,
+  gap: Int,
+  position: fn(T) -> (Int, Int),
+) -> Bool {
+  (every item in items {
+    is_taken(position(item), members, position) == (label_at(lowest, position(item)) == label)
+  })
+    and (every member in members {
+      items.has(member)
+        and label_at(lowest, position(member)) == label
+        and not precedes(placed(position(member)), label)
+    })
+    and identical(members, items.filter(item => is_taken(position(item), members, position)))
+    and keeps_neighbors(members, items, gap, position)
+    and any member in members { placed(position(member)) == label }
 }
 
 proof fn one_label_makes_a_patch<T: Exact>(
-  items: [T],
   members: [T],
-  wanted: Point,
+  label: Point,
+  items: [T],
+  lowest: Labels,
   gap: Int,
-  place: fn(T) -> Point,
-  label: fn(T) -> Point,
+  position: fn(T) -> (Int, Int),
 ) {
-  require is_labeled(items, gap, place, label)
-  require identical(members, with_label(items, wanted, label)), not members.is_empty()
+  require is_labeled(items.map(position), gap, lowest)
+  require identical(members, with_label(items, label, lowest, position)), not members.is_empty()
 
-  claim every item in items {
-    has_place(members, place(item), place) == (label(item) == wanted)
+  claim is_patch_of(members, label, items, lowest, gap, position)
+
+  prove every item in items { items.map(position).has(position(item)) }
+  prove items.has(members[0]) and label_at(lowest, position(members[0])) == label
+  prove every item in items {
+    is_taken(position(item), members, position) == (label_at(lowest, position(item)) == label)
   }
 
-  claim every member in members {
-    items.has(member) and label(member) == wanted and not precedes(place(member), wanted)
+  prove any low in items {
+    placed(position(low)) == label and label_at(lowest, position(low)) == label
   }
-
-  claim identical(members, items.filter(item => has_place(members, place(item), place)))
-  claim keeps_neighbors(members, items, gap, place)
-  claim has_place(members, wanted, place)
-
-  prove items.has(members[0]) and label(members[0]) == wanted
 }
 
 proof fn neighbors_share_a_label<T: Exact>(
-  items: [T],
   center: T,
+  items: [T],
+  lowest: Labels,
   gap: Int,
-  place: fn(T) -> Point,
-  label: fn(T) -> Point,
+  position: fn(T) -> (Int, Int),
 ) {
-  require is_labeled(items, gap, place, label), items.has(center)
+  require is_labeled(items.map(position), gap, lowest), items.has(center)
 
-  claim items.count(item => is_near(place(center), place(item), gap))
-    <= with_label(items, label(center), label).size
-}
+  claim crowd(center, items, gap, position)
+    <= with_label(items, label_at(lowest, position(center)), lowest, position).size
 
-spec fn points_to_first(lowest: Map<(Int, Int), Point>, group: [Point], count: Int) -> Bool {
-  every i in 0..min(count, group.size) { lowest.get((group[i].x, group[i].y)) == group[0] }
+  prove every item in items { items.map(position).has(position(item)) }
 }

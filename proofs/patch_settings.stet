@@ -1,0 +1,139 @@
+// Compares two calls of `patches` that differ only in their longest edge.
+part of concave
+
+// Whether these are the members and the strays that the items, the gap and the least count give.
+internal spec fn Patches.is_division_of<T: Owned + Copy>(
+  self,
+  items: [T],
+  gap: Int,
+  least_count: Int,
+  position: fn(T) -> (Int, Int),
+) -> Bool {
+  opaque
+
+  any division: Division<T> {
+    identical(division.kept, @member_lists())
+      and identical(division.strays, @strays)
+      and division.is_given_by(items, gap, least_count, position)
+  }
+}
+
+spec fn Division.is_given_by(
+  self,
+  items: [T],
+  gap: Int,
+  least_count: Int,
+  position: fn(T) -> (Int, Int),
+) -> Bool {
+  opaque
+
+  any lowest: Labels {
+    is_lowest_in_group(items.map(position), gap, lowest)
+      and @is_sorted_out(items, lowest, least_count, position)
+  }
+}
+
+spec fn is_lowest_in_group(positions: [(Int, Int)], gap: Int, lowest: Labels) -> Bool {
+  opaque
+
+  any list: List<(Int, Int)> {
+    list == positions and lowest_in_group(list, gap) returns found and identical(found, lowest)
+  }
+}
+
+internal proof fn members_ignore_settings<T: Owned + Copy>(
+  snug: Patches<T>,
+  roomy: Patches<T>,
+  items: [T],
+  gap: Int,
+  least_count: Int,
+  position: fn(T) -> (Int, Int),
+) {
+  require snug.is_division_of(items, gap, least_count, position)
+  require roomy.is_division_of(items, gap, least_count, position)
+
+  claim identical(snug.member_lists(), roomy.member_lists())
+    and identical(snug.strays, roomy.strays)
+
+  prove every one: Labels {
+    every other: Labels {
+      if is_lowest_in_group(items.map(position), gap, one)
+          and is_lowest_in_group(items.map(position), gap, other) {
+        identical(one, other)
+      }
+    }
+  }
+
+  prove every lowest: Labels {
+    every a: Division<T> {
+      every b: Division<T> {
+        if a.is_sorted_out(items, lowest, least_count, position)
+            and b.is_sorted_out(items, lowest, least_count, position) {
+          identical(a.kept, b.kept) and identical(a.strays, b.strays)
+        }
+      }
+    }
+  } by {
+    there_is_one_division(a, b, items, lowest, least_count, position)
+  }
+}
+
+proof fn there_is_one_division<T: Owned + Copy>(
+  a: Division<T>,
+  b: Division<T>,
+  items: [T],
+  lowest: Labels,
+  least_count: Int,
+  position: fn(T) -> (Int, Int),
+) {
+  require a.is_sorted_out(items, lowest, least_count, position)
+  require b.is_sorted_out(items, lowest, least_count, position)
+
+  claim identical(a.kept, b.kept) and identical(a.strays, b.strays)
+
+  prove a.labels.size == a.kept.size and b.labels.size == b.kept.size
+  prove every i in 0..a.labels.size { b.labels.has(a.labels[i]) } by {
+    prove identical(a.kept[i], with_label(items, a.labels[i], lowest, position))
+    prove items.has(a.kept[i][0]) and label_at(lowest, position(a.kept[i][0])) == a.labels[i]
+  }
+
+  prove every i in 0..b.labels.size { a.labels.has(b.labels[i]) } by {
+    prove identical(b.kept[i], with_label(items, b.labels[i], lowest, position))
+    prove items.has(b.kept[i][0]) and label_at(lowest, position(b.kept[i][0])) == b.labels[i]
+  }
+
+  same_members_sorted(a.labels, b.labels, (p, q) => {
+    lead = with_label(items, p, lowest, position).size - with_label(items, q, lowest, position).size
+    lead > 0 or (lead == 0 and precedes(p, q))
+  })
+}
+
+internal proof fn total_areas_follow_settings<T: Owned + Copy>(
+  snug: Patches<T>,
+  roomy: Patches<T>,
+  tight: Int,
+  loose: Int,
+  position: fn(T) -> (Int, Int),
+) {
+  require tight <= loose, identical(snug.member_lists(), roomy.member_lists())
+  require every patch in snug.patches { patch.is_fitted(tight, position) }
+  require every patch in roomy.patches { patch.is_fitted(loose, position) }
+
+  claim snug.patches.sum(patch => patch.outline.twice_area)
+    <= roomy.patches.sum(patch => patch.outline.twice_area)
+
+  prove snug.patches.size == roomy.patches.size
+  prove every i in 0..snug.patches.size {
+    snug.patches[i].outline.twice_area <= roomy.patches[i].outline.twice_area
+  } by {
+    prove identical(snug.member_lists()[i], roomy.member_lists()[i])
+    prove snug.patches[i].is_fitted(tight, position) and roomy.patches[i].is_fitted(loose, position)
+    areas_follow_settings(
+      snug.patches[i].members.map(item => placed(position(item))),
+      tight,
+      loose,
+      snug.patches[i].outline.twice_area,
+      roomy.patches[i].outline.twice_area,
+    )
+  }
+}
