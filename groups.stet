@@ -37,6 +37,7 @@ internal fn separate_groups(points: [Point], gap: Int) -> List<List<Point>> {
   // A joined group's outline needn't cover the old ones, so it would change the answer to outline
   // any before the whole round's meetings are known.
   loop {
+    // Each round leaves fewer groups, which still share out the points and keep near ones together.
     invariant is_grouping(lists(groups), points, gap)
     decreases groups.size
 
@@ -71,7 +72,6 @@ fn find_meetings(groups: [Group]) -> List<List<Place>> {
   claim is_partition(result, every_place(groups))
 
   places = List.filled_by(groups.size, index => Place { index, box: groups[index].region.bounds() })
-  prove places == every_place(groups)
   clusters(
     places,
     (front, bounds) => front.filter(place => place.box.overlaps(bounds)),

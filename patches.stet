@@ -197,8 +197,6 @@ fn lowest_in_group(positions: [(Int, Int)], gap: Int) -> Labels fails OutOfRange
   proof parts_share_the_whole(groups, points)
   var lowest = Map<(Int, Int), Point>()
   for at, group in groups {
-    invariant every done in groups[..at] { points_to_first(lowest, done, done.size) }
-
     for count, point in group {
       invariant every done in groups[..at] { points_to_first(lowest, done, done.size) }
       invariant points_to_first(lowest, group, count)

@@ -74,8 +74,6 @@ pub fn Bounds.shortlist(self, points: [Point], reach: Int) -> List<Point> {
     every to: Point {
       if @holds(to) { @squared_distance_to(from) <= squared_distance(from, to) }
     }
-  } by {
-    nothing_inside_is_nearer(self, from, to)
   }
 
   var near = points.filter(point => @squared_distance_to(point) <= i128(reach) * reach)
@@ -90,8 +88,6 @@ pub fn Bounds.shortlist(self, points: [Point], reach: Int) -> List<Point> {
         squared_distance(best, to) < squared_distance(rival, to)
       }
     }
-  } by {
-    farthest_corner_decides(self, best, rival, to)
   }
 
   near.retain(point => not @is_all_nearer(best, point))

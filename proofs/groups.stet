@@ -40,7 +40,6 @@ proof fn unlinked_chains_are_closed(parts: [List<Point>], points: [Point], gap: 
 
   claim is_grouping(parts, points, gap)
 
-  parts_share_the_whole(parts, points)
   prove every from: Point {
     every to: Point {
       squared(Edge { from, to }) == squared(Edge { from: to, to: from })
@@ -58,7 +57,6 @@ proof fn order_is_ignored(parts: [List<Point>], others: [List<Point>], points: [
     parts[i].size == others[i].size and is_closed(parts[i], points, gap)
   } by {
     prove is_closed(others[i], points, gap)
-    prove has_same_points(parts[i], others[i])
   }
 }
 
@@ -100,7 +98,6 @@ proof fn union_is_closed(groups: [Group], places: [Place], points: [Point], gap:
     spec rest = places[..places.size - 1]
     union_is_closed(groups, rest, points, gap)
     prove points_of(groups, places) == points_of(groups, rest) + lists(groups)[last.index]
-    prove is_closed(lists(groups)[last.index], points, gap)
   }
 }
 
@@ -114,7 +111,6 @@ proof fn joining_keeps_count(groups: [Group], meetings: [List<Place>], point: Po
 
   spec met = meetings.flat_map(places => places)
   pieces_add_up(joined, part => part, point)
-  pieces_add_up(lists(groups), part => part, point)
   prove every places in meetings {
     points_of(groups, places).count_of(point)
       == places.sum(place => points_at(groups, place.index).count_of(point))
@@ -123,9 +119,6 @@ proof fn joining_keeps_count(groups: [Group], meetings: [List<Place>], point: Po
   }
 
   sum_by_pieces(met, meetings, place => points_at(groups, place.index).count_of(point))
-  permutation_sum(met, every_place(groups), place => points_at(groups, place.index).count_of(point))
-  prove joined.sum(part => part.count_of(point))
-    == meetings.sum(places => places.sum(place => points_at(groups, place.index).count_of(point)))
   prove every_place(groups).map(place => points_at(groups, place.index)) == lists(groups)
   prove every_place(groups).sum(place => points_at(groups, place.index).count_of(point))
     == lists(groups).sum(part => part.count_of(point))

@@ -55,15 +55,6 @@ internal proof fn members_ignore_settings<T: Owned + Copy>(
   claim identical(snug.member_lists(), roomy.member_lists())
     and identical(snug.strays, roomy.strays)
 
-  prove every one: Labels {
-    every other: Labels {
-      if is_lowest_in_group(items.map(position), gap, one)
-          and is_lowest_in_group(items.map(position), gap, other) {
-        identical(one, other)
-      }
-    }
-  }
-
   prove every lowest: Labels {
     every a: Division<T> {
       every b: Division<T> {
@@ -91,16 +82,9 @@ proof fn there_is_one_division<T: Owned + Copy>(
 
   claim identical(a.kept, b.kept) and identical(a.strays, b.strays)
 
-  prove a.labels.size == a.kept.size and b.labels.size == b.kept.size
-  prove every i in 0..a.labels.size { b.labels.has(a.labels[i]) } by {
-    prove identical(a.kept[i], with_label(items, a.labels[i], lowest, position))
-    prove items.has(a.kept[i][0]) and label_at(lowest, position(a.kept[i][0])) == a.labels[i]
-  }
+  prove every i in 0..a.labels.size { b.labels.has(a.labels[i]) }
 
-  prove every i in 0..b.labels.size { a.labels.has(b.labels[i]) } by {
-    prove identical(b.kept[i], with_label(items, b.labels[i], lowest, position))
-    prove items.has(b.kept[i][0]) and label_at(lowest, position(b.kept[i][0])) == b.labels[i]
-  }
+  prove every i in 0..b.labels.size { a.labels.has(b.labels[i]) }
 
   same_members_sorted(a.labels, b.labels, (p, q) => {
     lead = with_label(items, p, lowest, position).size - with_label(items, q, lowest, position).size
@@ -122,12 +106,9 @@ internal proof fn total_areas_follow_settings<T: Owned + Copy>(
   claim snug.patches.sum(patch => patch.outline.twice_area)
     <= roomy.patches.sum(patch => patch.outline.twice_area)
 
-  prove snug.patches.size == roomy.patches.size
   prove every i in 0..snug.patches.size {
     snug.patches[i].outline.twice_area <= roomy.patches[i].outline.twice_area
   } by {
-    prove identical(snug.member_lists()[i], roomy.member_lists()[i])
-    prove snug.patches[i].is_fitted(tight, position) and roomy.patches[i].is_fitted(loose, position)
     areas_follow_settings(
       snug.patches[i].members.map(item => placed(position(item))),
       tight,

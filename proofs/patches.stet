@@ -69,7 +69,6 @@ proof fn first_points_are_labels(
     }
   } by {
     if groups.first_where(group => group.has(placed(a))) is some(group) {
-      prove is_closed(group, points, gap) and points_to_first(lowest, group, group.size)
       prove group.has(placed(b))
     }
   }
@@ -152,10 +151,6 @@ proof fn division_keeps_rules<T: Owned + Copy>(
     one_label_makes_a_patch(kept[i], labels[i], items, lowest, gap, position)
   }
 
-  prove every j in 0..kept.size {
-    every i in 0..j { labels[i] != labels[j] }
-  }
-
   prove every item in items {
     is_rare(item, items, lowest, least_count, position)
       == not any members in kept { is_taken(position(item), members, position) }
@@ -200,8 +195,6 @@ proof fn one_label_makes_a_patch<T: Exact>(
 
   claim is_patch_of(members, label, items, lowest, gap, position)
 
-  prove every item in items { items.map(position).has(position(item)) }
-  prove items.has(members[0]) and label_at(lowest, position(members[0])) == label
   prove every item in items {
     is_taken(position(item), members, position) == (label_at(lowest, position(item)) == label)
   }

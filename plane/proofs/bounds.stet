@@ -110,12 +110,6 @@ proof fn nothing_inside_is_nearer(bounds: Bounds, point: Point, inside: Point) {
   claim squared_distance(point, inside) == squared_distance(inside, point)
 }
 
-proof fn farthest_corner_decides(bounds: Bounds, point: Point, rival: Point, inside: Point) {
-  require bounds.holds(inside), bounds.is_all_nearer(point, rival)
-
-  claim squared_distance(point, inside) < squared_distance(rival, inside)
-}
-
 pub proof fn shortening_tip_is_in_reach(notch: Notch) {
   require notch.base.leftward(notch.tip) > 0, notch.shortens()
 

@@ -16,8 +16,6 @@ pub proof fn parts_share_the_whole<T: Exact>(parts: [List<T>], whole: [T]) {
   claim if whole.all_distinct(item => item) { are_apart(parts) }
 
   joined_parts(parts)
-  permutation_size(parts.flat_map(part => part), whole)
-  permutation_distinct(parts.flat_map(part => part), whole, item => item)
 }
 
 // Whether no item is in two of the parts, or twice in one.
@@ -46,20 +44,7 @@ proof fn joined_parts<T: Exact>(parts: [List<T>]) {
   if parts.last() is some(last) {
     spec rest = parts[..parts.size - 1]
     joined_parts(rest)
-    prove joined == rest.flat_map(part => part) + last
-    distinct_halves(rest.flat_map(part => part), last)
   }
-}
-
-proof fn distinct_halves<T: Exact>(first: [T], second: [T]) {
-  claim if (first + second).all_distinct(item => item) {
-    first.all_distinct(item => item)
-      and second.all_distinct(item => item)
-      and every item in first { not second.has(item) }
-  }
-
-  prove every i in 0..first.size { (first + second)[i] == first[i] }
-  prove every i in 0..second.size { (first + second)[first.size + i] == second[i] }
 }
 
 pub proof fn pieces_add_up<T: Exact, U: Exact>(list: [T], piece: fn(T) -> List<U>, item: U) {
