@@ -98,6 +98,14 @@ test "an item inside a joined outline joins in a second round" {
     == corner[..4] + [(24, 10), (25, 25), (20, 20), (15, 15), (0, 30), (0, 20), (0, 10)]
 }
 
+// With the extra item, the arms are inner points, so the long side can be dug.
+test "a smaller gap can give a larger area" {
+  spots = corner + [(-8, -8)]
+  expect split(spots, 10, 10, 1).twice_area == 900
+  expect split(spots, 10, 12, 1).twice_area == 540
+  expect model.twice_area(model.outline(spots, 10).ring) == 540
+}
+
 test "an item in a bay that's been dug out stays separate" {
   bay = grid(7, 5).filter(((x, y)) => x <= 10 or x >= 50 or y <= 10)
   (max_edge, twice_area) = each((15, 2500), (10, 2400))
