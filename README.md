@@ -1,6 +1,6 @@
 # concave
 
-A Stet package that wraps a scatter of points in one snug, simple outline. It starts from the convex hull, and keeps replacing the longest edge with two edges through a nearby inner point, as long as no point is left outside and the outline doesn't meet itself.
+A Stet package that wraps a scatter of points in one snug, simple outline. It starts from the convex hull, and keeps replacing the longest edge with two edges through a nearby inner point, as long as no point is left outside and the outline doesn't meet itself. It can also outline separate patches, and set strays aside.
 
 ## Using it
 Add this folder to your project with `stet add DIR geo/concave`. Then:
@@ -38,6 +38,55 @@ The 10 is the longest edge that you'd like to keep, so a smaller number gives a 
 
 Of several items at one position, the first stands for them all. A coordinate beyond ±10^18 fails with `OutOfRange`, which has the item's index. NOTES.md says which point a dig chooses.
 
+## Separate patches
+One outline joins separate colonies across empty land, and each stray drags out a spike. `patches` outlines each colony by itself:
+
+```stet
+import geo/concave
+
+data Sighting { name: Text, x: Int, y: Int }
+
+fn main() {
+  sightings = [
+    Sighting { name: "heron", x: 0, y: 0 },
+    Sighting { name: "otter", x: 4, y: 0 },
+    Sighting { name: "crane", x: 0, y: 3 },
+    Sighting { name: "stoat", x: 50, y: 50 },
+    Sighting { name: "vole", x: 100, y: 0 },
+    Sighting { name: "shrew", x: 108, y: 6 },
+  ]
+
+  found = concave.patches(
+    sightings,
+    max_edge: 10,
+    gap: 12,
+    least_count: 2,
+    position: sighting => (sighting.x, sighting.y),
+  )
+
+  // This prints "heron otter crane", then "vole shrew", and then "stray: stoat".
+  for patch in found.patches {
+    Console.print(patch.members.map(sighting => sighting.name).join(" "))
+  }
+
+  for stray in found.strays { Console.print("stray: {stray.name}") }
+}
+```
+
+Items go together if a chain of them has no step longer than `gap`. Groups are then joined until their outlines, at a setting of `gap`, no longer cross, touch or nest. So an island in a closed lake joins its shore, but a colony in a bay that's been dug out stays separate. A group that ends up with fewer than `least_count` items, counting repeats, is set aside.
+
+| Field | What it is |
+|-|-|
+| `patches` | Each one's `members`, in the order given, and the `outline` that they have at `max_edge`. The one with the most members is first, and a tie goes to the lowest position, by x and then y |
+| `strays` | The items that were set aside, in the order given |
+| `twice_area` | Twice the patches' total area |
+
+A gap below 0 or below `max_edge` fails with `GapTooSmall`. That's checked first, and then the coordinates, as above.
+
+**Choosing a gap.** Make it wider than the empty stretches within a colony, and narrower than the land between two. Three or four times the usual distance between neighbors is a good start. At about that distance itself, an even scatter breaks into many ragged patches, and a small change in the gap regroups them. Choose the gap first, and then lower `max_edge` for a tighter fit, which never changes the members.
+
+**A smaller gap doesn't promise a smaller area.** It changes which items are outlined together, and so which digs can be made. An L of seven items, 10 apart, can't be dug, and has an area of 450. A gap that takes in an eighth item, just behind its corner, brings that down to 270.
+
 ## The demo and the benchmark
     stet build demo/main.stet -o tmp/demo && tmp/demo > tmp/island.svg
     stet build bench/main.stet -o tmp/bench && tmp/bench 100000
@@ -46,7 +95,10 @@ The demo draws an island's outline at three settings. In the benchmark, 100,000 
 
 Some shapes are slower, and their time grows faster than their size. At a setting of 0, a slanted grid of a million points took nearly two minutes, and the worst that we found for 44,000, in two uneven bundles of rows, took 9 seconds.
 
+`patches` took 0.1 to 2 seconds for 100,000 items in bench/patches.stet, and up to 17 for a million, in about 700 MB. It's slowest when the gap only just links a colony, since every round of joining outlines the joined groups again.
+
 ## What's proved and what's tested
+### `outline`
 These are proved of what `outline` returns:
 - **Every point is inside or on the outline.** It's a corner, or the polygon winds around it once.
 - **A polygon never crosses or touches itself.** No corner repeats, and two sides have no point in common but a corner of both.
@@ -71,4 +123,25 @@ These are only tested:
 
 The tests compare the package with a slow model that shares none of its code, on every subset of a 4 by 3 grid and on many generated scatters.
 
-To review the claims, read those on `outline`, and then rules.stet, proved.stet and plane/terms.stet, which defines words such as "simple" and "touches" without calling the package's code. The lemmas are in proofs/ and plane/proofs/.
+### `patches`
+These are proved, with the same suppositions:
+- **Each item is a stray or a member of exactly one patch,** and they're in the order given. Items at one position stay together.
+- **A member is inside or on its patch's outline,** which keeps all the rules above for its members. `twice_area` is the sum of the patches'.
+- **With the same gap and least count, a tighter longest edge gives the same members and strays,** and never a larger total area.
+- An item that's within the gap of a member is in the same patch.
+- No patch has fewer items than the least count, and a stray has fewer than that within the gap of it, counting itself. So a least count of 1 or less leaves no strays.
+- The patches are in the order that the table gives.
+- A call fails for a gap that's too small, or else for the first item that's out of range, and never otherwise.
+
+Every call of fewer than 2^32 items is proved to end. It could panic in the two ways above, or in four functions, named in proved.stet, whose own lookups and sums are checked at run time.
+
+These are only tested:
+- **That no two patches overlap or touch, and that no stray is inside or on a patch.**
+- That items are only together if a chain or a meeting of outlines joins them, and that only a small group is set aside.
+- That a patch's outline is the very one that `outline` gives, and that the order of the items has no effect on which positions go together.
+- Speed. test/patches.sh checks that 100,000 items, in 16 cases, aren't far slower than one outline.
+
+The slow model also groups and joins, and is compared with `patches` on generated scatters, and on trails that take several rounds to join.
+
+### Reviewing the claims
+Read those on `outline` and `patches`, and then rules.stet, patch_rules.stet, proved.stet and plane/terms.stet, which defines words such as "simple" and "touches" without calling the package's code. The lemmas are in proofs/ and plane/proofs/.
