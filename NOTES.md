@@ -1,23 +1,29 @@
 # Notes
 
 ## Open questions about the spec
-None.
+1. **What should a patch do when meeting its corner limit would take in another patch or a stray?** The limit can call for a setting above the gap, which fills in a bay where something else lies. That would break rule 8, so for now the patch stops short and says that it didn't meet the limit. The other choice is to make what's in the bay a member, but then the limit would change who belongs together.
+2. **Can a "whole-number setting" be negative?** For now it can: an outline that already fits at a longest edge of -1 reports -1. It's the same outline as at 0.
 
 ## Rules that must always hold
-Of an outline, whether it's from `outline` or is a patch's:
+Of an outline, whether it's alone or is a patch's, and with or without a corner limit:
 
 1. Every point that I give is inside the outline or on it.
 2. The outline never crosses or touches itself.
 3. A tighter setting never gives me a larger area.
 4. Points that are all in one line come back as a segment between the two outermost.
-5. I'm told of every edge that's longer than my setting, and none of them could have been dug into two shorter ones.
+5. I'm told of every edge that's longer than my setting, and none of them could have been dug into two shorter ones. With a corner limit, that's the setting that's reported.
 6. If I replay the digs on the convex hull, I get the outline.
 
-Of `patches`:
+Of patches, with or without a corner limit:
 
 7. Each of my items is either a stray or a member of exactly one patch, and a member is inside or on its patch's outline.
 8. No two patches overlap or touch, and no stray is inside or on a patch.
-9. With the same gap and least count, a tighter longest edge gives me the same members and strays, and never a larger total area.
+9. With the same gap and least count, and the same corner limit if there is one, a tighter longest edge gives me the same members and strays, and never a larger total area.
+
+Of a corner limit:
+
+10. An outline is said to meet the limit exactly when it has no more corners than the limit.
+11. An outline is exactly the one that `outline` gives its items at the setting that it reports.
 
 ## Other rules
 Of an outline:
@@ -45,3 +51,12 @@ Of `patches`:
 - A gap below 0, or below the longest edge, is refused, even with no items. If it's below both, the message says that it's below 0.
 - A coordinate out of range is refused after that, with its index in the whole list, even if it would be a stray.
 - A hundred thousand scattered items take seconds at most, however many patches and strays they make, and however wide the gap.
+
+Of a corner limit:
+
+- It may be any integer. Corners are the items in the boundary, including those along a straight side.
+- The setting is the smallest integer, not below the longest edge, that keeps the outline within the limit.
+- If none does, it's the smallest one, not below the longest edge, that gives the fewest corners. That isn't a failure.
+- The limit applies to each patch by itself, and has no say in the members, the strays or the patches' order. The total area is that of the outlines returned.
+- A patch's setting may be above the gap. But one at which another patch's member or a stray would be inside or on its outline is ruled out, and the choice is made among the rest.
+- A hundred thousand scattered items take seconds at most.
