@@ -2,10 +2,10 @@
 
 pub module
 
-part patches, proofs/patch_settings, proofs/patches, proofs/settings
+part limits, patches, proofs/patch_settings, proofs/patches, proofs/settings
 
 import ./plane/digger { Digger }
-import ./plane/geometry { Coordinate, Point }
+import ./plane/geometry { Coordinate, Notch, Point }
 import ./plane/hull { add_area }
 import ./plane/proofs/lines { one_line_holds_all }
 import ./plane/terms { is_ascending }

@@ -32,6 +32,17 @@ pub fn Edge.is_longer_than(self, length: Int) -> Bool {
   length < 0 or @squared_length() > i128(length) * length
 }
 
+// The edge's length, rounded up. That's the smallest setting at which it isn't too long.
+pub fn Edge.whole_length(self) -> Int {
+  var too_short = -1, enough = 3 * max_coordinate
+  while enough - too_short > 1 {
+    middle = too_short + (enough - too_short) / 2
+    if @is_longer_than(middle) { too_short = middle } else { enough = middle }
+  }
+
+  enough
+}
+
 // How far a point is to the left of the edge's line, times the edge's length. That's also twice the
 // signed area of the triangle that they make.
 pub fn Edge.leftward(self, point: Point) -> i128 {

@@ -39,3 +39,14 @@ test "one step off the longest diagonal is told from a point on it" {
   expect diagonal.leftward(at(far - 1, far)) == 2 * far
   expect diagonal.squared_length() == i128(far) * far * 8
 }
+
+test "a length is rounded up, exactly" {
+  expect edge(at(1, 1), at(1, 1)).whole_length() == 0
+  expect edge(at(0, 0), at(-3, 4)).whole_length() == 5
+  expect edge(at(10, 0), at(0, 10)).whole_length() == 15
+
+  far = max_coordinate
+  expect edge(at(-far, 0), at(far, 0)).whole_length() == 2 * far
+  expect edge(at(-far, 0), at(far, 1)).whole_length() == 2 * far + 1
+  expect edge(at(-far, -far), at(far, far)).whole_length() == 2_828_427_124_746_190_098
+}

@@ -118,7 +118,26 @@ pub fn outline(spots: [Spot], max_edge: Size) -> Answer {
 pub fn corners(spots: [Spot], max_edge: Size) -> List<Spot> {
   if not is_in_line(spots) { return outline(spots, max_edge).ring }
   line = spots.sorted()
-  Set.of([line[0], line[line.size - 1]]).keys()
+  Set.of(line.first_items(1) + line.last_items(1)).keys()
+}
+
+pub data Choice { setting: Size, ring: List<Spot> }
+
+// The corners at every setting, from `max_edge` up to one that no edge is longer than.
+pub fn choices(spots: [Spot], max_edge: Size) -> List<Choice> {
+  widest = spots.flat_map(a => spots.map(b => squared(a, b))).max() else 0
+  var all = List<Choice>()
+  for setting in max_edge..=max(max_edge, widest.isqrt() + 1) {
+    all.push(Choice { setting, ring: corners(spots, setting) })
+  }
+
+  all
+}
+
+// The first choice that's within the limit, or else the first with the fewest corners.
+pub fn choose(all: [Choice], corner_limit: Int) -> Choice {
+  if all.first_where(choice => choice.ring.size <= corner_limit) is some(fit) { return fit }
+  all.min_by(choice => (choice.ring.size, choice.setting)) else panic("there's always a choice")
 }
 
 // Joins all the groups that are linked, directly or through others. `is_linked` takes two indexes.

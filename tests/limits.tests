@@ -1,0 +1,78 @@
+// Cases of a corner limit that can be worked out by hand.
+import concave { OutOfRange }
+import ./model { Spot }
+
+fn fit(spots: [Spot], max_edge: Int, corner_limit: Int) -> concave.LimitedOutline<Spot> {
+  found = concave.limited_outline(spots, max_edge, corner_limit, spot => spot)
+  expect found.outline == concave.outline(spots, found.setting, spot => spot)
+  found
+}
+
+// The setting, whether the limit was met, the number of corners and twice the area.
+fn summary(found: concave.LimitedOutline<Spot>) -> (Int, Bool, Int, i128) {
+  (found.setting, found.meets_limit, found.outline.boundary.size, found.outline.twice_area)
+}
+
+const room: List<Spot> = [(0, 0), (12, 0), (12, 10), (0, 10), (6, 2)]
+
+test "an outline that fits is unchanged, and one that doesn't is loosened" {
+  snug = fit(room, 10, each(5, Int.max_value()))
+  expect summary(snug) == (10, true, 5, 216)
+  expect snug.outline.digs.size == 1 and snug.outline.stuck.size == 1
+
+  loose = fit(room, 10, 4)
+  expect summary(loose) == (12, true, 4, 240)
+  expect loose.outline.digs.is_empty() and loose.outline.stuck.is_empty()
+  expect fit(room, 10, each(3, 0, Int.min_value()))
+    == concave.LimitedOutline { ..loose, meets_limit: false }
+}
+
+test "no setting digs just one of two equal sides" {
+  expect summary(fit(room + [(6, 8)], 10, 6)) == (10, true, 6, 192)
+  expect summary(fit(room + [(6, 8)], 10, 5)) == (12, true, 4, 240)
+}
+
+test "a setting is rounded up, and is never below the longest edge" {
+  spots: List<Spot> = [(0, 0), (10, 0), (0, 10), (4, 4), (4, 4)]
+  expect summary(fit(spots, 10, 4)) == (10, true, 4, 80)
+  expect summary(fit(spots, each(10, -1, Int.min_value()), 3)) == (15, true, 3, 100)
+
+  max_edge = each(20, Int.max_value())
+  expect summary(fit(spots, max_edge, 3)) == (max_edge, true, 3, 100)
+  expect fit(spots, -1, 4).setting == -1
+}
+
+// A U of 26 spots, which opens upward.
+fn bay() -> List<Spot> {
+  List
+    .filled_by(35, i => (i % 7 * 10, i / 7 * 10))
+    .filter(((x, y)) => x <= 10 or x >= 50 or y <= 10)
+}
+
+test "corners along a straight side count" {
+  expect summary(fit(bay(), 10, 26)) == (10, true, 26, 2400)
+  expect summary(fit(bay(), 10, 23)) == (32, true, 23, 2700)
+  expect summary(fit(bay(), 10, 22)) == (40, true, 17, 4800)
+  expect summary(fit(bay(), 10, 16)) == (40, false, 17, 4800)
+}
+
+test "a segment, a point and an empty outline keep their setting" {
+  line: List<Spot> = [(0, 0), (3, 4), (6, 8)]
+  expect fit(line, 5, each(2, 1)).outline.stuck.size == 1
+  for corners in 0..3 {
+    spots = line[..[0, 1, 3][corners]]
+    expect summary(fit(spots, 5, corners)) == (5, true, corners, 0)
+    expect summary(fit(spots, 5, corners - 1)) == (5, false, corners, 0)
+  }
+}
+
+test "the largest settings are exact" {
+  far = 10.pow(18)
+  spots: List<Spot> = [(-far, -far), (far, -far), (far, far), (-far, far), (0, 0)]
+  expect summary(fit(spots, 0, 5)) == (0, true, 5, i128(far) * far * 6)
+  expect summary(fit(spots, 0, 4)) == (2 * far, true, 4, i128(far) * far * 8)
+}
+
+test "a far position is refused, whatever the limit" {
+  expect fit(room + [(10.pow(18) + 1, 0)], 10, each(-1, 9)) fails OutOfRange { index: 5 }
+}
