@@ -5,6 +5,8 @@
 // every looser setting gives, and none has to be tried.
 part of concave
 
+import ./plane/scatter { Scatter }
+
 pub data LimitedOutline<T: Owned> {
   // What `outline` gives at `setting`.
   outline: Outline<T>,
@@ -16,6 +18,25 @@ pub data LimitedOutline<T: Owned> {
   meets_limit: Bool,
 }
 
+pub data LimitedPatch<T: Owned> {
+  // In the order given, including any that repeat a position.
+  members: List<T>,
+
+  // These three are as in a LimitedOutline.
+  outline: Outline<T>,
+  setting: Int,
+  meets_limit: Bool,
+}
+
+// The order of the patches and the strays is as in Patches.
+pub data LimitedPatches<T: Owned> {
+  patches: List<LimitedPatch<T>>,
+  strays: List<T>,
+
+  // The sum of the patches' `twice_area`.
+  twice_area: i128,
+}
+
 // Returns the outline at the smallest setting, from `max_edge` up, that gives at most
 // `corner_limit` corners. If none does, it uses the smallest that gives the fewest.
 pub fn limited_outline<T: Owned + Copy>(
@@ -24,9 +45,55 @@ pub fn limited_outline<T: Owned + Copy>(
   corner_limit: Int,
   position: fn(T) -> (Int, Int),
 ) -> LimitedOutline<T> fails OutOfRange {
-  snug = outline(items, max_edge, position)
+  loosen(outline(items, max_edge, position), items, max_edge, corner_limit, 0, position)
+}
+
+// Returns what `patches` does, but with each outline fitted to `corner_limit` as `limited_outline`
+// would fit it. The one difference is that a patch is never loosened so far that it takes in a
+// stray or another patch's member, even if it then has too many corners.
+pub fn limited_patches<T: Owned + Copy>(
+  items: [T],
+  max_edge: Int,
+  gap: Int,
+  least_count: Int,
+  corner_limit: Int,
+  position: fn(T) -> (Int, Int),
+) -> LimitedPatches<T> fails GapTooSmall | OutOfRange {
+  snug = patches(items, max_edge, gap, least_count, position)
+  scatter = Scatter.of(items.map(item => located(position(item))))
+  var found = List<LimitedPatch<T>>(), twice_area: i128 = 0
+  for patch in snug.patches {
+    // Keeping the other items out is enough to keep patches apart, however each is loosened.
+    // Undoing digs fills in a bay, which is walled by the outline at the gap and closed by one
+    // straight edge. So another outline's edge can't enter it and leave again, and would have to
+    // end there.
+    least_digs = scatter.digs_to_clear(patch.outline.notches(position))
+    fitted = loosen(patch.outline, patch.members, max_edge, corner_limit, least_digs, position)
+    twice_area = add_area(twice_area, fitted.outline.twice_area)
+    found.push(LimitedPatch {
+      members: patch.members,
+      outline: fitted.outline,
+      setting: fitted.setting,
+      meets_limit: fitted.meets_limit,
+    })
+  }
+
+  LimitedPatches { patches: found, strays: snug.strays, twice_area }
+}
+
+// `snug` is the items' outline at `max_edge`. Its first `least_digs` digs are kept, whatever the
+// limit is.
+fn loosen<T: Owned + Copy>(
+  take snug: Outline<T>,
+  items: [T],
+  max_edge: Int,
+  corner_limit: Int,
+  least_digs: Size,
+  position: fn(T) -> (Int, Int),
+) -> LimitedOutline<T> fails OutOfRange {
   lengths = snug.notches(position).map(notch => notch.base.whole_length())
-  setting = smallest_setting(lengths, snug.digs_within(corner_limit), max_edge)
+  most_digs = max(snug.digs_within(corner_limit), fewest_digs(lengths, least_digs))
+  setting = smallest_setting(lengths, most_digs, max_edge)
   found = if setting == max_edge { snug } else { outline(items, setting, position) }
   meets_limit = found.boundary.size <= corner_limit
   LimitedOutline { outline: found, setting, meets_limit }
@@ -45,6 +112,13 @@ fn smallest_setting(lengths: [Int], most_digs: Int, max_edge: Int) -> Int {
   lengths[..most_digs + 1].min() else panic("there's at least one length")
 }
 
+// The fewest digs that any setting makes, if it has to make `least_digs`. A setting that's tight
+// enough for those goes on until it comes to an edge that's shorter than all of theirs.
+fn fewest_digs(lengths: [Int], least_digs: Size) -> Size {
+  shortest = lengths[..least_digs].min() else return 0
+  lengths.find_where(length => length < shortest) else lengths.size
+}
+
 fn Outline.notches(self, position: fn(T) -> (Int, Int)) -> List<Notch> {
   @digs.map(dig => Notch {
     base: geometry.Edge { from: located(position(dig.from)), to: located(position(dig.to)) },
@@ -53,5 +127,5 @@ fn Outline.notches(self, position: fn(T) -> (Int, Int)) -> List<Notch> {
 }
 
 fn located(position: (Int, Int)) -> Point {
-  point_at(position.0, position.1) else panic("an item that's been outlined is in range")
+  point_at(position.0, position.1) else panic("a position that wasn't refused is in range")
 }

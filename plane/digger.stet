@@ -258,6 +258,6 @@ fn is_sound(tree: Tree, notch: Notch) -> Bool {
   claim if tree.has_inner(notch.tip) { result == is_allowed(tree, notch) }
 
   notch.base.leftward(notch.tip) > 0
-    and not tree.has_point_in(notch)
+    and not tree.has_point_in(notch, _ => true)
     and not tree.has_edge_across(notch)
 }

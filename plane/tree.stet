@@ -196,15 +196,15 @@ pub fn Tree.next(self, point: Point) -> Point? {
   }
 }
 
-// Whether the notch covers an inner point other than its tip.
-pub fn Tree.has_point_in(self, notch: Notch) -> Bool {
+// Whether the notch covers an inner point other than its tip, for which `counts` is true.
+pub fn Tree.has_point_in(self, notch: Notch, counts: pure fn(Point) -> Bool) -> Bool {
   claim every point: Point {
-    if @has_inner(point) and notch.strands(point) { result }
+    if @has_inner(point) and notch.strands(point) and counts(point) { result }
   }
 
   claim if result {
     any point: Point {
-      @has_inner(point) and point != notch.tip and notch.covers(point)
+      @has_inner(point) and point != notch.tip and notch.covers(point) and counts(point)
     }
   }
 
@@ -218,9 +218,14 @@ pub fn Tree.has_point_in(self, notch: Notch) -> Bool {
 
   if not (@inner is some(fence) and fence.may_meet(notch)) { return false }
   match @content {
-    :leaf(sites) =>
-      sites.any(site => site.next is none and site.point != notch.tip and notch.covers(site.point))
-    :halves(_, lower, upper) => lower.has_point_in(notch) or upper.has_point_in(notch)
+    :leaf(sites) => sites.any(site => {
+      site.next is none
+        and site.point != notch.tip
+        and notch.covers(site.point)
+        and counts(site.point)
+    })
+    :halves(_, lower, upper) =>
+      lower.has_point_in(notch, counts) or upper.has_point_in(notch, counts)
   }
 }
 

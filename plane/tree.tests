@@ -20,8 +20,9 @@ test "a tree answers as a search of everything does" (
   inner = points.filter(point => not next.has(point))
   notches = inner.filter(tip => base.leftward(tip) > 0).map(tip => Notch { base, tip })
   for notch in notches {
-    expect tree.has_point_in(notch)
-      == inner.any(point => point != notch.tip and notch.covers(point))
+    covered = inner.filter(point => point != notch.tip and notch.covers(point))
+    expect tree.has_point_in(notch, _ => true) == not covered.is_empty()
+    expect tree.has_point_in(notch, point => point.x != 0) == covered.any(point => point.x != 0)
     expect tree.has_edge_across(notch)
       == next.any((from, to) => notch.collides_with(edge(from, to)))
   }

@@ -1,5 +1,5 @@
 // Cases of a corner limit that can be worked out by hand.
-import concave { OutOfRange }
+import concave { GapTooSmall, LimitedPatches, OutOfRange }
 import ./model { Spot }
 
 fn fit(spots: [Spot], max_edge: Int, corner_limit: Int) -> concave.LimitedOutline<Spot> {
@@ -75,4 +75,52 @@ test "the largest settings are exact" {
 
 test "a far position is refused, whatever the limit" {
   expect fit(room + [(10.pow(18) + 1, 0)], 10, each(-1, 9)) fails OutOfRange { index: 5 }
+}
+
+// The longest edge is 10, and the gap is 15.
+fn fit_patches(spots: [Spot], least_count: Int, corner_limit: Int) -> LimitedPatches<Spot> {
+  found = concave.limited_patches(spots, 10, 15, least_count, corner_limit, spot => spot)
+  for patch in found.patches {
+    expect patch.outline == concave.outline(patch.members, patch.setting, spot => spot)
+  }
+
+  found
+}
+
+fn summaries(found: LimitedPatches<Spot>) -> List<(Int, Bool, Int, i128)> {
+  found.patches.map(patch => {
+    (patch.setting, patch.meets_limit, patch.outline.boundary.size, patch.outline.twice_area)
+  })
+}
+
+test "each patch has its own setting, which may be above the gap" {
+  triangle: List<Spot> = [(200, 0), (204, 0), (200, 3)]
+  found = fit_patches(bay() + triangle + [(100, 100)], 3, 24)
+  expect found.patches.map(patch => patch.members) == [bay(), triangle]
+  expect summaries(found) == [(23, true, 24, 2600), (10, true, 3, 12)]
+  expect found.strays == [(100, 100)] and found.twice_area == 2612
+}
+
+// Alone, the U meets a limit of 22 by closing its bay, from (10, 40) to (50, 40).
+test "a patch stops short of the limit before it takes in or touches a stray or a patch" {
+  (other, least_count) = (each((30, 30), (30, 40)), each(1, 2))
+  found = fit_patches(bay() + [other], least_count, each(22, 0))
+  expect summaries(found)[0] == (32, false, 23, 2700)
+  expect found.strays.size + found.patches.size == 2 and found.twice_area == 2700
+}
+
+test "an item that the loosened outline doesn't reach is no hindrance" {
+  expect summaries(fit_patches(bay() + [(30, 41)], 2, 22)) == [(40, true, 17, 4800)]
+  expect summaries(fit_patches(bay() + [(30, 30)], 2, 23)) == [(32, true, 23, 2700)]
+}
+
+test "patches with a limit are refused as those without one are" {
+  spots: List<Spot> = [(0, 0), (1, 0), (10.pow(18) + 1, 0)]
+  expect concave.limited_patches(spots, 10, 9, 2, 5, spot => spot) fails GapTooSmall {
+    gap: 9,
+    max_edge: 10,
+  }
+
+  expect fit_patches(spots, 2, 5) fails OutOfRange { index: 2 }
+  expect fit_patches([], 1, -1) == LimitedPatches { patches: [], strays: [], twice_area: 0 }
 }
