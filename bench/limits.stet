@@ -1,0 +1,60 @@
+// Fits 100,000 items to corner limits, and fails if that's far slower than one outline.
+import concave
+import random
+
+type Spot = (Int, Int)
+
+const count = 100_000
+
+// The slowest of these takes under three times as long as the tightest outline of an even scatter.
+// A search that tried one setting after another would take 20 times as long or more.
+const allowed_ratio = 10
+
+fn time_outline(name: Str, spots: [Spot], limit: Int) -> Duration {
+  start = Clock.monotonic()
+  found = concave.limited_outline(spots, 0, limit, spot => spot)
+  elapsed = Clock.monotonic() - start
+  corners = "{found.outline.boundary.size} corners at {found.setting}"
+  Console.print("{name} with a limit of {limit}: {corners}, {elapsed.ms()} ms")
+  elapsed
+}
+
+fn time_patches(name: Str, spots: [Spot], gap: Int, limit: Int) -> Duration {
+  start = Clock.monotonic()
+  found = concave.limited_patches(spots, 0, gap, 3, limit, spot => spot)
+  elapsed = Clock.monotonic() - start
+  met = "{found.patches.count(patch => patch.meets_limit)} of {found.patches.size} patches meet it"
+  Console.print("{name} with a gap of {gap} and a limit of {limit}: {met}, {elapsed.ms()} ms")
+  elapsed
+}
+
+fn main() -> u8 {
+  var rng = random.new(1), times = List<Duration>()
+
+  // Neighbors are about 100 apart.
+  square = List.filled_by(count, _ => (rng.below(31_623), rng.below(31_623)))
+  start = Clock.monotonic()
+  _ = concave.outline(square, 0, spot => spot)
+  usual = Clock.monotonic() - start
+  Console.print("one outline: {usual.ms()} ms")
+  for limit in [0, 500, 80_000] { times.push(time_outline("a square", square, limit)) }
+
+  vast = List.filled_by(count, _ => (rng.below(10.pow(18)), rng.below(10.pow(18))))
+  times.push(time_outline("a vast square", vast, 80_000))
+
+  // At a gap of about 120, the patches are ragged and hold each other back.
+  for gap in [50, 100, 120, 130, 400] { times.push(time_patches("a square", square, gap, 10)) }
+  times.push(time_patches("a square", square, 400, 80_000))
+
+  // Each band is three slanted rows, and every dig runs beside the next band.
+  bands = List.filled_by(count, i => {
+    (along, aside) = (i / 12 * 10, i % 12 / 3 * 50 + i % 3 * 10)
+    (along * 3 - aside * 4, along * 4 + aside * 3)
+  })
+
+  times.push(time_patches("four bands", bands, 100, 10))
+
+  too_slow = times.count(taken => taken > usual * allowed_ratio)
+  Console.print("{too_slow} of {times.size} took over {allowed_ratio} times as long as one outline")
+  if too_slow > 0 { 1 } else { 0 }
+}
