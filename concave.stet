@@ -9,7 +9,7 @@ import ./plane/geometry { Coordinate, Notch, Point }
 import ./plane/hull { add_area }
 import ./plane/proofs/lines { one_line_holds_all }
 import ./plane/terms { is_ascending }
-import ./rules { all_items, figure, order_and_repeats_are_ignored }
+import ./rules { Figure, all_items, figure, order_and_repeats_are_ignored }
 
 // The items at fewer than three positions, or all in one line, don't make a polygon.
 pub type Shape = empty | point | segment | polygon
@@ -70,17 +70,27 @@ pub fn outline<T: Owned + Copy>(
     all_items(result, item => is_first_there(items, item, position))
   }
 
-  // The area depends only on which positions there are. See `tighter_is_never_larger`.
-  claim if succeeds { is_area_of(points, max_edge, result.twice_area) }
+  // The outline depends only on which positions there are. See `tighter_is_never_larger`.
+  claim if succeeds {
+    is_outline_of(points, max_edge, figure(result, item => placed(position(item))))
+  }
 
   first_at = first_indexes(items, position)
   distinct = first_at.keys().sorted()
   found = outline_of_points(distinct, max_edge)
   proof order_and_repeats_are_ignored(figure(found, point => point), distinct, points, max_edge)
-  prove is_area_by(distinct, points, max_edge, found.twice_area)
-  found.map(point => {
+  prove is_outline_by(distinct, points, max_edge, figure(found, point => point))
+  prove all_items(found, point => first_at.has(point))
+  named = found.map(point => {
     items[first_at.get(point) else panic("an outline has only the points that it was given")]
   })
+
+  spec drawn = figure(found, point => point)
+  prove figure(named, item => placed(position(item))).corners == drawn.corners
+  prove figure(named, item => placed(position(item))).digs == drawn.digs
+  prove figure(named, item => placed(position(item))).stuck == drawn.stuck
+  prove figure(named, item => placed(position(item))) == drawn
+  named
 }
 
 // Maps each position to the index of the first item that's there.
@@ -143,6 +153,9 @@ internal fn outline_of_points(points: [Point], max_edge: Int) -> Outline<Point> 
   proved require is_ascending(points)
   claim figure(result, point => point).keeps_rules(points, max_edge)
   claim all_items(result, point => points.has(point))
+  claim if result.shape == :polygon {
+    is_drawn_by(dug_to(points, max_edge), figure(result, point => point))
+  }
 
   if points.is_empty() { return Outline { shape: :empty, boundary: [] } }
   if points is [only] { return Outline { shape: :point, boundary: [only] } }
@@ -161,8 +174,7 @@ internal fn outline_of_points(points: [Point], max_edge: Int) -> Outline<Point> 
     }
   }
 
-  var digger = Digger.new(points)
-  digger.dig_down_to(max_edge)
+  digger = dug_to(points, max_edge)
   found = Outline {
     shape: :polygon,
     boundary: digger.boundary(),
@@ -179,6 +191,12 @@ internal fn outline_of_points(points: [Point], max_edge: Int) -> Outline<Point> 
   prove figure(found, point => point).stuck == digger.stuck
   prove figure(found, point => point).digs == digger.digs
   found
+}
+
+inline fn dug_to(points: [Point], max_edge: Int) -> Digger {
+  var digger = Digger.new(points)
+  digger.dig_down_to(max_edge)
+  digger
 }
 
 fn Outline.map<T: Owned, U: Owned>(self, convert: fn(T) -> U) -> Outline<U> {

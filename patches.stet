@@ -117,7 +117,7 @@ internal spec fn Patch.is_fitted(self, max_edge: Int, position: fn(T) -> (Int, I
   points = @members.map(item => placed(position(item)))
   figure(@outline, item => placed(position(item))).keeps_rules(points, max_edge)
     and all_items(@outline, item => is_first_there(@members, item, position))
-    and is_area_of(points, max_edge, @outline.twice_area)
+    and is_outline_of(points, max_edge, figure(@outline, item => placed(position(item))))
 }
 
 // Maps each position to the lowest point in its group, which stands for the group.
@@ -167,6 +167,11 @@ fn group_items<T: Owned + Copy>(
 
   groups = items.group_by(item => lowest[position(item)])
   prove every item in items { lowest.has(position(item)) }
+  prove every item in items { lowest[position(item)] == label_at(lowest, position(item)) }
+  prove every key, group in groups {
+    identical(group, items.filter(item => lowest[position(item)] == key))
+  }
+
   prove every key, group in groups {
     identical(group, with_label(items, key, lowest, position))
   } by {

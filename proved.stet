@@ -2,10 +2,11 @@
 //
 // Each takes any `position` function, so the calls' own claims are proved here for all of those.
 import ./concave {
-  areas_follow_settings, outline, patches, placed, members_ignore_settings,
+  looser_stops_sooner, outline, patches, placed, members_ignore_settings,
   total_areas_follow_settings,
 }
 import ./plane/hull { add_area }
+import ./rules { figure }
 
 pub fn tighter_is_never_larger<T: Owned + Copy>(
   items: [T],
@@ -17,12 +18,19 @@ pub fn tighter_is_never_larger<T: Owned + Copy>(
 
   claim if succeeds { result }
 
-  snug = outline(items, tight, position).twice_area
-  roomy = outline(items, loose, position).twice_area
+  snug = outline(items, tight, position)
+  roomy = outline(items, loose, position)
 
   // Both calls dig the same points in the same order, and the looser one stops first.
-  proof areas_follow_settings(items.map(item => placed(position(item))), tight, loose, snug, roomy)
-  snug <= roomy
+  proof looser_stops_sooner(
+    items.map(item => placed(position(item))),
+    tight,
+    loose,
+    figure(snug, item => placed(position(item))),
+    figure(roomy, item => placed(position(item))),
+  )
+
+  snug.twice_area <= roomy.twice_area
 }
 
 pub fn only_a_far_position_is_refused<T: Owned + Copy>(

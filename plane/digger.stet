@@ -8,7 +8,7 @@ import ./geometry { Edge, Notch, Point }
 import ./hull
 import ./terms {
   digs_lead, dug, encloses, is_hull, is_simple, is_stuck, is_too_long, is_vacant, lists_long_edges,
-  shoelace, sides,
+  shoelace, sides, squared,
 }
 import ./tree { Tree }
 
@@ -108,14 +108,26 @@ pub fn Digger.dig_down_to(edit self, max_edge: Int) {
 }
 
 // Some turns lead from this state to `end`. Each begins with an edge over `max_edge` still waiting,
-// and with no less area than there is at the end.
+// and is continued by the end.
 spec fn Digger.leads_to(self, end: Digger, max_edge: Int) -> Bool {
   opaque
 
   turns = end.turns_taken() - @turns_taken()
   turns >= 0 and identical(end, @after(turns)) and every turn in 0..turns {
-    @after(turn).has_edge_over(max_edge) and @after(turn).twice_area >= end.twice_area
+    @after(turn).has_edge_over(max_edge) and @after(turn).is_continued_by(end)
   }
+}
+
+// A later state has no more area, and has all these digs. The next edge that it dug, or else the
+// longest that it has waiting, is no longer than the longest that's waiting here.
+spec fn Digger.is_continued_by(self, later: Digger) -> Bool {
+  next = if later.digs.get(@digs.size) is some(dig) { squared(dig.base) } else { later.longest() }
+  later.twice_area <= @twice_area and @digs.is_prefix_of(later.digs) and next <= @longest()
+}
+
+// The square of the length of the longest edge that's waiting.
+spec fn Digger.longest(self) -> Int {
+  if @waiting.items().first() is some(edge) { squared(edge) } else { -1 }
 }
 
 spec fn Digger.turns_taken(self) -> Int { @digs.size + @stuck.size }
@@ -135,7 +147,7 @@ fn Digger.has_edge_over(self, max_edge: Int) -> Bool {
 }
 
 fn Digger.dig_longest(edit self) {
-  claim @twice_area <= old @twice_area and @points == old @points
+  claim (old self).is_continued_by(self) and @points == old @points
   claim @turns_taken() == (old self).turns_taken() + Int(old @waiting.size > 0)
   claim every edge in @stuck { (old @stuck).has(edge) or (old @waiting).peek() == edge }
   claim every dig in @digs { (old @digs).has(dig) or (old @waiting).peek() == dig.base }
@@ -144,6 +156,8 @@ fn Digger.dig_longest(edit self) {
   edge = @waiting.pop(goes_before) else return
   proof popped_edge_is_a_side(was_waiting, @waiting.items(), @stuck, sides(@corners), edge)
   prove @points.has(edge.from) and @points.has(edge.to) by { sides_join_corners(@corners) }
+  proof heap_root_is_minimum(was_waiting, (a, b) => goes_before(a, b))
+  prove every other in @waiting.items() { squared(other) <= squared(edge) }
   notch = choose_notch(@tree, edge) else {
     proof edge_without_a_dig_is_stuck(@tree, @points, @corners, edge)
     return @stuck.push(edge)

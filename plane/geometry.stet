@@ -34,8 +34,14 @@ pub fn Edge.is_longer_than(self, length: Int) -> Bool {
 
 // The edge's length, rounded up. That's the smallest setting at which it isn't too long.
 pub fn Edge.whole_length(self) -> Int {
+  claim every setting: Int { is_too_long(self, setting) == (setting < result) }
+
   var too_short = -1, enough = 3 * max_coordinate
   while enough - too_short > 1 {
+    invariant -1 <= too_short < enough <= 3 * max_coordinate
+    invariant is_too_long(self, too_short) and not is_too_long(self, enough)
+    decreases enough - too_short
+
     middle = too_short + (enough - too_short) / 2
     if @is_longer_than(middle) { too_short = middle } else { enough = middle }
   }

@@ -251,3 +251,12 @@ pub spec fn digs_lead(start: [Point], digs: [Notch], end: [Point]) -> Bool {
 
   end == replayed(start, digs) and end.size == start.size + digs.size
 }
+
+// Whether `digs` are the first of `all`, and the next, if there is one, isn't of an edge that's too
+// long.
+pub spec fn stops_short(digs: [Notch], all: [Notch], max_edge: Int) -> Bool {
+  opaque
+
+  digs.is_prefix_of(all)
+    and not (all.get(digs.size) is some(next) and is_too_long(next.base, max_edge))
+}

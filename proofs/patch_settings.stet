@@ -109,12 +109,12 @@ internal proof fn total_areas_follow_settings<T: Owned + Copy>(
   prove every i in 0..snug.patches.size {
     snug.patches[i].outline.twice_area <= roomy.patches[i].outline.twice_area
   } by {
-    areas_follow_settings(
+    looser_stops_sooner(
       snug.patches[i].members.map(item => placed(position(item))),
       tight,
       loose,
-      snug.patches[i].outline.twice_area,
-      roomy.patches[i].outline.twice_area,
+      figure(snug.patches[i].outline, item => placed(position(item))),
+      figure(roomy.patches[i].outline, item => placed(position(item))),
     )
   }
 }

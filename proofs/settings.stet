@@ -1,40 +1,52 @@
 // Compares two calls that differ only in their setting.
 part of concave
 
-import ../plane/terms { has_same_points }
+import ../plane/terms { has_same_points, is_too_long, stops_short }
 
-// Whether the points, once they're sorted and distinct, are given this area.
-internal spec fn is_area_of(points: [Point], max_edge: Int, twice_area: Int) -> Bool {
+// Whether the points, once they're sorted and distinct, are given this outline.
+internal spec fn is_outline_of(points: [Point], max_edge: Int, found: Figure) -> Bool {
   opaque
 
-  any sorted: List<Point> { is_area_by(sorted, points, max_edge, twice_area) }
+  any sorted: List<Point> { is_outline_by(sorted, points, max_edge, found) }
 }
 
-spec fn is_area_by(sorted: [Point], points: [Point], max_edge: Int, twice_area: Int) -> Bool {
+spec fn is_outline_by(sorted: [Point], points: [Point], max_edge: Int, found: Figure) -> Bool {
   opaque
 
   sorted.size <= 1 << 48
     and is_ascending(sorted)
     and has_same_points(sorted, points)
     and outline_of_points(sorted, max_edge) returns _
-    and outline_of_points(sorted, max_edge).twice_area == twice_area
+    and figure(outline_of_points(sorted, max_edge), point => point) == found
 }
 
-internal proof fn areas_follow_settings(
+spec fn is_drawn_by(digger: Digger, found: Figure) -> Bool {
+  found.digs == digger.digs and found.corners == digger.corners
+}
+
+// Whether `roomy` is what there is of `snug` before its first dig that `loose` doesn't call for.
+spec fn is_loosened(snug: Figure, roomy: Figure, loose: Int) -> Bool {
+  snug.twice_area <= roomy.twice_area
+    and stops_short(roomy.digs, snug.digs, loose)
+    and (every dig in roomy.digs { is_too_long(dig.base, loose) })
+    and roomy.corners.size - roomy.digs.size == snug.corners.size - snug.digs.size
+}
+
+internal proof fn looser_stops_sooner(
   points: [Point],
   tight: Int,
   loose: Int,
-  snug: Int,
-  roomy: Int,
+  snug: Figure,
+  roomy: Figure,
 ) {
-  require tight <= loose, is_area_of(points, tight, snug), is_area_of(points, loose, roomy)
+  require tight <= loose, is_outline_of(points, tight, snug), is_outline_of(points, loose, roomy)
 
-  claim snug <= roomy
+  claim is_loosened(snug, roomy, loose)
 
   prove every a: List<Point> {
     every b: List<Point> {
-      if is_area_by(a, points, tight, snug) and is_area_by(b, points, loose, roomy) {
-        snug <= roomy
+      if is_outline_by(a, points, tight, snug) and is_outline_by(b, points, loose, roomy) {
+        is_loosened(snug, roomy, loose)
       }
     }
   } by {
@@ -55,6 +67,8 @@ proof fn tighter_digs_further(points: [Point], tight: Int, loose: Int) {
   require is_ascending(points), tight <= loose
 
   claim if outline_of_points(points, tight) returns snug {
-    if outline_of_points(points, loose) returns roomy { snug.twice_area <= roomy.twice_area }
+    if outline_of_points(points, loose) returns roomy {
+      is_loosened(figure(snug, point => point), figure(roomy, point => point), loose)
+    }
   }
 }

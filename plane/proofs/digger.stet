@@ -1,7 +1,7 @@
 // How the digger's tree and lists follow its ring of corners.
 part of digger
 
-import ../terms { can_shorten }
+import ../terms { can_shorten, stops_short }
 import ./clearing { dig_covers_no_corner }
 import ./edges { collision_is_a_touch }
 import ./rings {
@@ -183,9 +183,10 @@ proof fn tighter_takes_more_turns(
   about start.leads_to(snug, tight), start.leads_to(roomy, loose)
 
   require start.leads_to(snug, tight), not snug.has_edge_over(tight)
-  require start.leads_to(roomy, loose), tight <= loose
+  require start.leads_to(roomy, loose), not roomy.has_edge_over(loose), tight <= loose
 
-  claim snug.twice_area <= roomy.twice_area
+  claim snug.twice_area <= roomy.twice_area and stops_short(roomy.digs, snug.digs, loose)
 
   prove not snug.has_edge_over(loose)
+  prove roomy.is_continued_by(snug)
 }
