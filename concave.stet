@@ -2,7 +2,7 @@
 
 pub module
 
-part limits, patches, proofs/patch_settings, proofs/patches, proofs/settings
+part limits, patches, proofs/limits, proofs/patch_settings, proofs/patches, proofs/settings
 
 import ./plane/digger { Digger }
 import ./plane/geometry { Coordinate, Notch, Point }

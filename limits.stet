@@ -45,6 +45,18 @@ pub fn limited_outline<T: Owned + Copy>(
   corner_limit: Int,
   position: fn(T) -> (Int, Int),
 ) -> LimitedOutline<T> fails OutOfRange {
+  spec points = items.map(item => placed(position(item)))
+
+  claim succeeds == every item in items { is_in_range(position(item)) }
+  claim if fails far {
+    items.find_where(item => not is_in_range(position(item))) == far.index
+  }
+
+  claim if succeeds { result.keeps_limit(items, max_edge, corner_limit, position) }
+  claim if succeeds {
+    result.meets_limit or is_fewest(points, max_edge, result.outline.boundary.size)
+  }
+
   loosen(outline(items, max_edge, position), items, max_edge, corner_limit, 0, position)
 }
 
@@ -59,10 +71,35 @@ pub fn limited_patches<T: Owned + Copy>(
   corner_limit: Int,
   position: fn(T) -> (Int, Int),
 ) -> LimitedPatches<T> fails GapTooSmall | OutOfRange {
+  spec is_gap_allowed = gap >= 0 and gap >= max_edge
+
+  claim (fails GapTooSmall) == not is_gap_allowed
+  claim succeeds == (is_gap_allowed and every item in items { is_in_range(position(item)) })
+  claim if fails OutOfRange { index } {
+    items.find_where(item => not is_in_range(position(item))) == index
+  }
+
+  claim if succeeds {
+    every patch in result.patches { patch.keeps_limit(max_edge, corner_limit, position) }
+  }
+
+  claim if succeeds {
+    result.twice_area == result.patches.sum(patch => patch.outline.twice_area)
+  }
+
+  // The limit has no say in the members. See `a_limit_keeps_the_members`.
+  claim if succeeds {
+    is_division_of(result.member_lists(), result.strays, items, gap, least_count, position)
+  }
+
   snug = patches(items, max_edge, gap, least_count, position)
   scatter = Scatter.of(items.map(item => located(position(item))))
   var found = List<LimitedPatch<T>>(), twice_area: i128 = 0
-  for patch in snug.patches {
+  for at, patch in snug.patches {
+    invariant identical(found.map(done => done.members), snug.member_lists()[..at])
+    invariant every done in found { done.keeps_limit(max_edge, corner_limit, position) }
+    invariant twice_area == found.sum(done => done.outline.twice_area)
+
     // Keeping the other items out is enough to keep patches apart, however each is loosened.
     // Undoing digs fills in a bay, which is walled by the outline at the gap and closed by one
     // straight edge. So another outline's edge can't enter it and leave again, and would have to
@@ -81,20 +118,73 @@ pub fn limited_patches<T: Owned + Copy>(
   LimitedPatches { patches: found, strays: snug.strays, twice_area }
 }
 
+internal spec fn LimitedPatches.member_lists(self) -> [List<T>] {
+  @patches.map(patch => patch.members)
+}
+
+spec fn LimitedPatch.keeps_limit(
+  self,
+  max_edge: Int,
+  corner_limit: Int,
+  position: fn(T) -> (Int, Int),
+) -> Bool {
+  opaque
+
+  LimitedOutline { outline: @outline, setting: @setting, meets_limit: @meets_limit }.keeps_limit(
+    @members, max_edge, corner_limit, position,
+  )
+}
+
+// Whether this is the outline at the setting that it reports, and is right about the limit. Every
+// smaller setting that's allowed would be over the limit, and would have more corners too.
+internal spec fn LimitedOutline.keeps_limit(
+  self,
+  items: [T],
+  max_edge: Int,
+  corner_limit: Int,
+  position: fn(T) -> (Int, Int),
+) -> Bool {
+  points = items.map(item => placed(position(item)))
+  corners = @outline.boundary.size
+  @outline.is_fitted(items, @setting, position)
+    and @meets_limit == (corners <= corner_limit)
+    and @setting >= max_edge
+    and all_exceed(points, max_edge, @setting, max(corner_limit, corners))
+}
+
 // `snug` is the items' outline at `max_edge`. Its first `least_digs` digs are kept, whatever the
 // limit is.
 fn loosen<T: Owned + Copy>(
-  take snug: Outline<T>,
+  snug: Outline<T>,
   items: [T],
   max_edge: Int,
   corner_limit: Int,
   least_digs: Size,
   position: fn(T) -> (Int, Int),
 ) -> LimitedOutline<T> fails OutOfRange {
-  lengths = snug.notches(position).map(notch => notch.base.whole_length())
+  spec points = items.map(item => placed(position(item)))
+
+  proved require snug.is_fitted(items, max_edge, position) and least_digs <= snug.digs.size
+  proved require every item in items { is_in_range(position(item)) }
+  claim succeeds and result.keeps_limit(items, max_edge, corner_limit, position)
+  claim if succeeds and least_digs == 0 {
+    result.meets_limit or is_fewest(points, max_edge, result.outline.boundary.size)
+  }
+
+  lengths = whole_lengths(snug.notches(position))
   most_digs = max(snug.digs_within(corner_limit), fewest_digs(lengths, least_digs))
   setting = smallest_setting(lengths, most_digs, max_edge)
   found = if setting == max_edge { snug } else { outline(items, setting, position) }
+  proof setting_is_best(
+    points,
+    max_edge,
+    figure(snug, item => placed(position(item))),
+    lengths,
+    most_digs,
+    setting,
+    figure(found, item => placed(position(item))),
+  )
+
   meets_limit = found.boundary.size <= corner_limit
   LimitedOutline { outline: found, setting, meets_limit }
 }
@@ -108,6 +198,9 @@ fn Outline.digs_within(self, corner_limit: Int) -> Int {
 // The smallest setting that makes at most `most_digs` digs. `lengths` are those of the edges that
 // are dug at `max_edge`, in order. A dig can make an edge longer, so they needn't be descending.
 fn smallest_setting(lengths: [Int], most_digs: Int, max_edge: Int) -> Int {
+  proved require most_digs >= 0
+  claim stops_in_time(lengths, most_digs, max_edge, result)
+
   if most_digs >= lengths.size { return max_edge }
   lengths[..most_digs + 1].min() else panic("there's at least one length")
 }
@@ -119,7 +212,16 @@ fn fewest_digs(lengths: [Int], least_digs: Size) -> Size {
   lengths.find_where(length => length < shortest) else lengths.size
 }
 
+fn whole_lengths(digs: [Notch]) -> List<Int> {
+  claim are_lengths_of(result, digs)
+
+  digs.map(dig => dig.base.whole_length())
+}
+
 fn Outline.notches(self, position: fn(T) -> (Int, Int)) -> List<Notch> {
+  proved require all_items(self, item => is_in_range(position(item)))
+  claim result == figure(self, item => placed(position(item))).digs
+
   @digs.map(dig => Notch {
     base: geometry.Edge { from: located(position(dig.from)), to: located(position(dig.to)) },
     tip: located(position(dig.through)),

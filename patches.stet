@@ -71,6 +71,12 @@ pub fn patches<T: Owned + Copy>(
   }
 
   claim if succeeds {
+    every patch in result.patches {
+      every member in patch.members { is_in_range(position(member)) }
+    }
+  }
+
+  claim if succeeds {
     every stray in result.strays { crowd(stray, items, gap, position) < least_count }
   }
 
@@ -83,7 +89,9 @@ pub fn patches<T: Owned + Copy>(
   }
 
   // The longest edge has no say in the members. See `tighter_patches_are_never_larger`.
-  claim if succeeds { result.is_division_of(items, gap, least_count, position) }
+  claim if succeeds {
+    is_division_of(result.member_lists(), result.strays, items, gap, least_count, position)
+  }
 
   // A setting over the gap would leave outlines larger than the ones that are known not to meet.
   if gap < 0 or gap < max_edge { fail GapTooSmall { gap, max_edge } }
@@ -110,14 +118,23 @@ pub fn patches<T: Owned + Copy>(
 
 internal spec fn Patches.member_lists(self) -> [List<T>] { @patches.map(patch => patch.members) }
 
-// Whether the patch's outline has all that `outline` claims for its members.
 internal spec fn Patch.is_fitted(self, max_edge: Int, position: fn(T) -> (Int, Int)) -> Bool {
+  @outline.is_fitted(@members, max_edge, position)
+}
+
+// Whether the outline has all that `outline` claims for these items.
+internal spec fn Outline.is_fitted(
+  self,
+  items: [T],
+  max_edge: Int,
+  position: fn(T) -> (Int, Int),
+) -> Bool {
   opaque
 
-  points = @members.map(item => placed(position(item)))
-  figure(@outline, item => placed(position(item))).keeps_rules(points, max_edge)
-    and all_items(@outline, item => is_first_there(@members, item, position))
-    and is_outline_of(points, max_edge, figure(@outline, item => placed(position(item))))
+  points = items.map(item => placed(position(item)))
+  figure(self, item => placed(position(item))).keeps_rules(points, max_edge)
+    and all_items(self, item => is_first_there(items, item, position))
+    and is_outline_of(points, max_edge, figure(self, item => placed(position(item))))
 }
 
 // Maps each position to the lowest point in its group, which stands for the group.

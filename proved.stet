@@ -2,8 +2,8 @@
 //
 // Each takes any `position` function, so the calls' own claims are proved here for all of those.
 import ./concave {
-  looser_stops_sooner, outline, patches, placed, members_ignore_settings,
-  total_areas_follow_settings,
+  limited_outline, limited_patches, looser_stops_sooner, outline, patches, placed,
+  members_ignore_settings, there_is_one_outline, total_areas_follow_settings,
 }
 import ./plane/hull { add_area }
 import ./rules { figure }
@@ -75,7 +75,16 @@ pub fn tighter_patches_are_never_larger<T: Owned + Copy>(
 
   snug = patches(items, tight, gap, least_count, position)
   roomy = patches(items, loose, gap, least_count, position)
-  proof members_ignore_settings(snug, roomy, items, gap, least_count, position)
+  proof members_ignore_settings(
+    snug.member_lists(),
+    snug.strays,
+    roomy.member_lists(),
+    roomy.strays,
+    items,
+    gap,
+    least_count,
+    position,
+  )
   proof total_areas_follow_settings(snug, roomy, tight, loose, position)
   proof_only(
     identical(snug.member_lists(), roomy.member_lists())
@@ -105,4 +114,122 @@ pub fn every_call_for_patches_ends<T: Owned + Copy>(
   ]
 
   _ = patches(items, max_edge, gap, least_count, position)
+}
+
+// No other setting, from the longest edge up, would have been a better answer to the limit.
+pub fn a_limit_gets_the_best_setting<T: Owned + Copy>(
+  items: [T],
+  max_edge: Int,
+  corner_limit: Int,
+  other: Int,
+  position: pure fn(T) -> (Int, Int),
+) -> Bool {
+  require other >= max_edge
+
+  claim if succeeds { result }
+
+  found = limited_outline(items, max_edge, corner_limit, position)
+  rival = outline(items, other, position)
+  (corners, rivals) = (found.outline.boundary.size, rival.boundary.size)
+  if other < found.setting {
+    rivals > corner_limit and rivals > corners
+  } else {
+    corners <= corner_limit or corners <= rivals
+  }
+}
+
+pub fn a_limited_outline_is_the_one_at_its_setting<T: Owned + Copy>(
+  items: [T],
+  max_edge: Int,
+  corner_limit: Int,
+  position: pure fn(T) -> (Int, Int),
+) -> ProofOnly<Bool> {
+  claim if succeeds { result }
+
+  found = limited_outline(items, max_edge, corner_limit, position)
+  plain = outline(items, found.setting, position)
+  proof_only(identical(found.outline, plain))
+}
+
+pub fn a_limit_keeps_the_members<T: Owned + Copy>(
+  items: [T],
+  max_edge: Int,
+  other_edge: Int,
+  gap: Int,
+  least_count: Int,
+  corner_limit: Int,
+  position: pure fn(T) -> (Int, Int),
+) -> ProofOnly<Bool> {
+  claim if succeeds { result }
+
+  found = limited_patches(items, max_edge, gap, least_count, corner_limit, position)
+  plain = patches(items, other_edge, gap, least_count, position)
+  proof members_ignore_settings(
+    found.member_lists(),
+    found.strays,
+    plain.member_lists(),
+    plain.strays,
+    items,
+    gap,
+    least_count,
+    position,
+  )
+  proof_only(
+    identical(found.member_lists(), plain.member_lists()) and identical(found.strays, plain.strays)
+  )
+}
+
+pub fn a_limited_patch_has_the_outline_at_its_setting<T: Owned + Copy>(
+  items: [T],
+  max_edge: Int,
+  gap: Int,
+  least_count: Int,
+  corner_limit: Int,
+  at: Int,
+  position: pure fn(T) -> (Int, Int),
+) -> ProofOnly<Bool> {
+  claim if succeeds { result }
+
+  found = limited_patches(items, max_edge, gap, least_count, corner_limit, position)
+  patch = found.patches.get(at) else return proof_only(true)
+  plain = outline(patch.members, patch.setting, position)
+  proof there_is_one_outline(patch.outline, plain, patch.members, patch.setting, position)
+  proof_only(identical(patch.outline, plain))
+}
+
+pub fn every_call_with_a_limit_ends<T: Owned + Copy>(
+  items: [T],
+  max_edge: Int,
+  corner_limit: Int,
+  position: pure fn(T) -> (Int, Int),
+) {
+  require items.size < 1 << 32
+
+  claim terminates
+  claim never panics except [add_area, "deep recursion"]
+
+  _ = limited_outline(items, max_edge, corner_limit, position)
+}
+
+pub fn every_call_for_limited_patches_ends<T: Owned + Copy>(
+  items: [T],
+  max_edge: Int,
+  gap: Int,
+  least_count: Int,
+  corner_limit: Int,
+  position: pure fn(T) -> (Int, Int),
+) {
+  require items.size < 1 << 32
+
+  claim terminates
+  claim never panics except [
+    add_area,
+    "deep recursion",
+    concave.divide,
+    concave.group_items,
+    groups.find_meetings,
+    region.Run.winding,
+  ]
+
+  _ = limited_patches(items, max_edge, gap, least_count, corner_limit, position)
 }

@@ -2,8 +2,9 @@
 part of concave
 
 // Whether these are the members and the strays that the items, the gap and the least count give.
-internal spec fn Patches.is_division_of<T: Owned + Copy>(
-  self,
+internal spec fn is_division_of<T: Owned + Copy>(
+  kept: [List<T>],
+  strays: [T],
   items: [T],
   gap: Int,
   least_count: Int,
@@ -12,8 +13,8 @@ internal spec fn Patches.is_division_of<T: Owned + Copy>(
   opaque
 
   any division: Division<T> {
-    identical(division.kept, @member_lists())
-      and identical(division.strays, @strays)
+    identical(division.kept, kept)
+      and identical(division.strays, strays)
       and division.is_given_by(items, gap, least_count, position)
   }
 }
@@ -42,18 +43,19 @@ spec fn is_lowest_in_group(positions: [(Int, Int)], gap: Int, lowest: Labels) ->
 }
 
 internal proof fn members_ignore_settings<T: Owned + Copy>(
-  snug: Patches<T>,
-  roomy: Patches<T>,
+  kept: [List<T>],
+  strays: [T],
+  other_kept: [List<T>],
+  other_strays: [T],
   items: [T],
   gap: Int,
   least_count: Int,
   position: fn(T) -> (Int, Int),
 ) {
-  require snug.is_division_of(items, gap, least_count, position)
-  require roomy.is_division_of(items, gap, least_count, position)
+  require is_division_of(kept, strays, items, gap, least_count, position)
+  require is_division_of(other_kept, other_strays, items, gap, least_count, position)
 
-  claim identical(snug.member_lists(), roomy.member_lists())
-    and identical(snug.strays, roomy.strays)
+  claim identical(kept, other_kept) and identical(strays, other_strays)
 
   prove every lowest: Labels {
     every a: Division<T> {

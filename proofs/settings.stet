@@ -72,3 +72,48 @@ proof fn tighter_digs_further(points: [Point], tight: Int, loose: Int) {
     }
   }
 }
+
+// The items and the setting leave no choice of positions, or of the items that stand for them.
+internal proof fn there_is_one_outline<T: Owned + Copy>(
+  a: Outline<T>,
+  b: Outline<T>,
+  items: [T],
+  max_edge: Int,
+  position: fn(T) -> (Int, Int),
+) {
+  require a.is_fitted(items, max_edge, position), b.is_fitted(items, max_edge, position)
+
+  claim identical(a, b)
+
+  there_is_one_figure(
+    items.map(item => placed(position(item))),
+    max_edge,
+    figure(a, item => placed(position(item))),
+    figure(b, item => placed(position(item))),
+  )
+
+  prove a.boundary.size == b.boundary.size
+    and every at in 0..a.boundary.size { identical(a.boundary[at], b.boundary[at]) }
+
+  prove a.digs.size == b.digs.size
+    and every at in 0..a.digs.size { identical(a.digs[at], b.digs[at]) }
+
+  prove a.stuck.size == b.stuck.size
+    and every at in 0..a.stuck.size { identical(a.stuck[at], b.stuck[at]) }
+}
+
+proof fn there_is_one_figure(points: [Point], max_edge: Int, found: Figure, other: Figure) {
+  require is_outline_of(points, max_edge, found), is_outline_of(points, max_edge, other)
+
+  claim found == other
+
+  prove every a: List<Point> {
+    every b: List<Point> {
+      if is_outline_by(a, points, max_edge, found) and is_outline_by(b, points, max_edge, other) {
+        found == other
+      }
+    }
+  } by {
+    there_is_one_order(a, b)
+  }
+}
