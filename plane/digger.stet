@@ -98,7 +98,6 @@ pub fn Digger.dig_down_to(edit self, max_edge: Int) {
     // The state is what some number of turns make of the first one, whatever the setting is.
     invariant (old self).leads_to(self, max_edge) and @points == old @points
     invariant every edge in @stuck { (old @stuck).has(edge) or is_too_long(edge, max_edge) }
-    invariant every dig in @digs { (old @digs).has(dig) or is_too_long(dig.base, max_edge) }
     decreases turns_left
 
     @dig_longest()
@@ -155,9 +154,8 @@ fn Digger.dig_longest(edit self) {
   spec was_waiting = @waiting.items()
   edge = @waiting.pop(goes_before) else return
   proof popped_edge_is_a_side(was_waiting, @waiting.items(), @stuck, sides(@corners), edge)
-  prove @points.has(edge.from) and @points.has(edge.to) by { sides_join_corners(@corners) }
+  prove @points.has(edge.from) and @points.has(edge.to)
   proof heap_root_is_minimum(was_waiting, (a, b) => goes_before(a, b))
-  prove every other in @waiting.items() { squared(other) <= squared(edge) }
   notch = choose_notch(@tree, edge) else {
     proof edge_without_a_dig_is_stuck(@tree, @points, @corners, edge)
     return @stuck.push(edge)

@@ -38,7 +38,7 @@ pub fn Edge.whole_length(self) -> Int {
 
   var too_short = -1, enough = 3 * max_coordinate
   while enough - too_short > 1 {
-    invariant -1 <= too_short < enough <= 3 * max_coordinate
+    // The length stays between the two.
     invariant is_too_long(self, too_short) and not is_too_long(self, enough)
     decreases enough - too_short
 

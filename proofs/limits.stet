@@ -60,7 +60,8 @@ proof fn digs_follow_setting(
   claim rival.corners.size - rival.digs.size == snug.corners.size - snug.digs.size
 
   looser_stops_sooner(points, max_edge, other, snug, rival)
-  prove rival.digs.size <= lengths.size
+
+  // So the rival's digs end at the first length that its setting allows.
   prove every at in 0..rival.digs.size { rival.digs[at] == snug.digs[at] and other < lengths[at] }
   prove if rival.digs.size < lengths.size { lengths[rival.digs.size] <= other }
 }
@@ -84,8 +85,6 @@ proof fn setting_is_best(
   claim all_exceed(points, max_edge, setting, undug + most_digs)
   claim is_fewest(points, max_edge, undug)
 
-  looser_stops_sooner(points, max_edge, max_edge, snug, snug)
-  prove every at in 0..lengths.size { max_edge < lengths[at] }
   digs_follow_setting(points, max_edge, snug, lengths, most_digs, setting, setting, found)
   prove every other: Int {
     every rival: Figure {

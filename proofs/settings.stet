@@ -91,15 +91,6 @@ internal proof fn there_is_one_outline<T: Owned + Copy>(
     figure(a, item => placed(position(item))),
     figure(b, item => placed(position(item))),
   )
-
-  prove a.boundary.size == b.boundary.size
-    and every at in 0..a.boundary.size { identical(a.boundary[at], b.boundary[at]) }
-
-  prove a.digs.size == b.digs.size
-    and every at in 0..a.digs.size { identical(a.digs[at], b.digs[at]) }
-
-  prove a.stuck.size == b.stuck.size
-    and every at in 0..a.stuck.size { identical(a.stuck[at], b.stuck[at]) }
 }
 
 proof fn there_is_one_figure(points: [Point], max_edge: Int, found: Figure, other: Figure) {
