@@ -13,6 +13,11 @@ fn check_limits(spots: [Spot], max_edge: Size) {
       setting: chosen.setting,
       meets_limit: chosen.ring.size <= limit,
     }
+
+    areas = [-1, max_edge, max_edge + 3].map(
+      tried => concave.limited_outline(spots, tried, limit, spot => spot).outline.twice_area
+    )
+    expect areas.is_sorted()
   }
 }
 
