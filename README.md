@@ -1,6 +1,6 @@
 # concave
 
-A Stet package that wraps a scatter of points in one snug, simple outline. It starts from the convex hull, and keeps replacing the longest edge with two edges through a nearby inner point, as long as no point is left outside and the outline doesn't meet itself. It can also outline separate patches, and set strays aside.
+A Stet package that wraps a scatter of points in one snug, simple outline. It starts from the convex hull, and keeps replacing the longest edge with two edges through a nearby inner point, as long as no point is left outside and the outline doesn't meet itself. It can also outline separate patches, set strays aside, and fit an outline to a limit on corners.
 
 ## Using it
 Add this folder to your project with `stet add DIR geo/concave`. Then:
@@ -87,6 +87,25 @@ A gap below 0 or below `max_edge` fails with `GapTooSmall`. That's checked first
 
 **A smaller gap doesn't promise a smaller area.** It changes which items are outlined together, and so which digs can be made. An L of seven items, 10 apart, can't be dug, and has an area of 450. A gap that takes in an eighth item, just behind its corner, brings that down to 270.
 
+## A limit on corners
+If your map or geofence takes only so many corners, `limited_outline` finds the smallest setting that fits, from your longest edge up. With the five sightings of the first example:
+
+```stet
+fit = concave.limited_outline(
+  sightings,
+  max_edge: 10,
+  corner_limit: 4,
+  position: sighting => (sighting.x, sighting.y),
+)
+
+// This prints "4 corners at 12".
+if fit.meets_limit { Console.print("{fit.outline.boundary.size} corners at {fit.setting}") }
+```
+
+`fit.outline` is what `outline` gives at `fit.setting`, so its stuck edges are judged against that. **Check `meets_limit`,** since a limit that can't be met isn't a failure. You then get the smallest setting with the fewest corners. Every item along a straight side is a corner, so a polygon never has fewer than the convex hull does, counting those.
+
+`limited_patches(items, max_edge, gap, least_count, corner_limit, position)` has the members and strays that `patches` does, and gives each patch its own `outline`, `setting` and `meets_limit`. A setting may be above the gap. But a patch is never loosened so far that it takes in a stray or touches another patch, so one with something in its bay may miss a limit that it would meet alone.
+
 ## The demo and the benchmark
     stet build demo/main.stet -o tmp/demo && tmp/demo > tmp/island.svg
     stet build bench/main.stet -o tmp/bench && tmp/bench 100000
@@ -96,6 +115,8 @@ The demo draws an island's outline at three settings. In the benchmark, 100,000 
 Some shapes are slower, and their time grows faster than their size. At a setting of 0, a slanted grid of a million points took nearly two minutes, and the worst that we found for 44,000, in two uneven bundles of rows, took 9 seconds.
 
 `patches` took 0.1 to 2 seconds for 100,000 items in bench/patches.stet, and up to 17 for a million, in about 700 MB. It's slowest when the gap only just links a colony, since every round of joining outlines the joined groups again.
+
+A corner limit first digs all the way to your longest edge, and then again if the setting has to rise. In bench/limits.stet, 100,000 items took up to 2 seconds at a longest edge of 0. An even scatter of a million took about 20.
 
 ## What's proved and what's tested
 ### `outline`
@@ -143,5 +164,21 @@ These are only tested:
 
 The slow model also groups and joins, and is compared with `patches` on generated scatters, and on trails that take several rounds to join.
 
+### `limited_outline` and `limited_patches`
+These are proved, with the same suppositions:
+- **`meets_limit` is true exactly when the boundary has no more items than the limit.**
+- **Each outline is the very one that `outline` gives its items at the reported setting,** which is never below the longest edge.
+- Every smaller setting, from the longest edge up, is over the limit and has more corners.
+- If `limited_outline` doesn't meet the limit, no setting from the longest edge up gives fewer corners.
+- The members, the strays and their order are those that `patches` gives, and `twice_area` is the sum of the outlines'.
+- The calls fail just as those without a limit do. They end, and have no new way to panic.
+
+These are only tested, against a model that tries every setting:
+- **That no two patches overlap or touch, and that no stray is inside or on a patch,** however they're loosened.
+- That a patch only misses the limit if every setting that keeps the other items out does, and that it then has the fewest corners of those.
+- That with the same limit, a tighter longest edge never gives a larger area.
+
+test/limits.sh checks that 100,000 items, in 11 cases, aren't far slower than one outline.
+
 ### Reviewing the claims
-Read those on `outline` and `patches`, and then rules.stet, patch_rules.stet, proved.stet and plane/terms.stet, which defines words such as "simple" and "touches" without calling the package's code. The lemmas are in proofs/ and plane/proofs/.
+Read those on the four calls, and then rules.stet, patch_rules.stet, proved.stet and plane/terms.stet, which defines words such as "simple" and "touches" without calling the package's code. The terms for a corner limit are in limits.stet and proofs/limits.stet. The lemmas are in proofs/ and plane/proofs/.
