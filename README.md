@@ -119,66 +119,54 @@ Some shapes are slower, and their time grows faster than their size. At a settin
 A corner limit first digs all the way to your longest edge, and then again if the setting has to rise. In bench/limits.stet, 100,000 items took up to 2 seconds at a longest edge of 0. An even scatter of a million took about 20.
 
 ## What's proved and what's tested
-### `outline`
-These are proved of what `outline` returns:
-- **Every point is inside or on the outline.** It's a corner, or the polygon winds around it once.
+The proofs suppose that memory doesn't run out, and that your `position` returns, has no effects and always gives an item the same position. They were made with Ints as the items, and with the demo's and the benchmark's items. The package only copies items, so their type shouldn't matter.
+
+### Proved of `outline`
+- **Every point is inside or on the outline.**
 - **A polygon never crosses or touches itself.** No corner repeats, and two sides have no point in common but a corner of both.
-- **A tighter setting never gives a larger area,** and `twice_area` is twice the area of `boundary`, by the shoelace formula.
+- **A tighter setting never gives a larger area.** It makes a looser one's digs first, and carries on from there.
 - **Points in one line come back as a segment** between the two outermost. One position gives a point, none gives an empty outline, and anything else gives a polygon.
-- **`stuck` has each edge that's too long, once, and no other.** None could be dug into two shorter edges without its triangle holding another point, or a new edge touching the outline.
-- **Replaying the digs on the convex hull gives the boundary,** which starts at the lowest point. Only an edge that's too long is dug, and no dig's triangle has another point in it or on it.
+- **`stuck` has each edge that's too long, once, and no other.** None of them could be dug into two shorter edges without cutting away a point or touching the outline. A dig that doesn't give two shorter edges may still have been possible.
+- **Replaying the digs on the convex hull gives the boundary,** which starts at the lowest x and then y. Only an edge that's too long is dug, and no dig's triangle has another point in it or on it.
+- `twice_area` is twice the area of `boundary`, by the shoelace formula.
 - Every item in the result is yours, and is the first at its position.
 - A call fails if a coordinate is beyond ±10^18, and never otherwise. It names the first such item.
 
-It's also proved that every call ends, if it has fewer than 2^32 items, and that it can't panic except in two ways:
-- Adding up the area is checked for overflow at run time. The largest square takes under a twentieth of the range, but it isn't proved that no outline is larger.
-- The tree of points is walked by recursion, so the stack could run out. The tree should be at most 154 levels deep, which isn't proved.
-
-The proofs suppose that memory doesn't run out, and that your `position` returns, has no effects and always gives an item the same position. The package only copies items, so they were made for items that are Ints with any such function, and for the demo's and the benchmark's own.
-
-These are only tested:
-- Which edge is dug next and to which point, how ties are settled, and the order of `stuck`.
-- That a polygon's area is positive, so that it runs counterclockwise.
-- That a tighter setting continues a looser one's digs, and that the order of the items has no effect on where the outline runs.
-- Speed. test/large.sh outlines a million points within a time limit, and test/rows.sh checks that long rows of points aren't far slower than a scatter.
-
-The tests compare the package with a slow model that shares none of its code, on every subset of a 4 by 3 grid and on many generated scatters.
-
-### `patches`
-These are proved, with the same suppositions:
+### Proved of `patches`
 - **Each item is a stray or a member of exactly one patch,** and they're in the order given. Items at one position stay together.
 - **A member is inside or on its patch's outline,** which keeps all the rules above for its members. `twice_area` is the sum of the patches'.
 - **With the same gap and least count, a tighter longest edge gives the same members and strays,** and never a larger total area.
 - An item that's within the gap of a member is in the same patch.
-- No patch has fewer items than the least count, and a stray has fewer than that within the gap of it, counting itself. So a least count of 1 or less leaves no strays.
-- The patches are in the order that the table gives.
+- No patch has fewer items than the least count. A stray has fewer than that many within the gap of it, counting itself, so a least count of 1 or less leaves no strays.
+- The patch with the most members is first, and a tie goes to the lowest position.
 - A call fails for a gap that's too small, or else for the first item that's out of range, and never otherwise.
 
-Every call of fewer than 2^32 items is proved to end. It could panic in the two ways above, or in four functions, named in proved.stet, whose own lookups and sums are checked at run time.
-
-These are only tested:
-- **That no two patches overlap or touch, and that no stray is inside or on a patch.**
-- That items are only together if a chain or a meeting of outlines joins them, and that only a small group is set aside.
-- That a patch's outline is the very one that `outline` gives, and that the order of the items has no effect on which positions go together.
-- Speed. test/patches.sh checks that 100,000 items, in 16 cases, aren't far slower than one outline.
-
-The slow model also groups and joins, and is compared with `patches` on generated scatters, and on trails that take several rounds to join.
-
-### `limited_outline` and `limited_patches`
-These are proved, with the same suppositions:
+### Proved of `limited_outline` and `limited_patches`
 - **`meets_limit` is true exactly when the boundary has no more items than the limit.**
-- **Each outline is the very one that `outline` gives its items at the reported setting,** which is never below the longest edge.
-- Every smaller setting, from the longest edge up, is over the limit and has more corners.
-- If `limited_outline` doesn't meet the limit, no setting from the longest edge up gives fewer corners.
+- **Each outline is the very one that `outline` gives its items at the reported setting,** which is never below your longest edge.
+- The setting is raised no further than it has to be. Any smaller one, down to your longest edge, would give more corners and be over the limit.
+- `limited_outline` meets the limit if any setting from your longest edge up would. If none would, it gives the fewest corners of them all. This isn't proved of a patch.
 - The members, the strays and their order are those that `patches` gives, and `twice_area` is the sum of the outlines'.
-- The calls fail just as those without a limit do. They end, and have no new way to panic.
+- The calls fail just as those without a limit do.
 
-These are only tested, against a model that tries every setting:
-- **That no two patches overlap or touch, and that no stray is inside or on a patch,** however they're loosened.
-- That a patch only misses the limit if every setting that keeps the other items out does, and that it then has the fewest corners of those.
-- That with the same limit, a tighter longest edge never gives a larger area.
+### Ending and panics
+Every call with fewer than 2^32 items is proved to end. It's also proved not to panic, except in these ways:
+- Adding up areas is checked for overflow at run time. The largest square takes under a twentieth of the range, but it isn't proved that no total is larger.
+- The trees that hold the points are walked by recursion, so the stack could run out. They should be at most 154 levels deep, which isn't proved.
+- The two calls for patches use four functions, named in proved.stet, whose lookups and sums are checked at run time.
 
-test/limits.sh checks that 100,000 items, in 11 cases, aren't far slower than one outline.
+### Only tested
+- **That no two patches overlap or touch, and that no stray is inside or on a patch,** with or without a corner limit.
+- **That separate colonies get separate patches.** Items should only be together if a chain or a meeting of outlines joins them, and only a small group should be set aside.
+- **That a patch is loosened to meet its corner limit.** It should miss the limit only if no setting meets it while keeping the other items out, and should then have the fewest corners that do keep them out.
+- That with the same corner limit, a tighter longest edge never gives a larger area.
+- Which edge is dug next and to which point, how ties are settled, and the order of `stuck`.
+- That a polygon's area is positive, so that it runs counterclockwise.
+- That a patch's outline from `patches` is the very one that `outline` gives.
+- That the order of the items has no effect on where an outline runs, or on which positions go together.
+- Speed. The scripts in test/ time a million points, long rows, and 100,000 items in patches and with corner limits. Other layouts can be far slower, and REVIEWS.md has one on which `patches` takes minutes.
+
+The tests compare the package with a slow model that shares none of its code. They try every subset of a 4 by 3 grid, many generated scatters, and trails that take several rounds to join. For a corner limit, the model tries every setting.
 
 ### Reviewing the claims
 Read those on the four calls, and then rules.stet, patch_rules.stet, proved.stet and plane/terms.stet, which defines words such as "simple" and "touches" without calling the package's code. The terms for a corner limit are in limits.stet and proofs/limits.stet. The lemmas are in proofs/ and plane/proofs/.
