@@ -1,8 +1,7 @@
 # Notes
 
 ## Open questions about the spec
-1. **What should a patch do when meeting its corner limit would take in another patch or a stray?** The limit can call for a setting above the gap, which fills in a bay where something else lies. That would break rule 8, so for now the patch stops short and says that it didn't meet the limit. The other choice is to make what's in the bay a member, but then the limit would change who belongs together.
-2. **Can a "whole-number setting" be negative?** For now it can: an outline that already fits at a longest edge of -1 reports -1. It's the same outline as at 0.
+There are none.
 
 ## Rules that must always hold
 Of an outline, whether it's alone or is a patch's, and with or without a corner limit:
@@ -55,8 +54,8 @@ Of `patches`:
 Of a corner limit:
 
 - It may be any integer. Corners are the items in the boundary, including those along a straight side.
-- The setting is the smallest integer, not below the longest edge, that keeps the outline within the limit.
+- The setting is the smallest integer, not below the longest edge, that keeps the outline within the limit. It may be negative: an outline that already fits at a longest edge of -1 reports -1, and is the same as at 0.
 - If none does, it's the smallest one, not below the longest edge, that gives the fewest corners. That isn't a failure.
 - The limit applies to each patch by itself, and has no say in the members, the strays or the patches' order. The total area is that of the outlines returned.
-- A patch's setting may be above the gap. But one at which another patch's member or a stray would be inside or on its outline is ruled out, and the choice is made among the rest.
+- A patch's setting may be above the gap. But one at which another patch's member or a stray would be inside or on its outline is ruled out, and the choice is made among the rest. So a patch stops short of its limit rather than take in another patch or a stray.
 - A hundred thousand scattered items take seconds at most.
