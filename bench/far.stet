@@ -1,0 +1,90 @@
+// Outlines a dense plot, a far road and a stray, and fails if that's far slower than for an even
+// scatter. A long edge is dug once for each item on the road, with the plot hidden close behind it.
+import concave { Outline }
+import random
+
+type Spot = (Int, Int)
+
+const max_edge = 20_000
+const stray: Spot = (-600_000, -2_000_000)
+
+// These take up to twice as long as the tightest outline of an even scatter. They'd take hundreds
+// of times as long if each dig had to try every item in the plot.
+const allowed_ratio = 8
+
+fn road(count: Size, pace: Int) -> List<Spot> {
+  List.filled_by(count, i => (-600_000 - 8 * pace * i, -1_000_000 + 3 * pace * i))
+}
+
+fn grid_plot(side: Size) -> List<Spot> {
+  count = side * side
+  plot = List.filled_by(count, i => (3000 * (i / side) / side, 3000 * (i % side) / side))
+  plot + road(count, 120_000 / count) + [stray]
+}
+
+fn random_plot(seed: u64) -> List<Spot> {
+  var rng = random.new(seed)
+  plot = List.filled_by(50_000, _ => (rng.below(3000), rng.below(3000)))
+  plot + road(50_000, 2).map(((x, y)) => (x + rng.below(3) - 1, y + rng.below(3) - 1)) + [stray]
+}
+
+// The corners, the digs, the stuck edges and twice the area.
+type Summary = (Int, Int, Int, i128)
+
+// For each seed, from 0 up.
+const random_answers: List<Summary> = [
+  (50_563, 50_523, 4, 800_020_819_174),
+  (50_550, 50_502, 4, 800_023_343_744),
+  (50_571, 50_532, 4, 800_028_210_150),
+  (50_531, 50_500, 4, 800_025_847_932),
+]
+
+fn summary(found: Outline<Spot>) -> Summary {
+  (found.boundary.size, found.digs.size, found.stuck.size, found.twice_area)
+}
+
+fn time<E>(name: Str, expected: Summary?, call: fn() -> Outline<Spot> fails E) -> Duration fails E {
+  start = Clock.monotonic()
+  found = summary(call())
+  elapsed = Clock.monotonic() - start
+  Console.print("{name}: {found}, {elapsed.ms()} ms")
+  if expected is some(answer) and found != answer { panic("that should have been {answer}") }
+  elapsed
+}
+
+fn time_outline(name: Str, spots: [Spot], setting: Int, expected: Summary? = none) -> Duration {
+  time(name, expected, () => concave.outline(spots, setting, spot => spot))
+}
+
+fn only_patch(spots: [Spot]) -> Outline<Spot> {
+  found = concave.patches(spots, max_edge, 1_200_000, 3, spot => spot)
+  if found.patches.size != 1 or not found.strays.is_empty() { panic("the gap joins all three") }
+  found.patches[0].outline
+}
+
+fn main() -> u8 {
+  var rng = random.new(1), times = List<Duration>()
+  square = List.filled_by(100_000, _ => (rng.below(31_623), rng.below(31_623)))
+  usual = time_outline("a scatter", square, 0)
+
+  small = grid_plot(100)
+  answer: Summary = (10_397, 10_196, 4, 960_057_526_920)
+  times.push(time_outline("a side of 100", small, max_edge, answer))
+  times.push(time("as a patch", answer, () => only_patch(small)))
+  times.push(time("with a limit", answer, () => {
+    concave.limited_outline(small, max_edge, 10_397, spot => spot).outline
+  }))
+
+  large = grid_plot(200)
+  times.push(time_outline("a side of 200", large, max_edge, (40_797, 40_396, 4, 960_032_292_090)))
+  times.push(time_outline("turned", large.map(((x, y)) => (-y, x)), max_edge))
+  times.push(time_outline("mirrored", large.map(((x, y)) => (-x, y)), max_edge))
+
+  for seed, expected in random_answers {
+    times.push(time_outline("random plot {seed}", random_plot(u64(seed)), max_edge, expected))
+  }
+
+  too_slow = times.count(taken => taken > usual * allowed_ratio)
+  Console.print("{too_slow} of {times.size} took over {allowed_ratio} times as long as the scatter")
+  if too_slow > 0 { 1 } else { 0 }
+}
