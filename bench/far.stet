@@ -6,6 +6,7 @@ import random
 type Spot = (Int, Int)
 
 const max_edge = 20_000
+const drawn_cases = 80
 const stray: Spot = (-600_000, -2_000_000)
 
 // These take up to twice as long as the tightest outline of an even scatter. They'd take hundreds
@@ -26,6 +27,34 @@ fn random_plot(seed: u64) -> List<Spot> {
   var rng = random.new(seed)
   plot = List.filled_by(50_000, _ => (rng.below(3000), rng.below(3000)))
   plot + road(50_000, 2).map(((x, y)) => (x + rng.below(3) - 1, y + rng.below(3) - 1)) + [stray]
+}
+
+// A plot of any size and shape, a road of any heading, and a stray, all turned or mirrored. The
+// smallest plots fit between two items on the road, so all of the plot is nearer than the next one.
+fn draw_layout(edit rng: random.Rng) -> List<Spot> {
+  scale = 10.pow(rng.below(4))
+  pitch = 1 + rng.below(1 << (1 + rng.below(12)))
+  (width, height) = (100 * pitch, 100 * (1 + rng.below(pitch)))
+  is_grid = rng.below(2) == 0
+  var spots = List.filled_by(10_000, i => {
+    if is_grid {
+      (i / 100 * width / 100, i % 100 * height / 100)
+    } else {
+      (rng.below(width), rng.below(height))
+    }
+  })
+
+  [x, y, run, rise, stray_x, stray_y] = [-600_000, -1_000_000, -96, 36, stray.0, stray.1].map(
+    usual => usual * scale * (70 + rng.below(61)) / 100
+  ) else panic("there are six")
+  jitter = 1 + rng.below(2) * rng.below(10)
+  for i in 0..10_000 {
+    spots.push((x + run * i + rng.below(jitter), y + rise * i + rng.below(jitter)))
+  }
+
+  spots.push((stray_x, stray_y))
+  (across, up, mirror) = (rng.below(9) - 4, 1 + rng.below(4), 1 - 2 * rng.below(2))
+  spots.map(((a, b)) => (mirror * (a * across - b * up), a * up + b * across))
 }
 
 // The corners, the digs, the stuck edges and twice the area.
@@ -82,6 +111,10 @@ fn main() -> u8 {
 
   for seed, expected in random_answers {
     times.push(time_outline("random plot {seed}", random_plot(u64(seed)), max_edge, expected))
+  }
+
+  for draw in 0..drawn_cases {
+    times.push(time_outline("draw {draw}", draw_layout(edit rng), draw % 2 * max_edge))
   }
 
   too_slow = times.count(taken => taken > usual * allowed_ratio)
