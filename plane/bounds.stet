@@ -15,6 +15,12 @@ pub Point is Bounded {
   fn bounds(self) -> Bounds { Bounds { low: self, high: self } }
 }
 
+pub Edge is Bounded {
+  fn bounds(self) -> Bounds {
+    Bounds { low: lowest(@from, @to), high: highest(@from, @to) }
+  }
+}
+
 pub spec fn Bounds.holds(self, point: Point) -> Bool {
   @low.x <= point.x <= @high.x and @low.y <= point.y <= @high.y
 }
@@ -53,6 +59,8 @@ pub fn Bounds.union(self, other: Bounds) -> Bounds {
 pub fn Bounds.width(self) -> Int { @high.x - @low.x }
 
 pub fn Bounds.height(self) -> Int { @high.y - @low.y }
+
+pub fn Bounds.longer_side(self) -> Int { max(@width(), @height()) }
 
 pub fn Bounds.overlaps(self, other: Bounds) -> Bool {
   other.low.x <= @high.x

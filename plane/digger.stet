@@ -3,7 +3,7 @@
 part proofs/digger
 
 import ./bounds { shortening_tip_is_in_reach, shortening_tip_is_not_skipped }
-import ./fence { Fence, hidden_tip_strands }
+import ./fence { Fence, hidden_tip_strands, walled_off_tip_collides }
 import ./geometry { Edge, Notch, Point }
 import ./hull
 import ./terms {
@@ -218,40 +218,61 @@ fn choose_notch(tree: Tree, edge: Edge) -> Notch? {
     shortening_tip_is_in_reach(Notch { base: edge, tip })
   }
 
-  prove every tip: Point {
-    every fence: Fence {
-      if fence.holds(tip) and Notch { base: edge, tip }.shortens() {
-        fence.bounds.may_shorten(edge)
-      }
-    }
-  } by {
-    shortening_tip_is_not_skipped(fence.bounds, Notch { base: edge, tip })
-  }
-
   // The nearest point may make an edge longer, or no dig could enter a bay with straight walls.
   nearest = try tree.shallowest(edge, _ => true, _ => true)
   if is_sound(tree, nearest) { return nearest }
 
-  // The others may not, or a long edge would drive a thin crack into a cluster.
-  first =
-    try tree.shallowest(edge, fence => fence.bounds.may_shorten(edge), notch => notch.shortens())
+  // The others may not, or a long edge would drive a thin crack into a cluster. What stops one of
+  // them usually stops many, and those needn't be tried one by one.
+  var obstacles = List<Obstacle>()
+  for _ in 0..max_obstacles {
+    invariant every obstacle in obstacles { obstacle.is_real(tree, edge) }
 
-  // A dig to a point behind the first of them would strand it, so those needn't be tried one by
-  // one.
-  prove every tip: Point {
-    every fence: Fence {
-      if fence.holds(tip) and fence.is_behind(first) {
-        not is_allowed(tree, Notch { base: edge, tip })
-      }
-    }
-  } by {
-    hidden_tip_strands(fence, first, tip)
+    notch = try shallowest_past(obstacles, tree, edge, _ => true)
+    wall = tree.widest_edge_across(notch)
+    if wall is none and is_sound(tree, notch) { return notch }
+    obstacles.push(Obstacle { notch, wall })
   }
+
+  shallowest_past(obstacles, tree, edge, notch => is_sound(tree, notch))
+}
+
+// Each obstacle starts the search again, so after this many, one last search tries what's left.
+const max_obstacles = 8
+
+// A dig that was rejected, and an edge that's in its way. A dig to a point behind its tip would
+// strand that, and one to a point behind the wall would collide with it.
+data Obstacle { notch: Notch, wall: Edge? }
+
+fn Obstacle.stops(self, notch: Notch) -> Bool {
+  notch.covers(@notch.tip) or (@wall is some(wall) and notch.collides_with(wall))
+}
+
+// If this is true, it stops a dig to any point in the fence.
+fn Obstacle.hides(self, fence: Fence) -> Bool {
+  Edge { from, to } = @notch.base
+  fence.is_behind(@notch)
+    or (@wall is some(wall) and (fence.is_walled_off(from, wall) or fence.is_walled_off(to, wall)))
+}
+
+// The shallowest dig that gives two shorter edges, is stopped by no obstacle, and is accepted.
+inline fn shallowest_past(
+  obstacles: [Obstacle],
+  tree: Tree,
+  edge: Edge,
+  accepts: pure fn(Notch) -> Bool,
+) -> Notch? {
+  proved require every obstacle in obstacles { obstacle.is_real(tree, edge) }
+
+  proof obstacles_skip_no_allowed_dig(obstacles, tree, edge)
 
   tree.shallowest(
     edge,
-    fence => fence.bounds.may_shorten(edge) and not fence.is_behind(first),
-    notch => notch.shortens() and is_sound(tree, notch),
+    fence => fence.bounds.may_shorten(edge)
+      and not obstacles.any(obstacle => obstacle.hides(fence)),
+    notch => notch.shortens()
+      and not obstacles.any(obstacle => obstacle.stops(notch))
+      and accepts(notch),
   )
 }
 

@@ -34,3 +34,16 @@ test "a dig that would cross or touch the outline is rejected" {
   expect is_sound(room.tree, Notch { base: ceiling, tip }) == is_clear
   expect not is_sound(room.tree, Notch { base: left_wall, tip })
 }
+
+// Each hidden point has a short wall of its own, and none is behind another.
+test "a dig is found past any number of obstacles" {
+  count = each(1, max_obstacles, max_obstacles + 1, 30)
+  hidden = List.filled_by(count, i => at(4_000_000 + 60_000 * i, 20_000))
+  far = at(100_000, 20_002)
+  walls = hidden.map(point => edge(at(point.x, 19_990), at(point.x + 1, 20_001)))
+  var tree = Tree.of(hidden + walls.map(wall => wall.from) + [far])
+  for wall in walls { tree.link(wall) }
+
+  base = edge(at(0, 0), at(10_000_000, 0))
+  expect choose_notch(tree, base) == Notch { base, tip: far }
+}

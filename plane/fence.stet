@@ -130,6 +130,15 @@ pub fn Fence.is_behind(self, notch: Notch) -> Bool {
   @least_leftward(notch.way_in()) > 0 and @least_leftward(notch.way_out()) > 0
 }
 
+// If this is true, the wall crosses the way from `eye` to any point in the fence.
+pub fn Fence.is_walled_off(self, eye: Point, wall: Edge) -> Bool {
+  facing = if wall.leftward(eye) > 0 { wall } else { Edge { from: wall.to, to: wall.from } }
+  facing.leftward(eye) > 0
+    and @most_leftward(facing) < 0
+    and @least_leftward(Edge { from: eye, to: facing.from }) > 0
+    and @most_leftward(Edge { from: eye, to: facing.to }) < 0
+}
+
 // Whether the rails cut off most of the rectangle. If not, they aren't worth the time to test.
 fn Fence.is_thin(self) -> Bool {
   @ceiling.from.y - @floor.to.y + @ceiling.to.y - @floor.from.y < @bounds.high.y - @bounds.low.y

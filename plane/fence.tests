@@ -56,3 +56,12 @@ test "a fence is behind a tip only if all of it is" {
   fence = Fence.around([at(4, 6), point]) else panic("there are points")
   expect fence.is_behind(notch) == is_behind
 }
+
+test "a fence is walled off only if all of it is, whichever way the wall runs" {
+  wall = each(edge(at(0, 5), at(10, 5)), edge(at(10, 5), at(0, 5)))
+  (point, is_walled_off) =
+    each((at(6, 9), true), (at(6, 5), false), (at(15, 10), false), (at(-3, 7), false))
+  fence = Fence.around([at(4, 8), point]) else panic("there are points")
+  expect fence.is_walled_off(at(5, 0), wall) == is_walled_off
+  expect not fence.is_walled_off(each(at(5, 20), at(20, 5)), wall)
+}

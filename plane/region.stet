@@ -35,7 +35,7 @@ fn Run.of(path: [Point]) -> Run {
 
   chord = Edge { from: path[0], to: path[path.size - 1] }
   if path.size == 2 {
-    return Run { bounds: chord.from.bounds().union(chord.to.bounds()), chord, parts: :one_side }
+    return Run { bounds: chord.bounds(), chord, parts: :one_side }
   }
 
   middle = path.size / 2
@@ -66,4 +66,4 @@ fn Run.touches(self, other: Run) -> Bool {
   }
 }
 
-fn Run.size(self) -> Int { max(@bounds.width(), @bounds.height()) }
+fn Run.size(self) -> Int { @bounds.longer_side() }

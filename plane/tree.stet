@@ -1,7 +1,7 @@
 // A k-d tree that holds all the points, and the outline as a link from each of its points to the
 // next. It finds what's near an edge without looking at the rest.
 
-import ./bounds { Bounds }
+import ./bounds { Bounded, Bounds }
 import ./cut { Cut, halves_are_smaller_and_distinct, halving_divides }
 import ./fence {
   Fence, fence_may_hold_tip, fence_may_meet_edge, fence_may_meet_point, surrounds, union,
@@ -256,6 +256,38 @@ pub fn Tree.has_edge_across(self, notch: Notch) -> Bool {
     )
     :halves(_, lower, upper) => lower.has_edge_across(notch) or upper.has_edge_across(notch)
   }
+}
+
+// Of the edges that the notch collides with, the one that reaches farthest along either axis.
+pub fn Tree.widest_edge_across(self, notch: Notch) -> Edge? {
+  claim if result is some(edge) { @has_edge(edge) and notch.collides_with(edge) }
+
+  var widest: Edge? = none
+  @widen(edit widest, notch)
+  widest
+}
+
+fn Tree.widen(self, edit widest: Edge?, notch: Notch) {
+  claim widest == old widest
+    or (widest is some(edge) and @has_edge(edge) and notch.collides_with(edge))
+
+  fence = @edges else return
+  if not (is_wider(fence.bounds, widest) and fence.may_meet(notch)) { return }
+  match @content {
+    :leaf(sites) => for site in sites {
+      edge = Edge { from: site.point, to: site.next else continue }
+      if is_wider(edge.bounds(), widest) and notch.collides_with(edge) { widest = edge }
+    }
+    :halves(_, lower, upper) => {
+      lower.widen(edit widest, notch)
+      upper.widen(edit widest, notch)
+    }
+  }
+}
+
+fn is_wider(bounds: Bounds, widest: Edge?) -> Bool {
+  rival = widest else return true
+  bounds.longer_side() > rival.bounds().longer_side()
 }
 
 // Of the notches from an edge to the inner points in its reach, returns the shallowest that

@@ -25,6 +25,10 @@ test "a tree answers as a search of everything does" (
     expect tree.has_point_in(notch, point => point.x != 0) == covered.any(point => point.x != 0)
     expect tree.has_edge_across(notch)
       == next.any((from, to) => notch.collides_with(edge(from, to)))
+
+    across = next.map((from, to) => edge(from, to)).filter(side => notch.collides_with(side))
+    expect tree.widest_edge_across(notch).map(side => side.bounds().longer_side())
+      == across.map(side => side.bounds().longer_side()).max()
   }
 
   allowed = notches.filter(notch => notch.is_within_reach() and notch.tip.x != 0)

@@ -87,6 +87,17 @@ test "the rules hold for clusters that are far apart" (seed: u64) {
   check_settings(spots, [100, 20, 0])
 }
 
+// The plot is hidden behind the edge from the stray, while another edge is dug along the road.
+test "the rules hold for a plot, a far road and a stray" (seed: u64) {
+  set_time_limit(120s)
+  var rng = random.new(seed)
+  side = 8 + rng.below(300)
+  road = List.filled_by(20, i => (-6000 - 480 * i + rng.below(3), -10_000 + 180 * i))
+  spots = scatter(seed, 50, side, side) + road + [(-6000, -20_000)]
+  (across, up) = (rng.below(5) - 2, 1 + rng.below(2))
+  check_settings(spots.map(((x, y)) => (x * across - y * up, x * up + y * across)), [2000])
+}
+
 // These are long and narrow enough for the tree to cut between the rows.
 test "the rules hold for slanted rows with some points missing" (seed: u64) {
   set_time_limit(120s)

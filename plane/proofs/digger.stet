@@ -57,6 +57,61 @@ proof fn popped_edge_is_a_side(
   claim every other in stuck { edges.has(other) }
 }
 
+// Whether the obstacle's dig is from this edge and isn't allowed, and its wall is in the outline.
+spec fn Obstacle.is_real(self, tree: Tree, base: Edge) -> Bool {
+  @notch.base == base
+    and base.leftward(@notch.tip) > 0
+    and tree.has_inner(@notch.tip)
+    and not is_allowed(tree, @notch)
+    and if @wall is some(wall) { tree.has_edge(wall) } else { true }
+}
+
+proof fn obstacles_skip_no_allowed_dig(obstacles: [Obstacle], tree: Tree, base: Edge) {
+  require every obstacle in obstacles { obstacle.is_real(tree, base) }
+
+  claim every tip: Point {
+    every obstacle in obstacles {
+      if obstacle.stops(Notch { base, tip }) { not is_allowed(tree, Notch { base, tip }) }
+    }
+  }
+
+  claim every tip: Point {
+    every fence: Fence {
+      every obstacle in obstacles {
+        if fence.holds(tip) and obstacle.hides(fence) { not is_allowed(tree, Notch { base, tip }) }
+      }
+    }
+  } by {
+    hidden_dig_is_not_allowed(obstacle, tree, fence, Notch { base, tip })
+  }
+
+  claim every tip: Point {
+    every fence: Fence {
+      if fence.holds(tip) and Notch { base, tip }.shortens() { fence.bounds.may_shorten(base) }
+    }
+  } by {
+    shortening_tip_is_not_skipped(fence.bounds, Notch { base, tip })
+  }
+}
+
+proof fn hidden_dig_is_not_allowed(obstacle: Obstacle, tree: Tree, fence: Fence, notch: Notch) {
+  require obstacle.is_real(tree, notch.base), fence.holds(notch.tip), obstacle.hides(fence)
+
+  claim not is_allowed(tree, notch)
+
+  if fence.is_behind(obstacle.notch) {
+    hidden_tip_strands(fence, obstacle.notch, notch.tip)
+  } else if obstacle.wall is some(wall) {
+    spec (from, to) = (notch.base.from, notch.base.to)
+    walled_off_tip_collides(
+      fence,
+      if fence.is_walled_off(from, wall) { from } else { to },
+      wall,
+      notch.tip,
+    )
+  }
+}
+
 proof fn edge_without_a_dig_is_stuck(tree: Tree, points: [Point], corners: [Point], edge: Edge) {
   require mirrors(tree, points, corners, sides(corners)),
     is_simple(corners),

@@ -174,3 +174,15 @@ pub proof fn hidden_tip_strands(fence: Fence, notch: Notch, tip: Point) {
   rails_are_extreme(fence, notch.way_in(), tip)
   rails_are_extreme(fence, notch.way_out(), tip)
 }
+
+pub proof fn walled_off_tip_collides(fence: Fence, eye: Point, wall: Edge, tip: Point) {
+  require fence.holds(tip), fence.is_walled_off(eye, wall)
+
+  claim Edge { from: eye, to: tip }.collides_with(wall)
+  claim Edge { from: tip, to: eye }.collides_with(wall)
+
+  spec (a, b) = if wall.leftward(eye) > 0 { (wall.from, wall.to) } else { (wall.to, wall.from) }
+  rails_are_extreme(fence, Edge { from: b, to: a }, tip)
+  rails_are_extreme(fence, Edge { from: eye, to: a }, tip)
+  rails_are_extreme(fence, Edge { from: b, to: eye }, tip)
+}
