@@ -24,6 +24,10 @@ Of a corner limit:
 10. An outline is said to meet the limit exactly when it has no more corners than the limit.
 11. An outline is exactly the one that `outline` gives its items at the setting that it reports.
 
+Of every call:
+
+12. A call asks for each item's position once at most, and every rule holds of the positions that it was given.
+
 ## Other rules
 Of an outline:
 

@@ -2,7 +2,8 @@
 
 pub module
 
-part limits, patches, proofs/limits, proofs/patch_settings, proofs/patches, proofs/settings
+part limits, patches, pins
+part proofs/limits, proofs/patch_settings, proofs/patches, proofs/pins, proofs/settings
 
 import ./plane/digger { Digger }
 import ./plane/geometry { Coordinate, Notch, Point }

@@ -57,7 +57,12 @@ pub fn limited_outline<T: Owned + Copy>(
     result.meets_limit or is_fewest(points, max_edge, result.outline.boundary.size)
   }
 
-  loosen(outline(items, max_edge, position), items, max_edge, corner_limit, 0, position)
+  pins = pin_all(items, position)
+  snug = outline(pins, max_edge, pin => pin.spot)
+  pinned = loosen(snug, pins, max_edge, corner_limit, 0, pin => pin.spot)
+  found = pinned.outline.map(pin => pin.item)
+  proof unpinned_outline_is_fitted(found, pinned.outline, items, pins, pinned.setting, position)
+  LimitedOutline { outline: found, setting: pinned.setting, meets_limit: pinned.meets_limit }
 }
 
 // Returns what `patches` does, but with each outline fitted to `corner_limit` as `limited_outline`
@@ -92,11 +97,11 @@ pub fn limited_patches<T: Owned + Copy>(
     is_division_of(result.member_lists(), result.strays, items, gap, least_count, position)
   }
 
-  snug = patches(items, max_edge, gap, least_count, position)
-  scatter = Scatter.of(items.map(item => located(position(item))))
+  (division, pinned) = share_out(items, max_edge, gap, least_count, position)
+  scatter = Scatter.of(all_points(pinned))
   var found = List<LimitedPatch<T>>(), twice_area: i128 = 0
-  for at, patch in snug.patches {
-    invariant identical(found.map(done => done.members), snug.member_lists()[..at])
+  for at, members in division.kept {
+    invariant identical(found.map(done => done.members), division.kept[..at])
     invariant every done in found { done.keeps_limit(max_edge, corner_limit, position) }
     invariant twice_area == found.sum(done => done.outline.twice_area)
 
@@ -104,18 +109,33 @@ pub fn limited_patches<T: Owned + Copy>(
     // Undoing digs fills in a bay, which is walled by the outline at the gap and closed by one
     // straight edge. So another outline's edge can't enter it and leave again, and would have to
     // end there.
-    least_digs = scatter.digs_to_clear(patch.outline.notches(position))
-    fitted = loosen(patch.outline, patch.members, max_edge, corner_limit, least_digs, position)
-    twice_area = add_area(twice_area, fitted.outline.twice_area)
+    pins = pinned.kept[at]
+    snug = outline(pins, max_edge, pin => pin.spot)
+    least_digs = scatter.digs_to_clear(snug.notches(pin => pin.spot))
+    fit = loosen(snug, pins, max_edge, corner_limit, least_digs, pin => pin.spot)
+    fitted = fit.outline.map(pin => pin.item)
+    proof unpinned_outline_is_fitted(fitted, fit.outline, members, pins, fit.setting, position)
+    twice_area = add_area(twice_area, fitted.twice_area)
     found.push(LimitedPatch {
-      members: patch.members,
-      outline: fitted.outline,
-      setting: fitted.setting,
-      meets_limit: fitted.meets_limit,
+      members,
+      outline: fitted,
+      setting: fit.setting,
+      meets_limit: fit.meets_limit,
     })
   }
 
-  LimitedPatches { patches: found, strays: snug.strays, twice_area }
+  LimitedPatches { patches: found, strays: division.strays, twice_area }
+}
+
+fn all_points<T: Owned + Copy>(pinned: Division<Pin<T>>) -> List<Point> {
+  proved require every pins in pinned.kept {
+    every pin in pins { is_in_range(pin.spot) }
+  }
+
+  proved require every pin in pinned.strays { is_in_range(pin.spot) }
+
+  pinned.kept.flat_map(pins => pins.map(pin => located(pin.spot)))
+    + pinned.strays.map(pin => located(pin.spot))
 }
 
 internal spec fn LimitedPatches.member_lists(self) -> [List<T>] {
@@ -160,7 +180,7 @@ fn loosen<T: Owned + Copy>(
   max_edge: Int,
   corner_limit: Int,
   least_digs: Size,
-  position: fn(T) -> (Int, Int),
+  position: pure fn(T) -> (Int, Int),
 ) -> LimitedOutline<T> fails OutOfRange {
   spec points = items.map(item => placed(position(item)))
 
@@ -218,7 +238,7 @@ fn whole_lengths(digs: [Notch]) -> List<Int> {
   digs.map(dig => dig.base.whole_length())
 }
 
-fn Outline.notches(self, position: fn(T) -> (Int, Int)) -> List<Notch> {
+fn Outline.notches(self, position: pure fn(T) -> (Int, Int)) -> List<Notch> {
   proved require all_items(self, item => is_in_range(position(item)))
   claim result == figure(self, item => placed(position(item))).digs
 

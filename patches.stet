@@ -93,27 +93,66 @@ pub fn patches<T: Owned + Copy>(
     is_division_of(result.member_lists(), result.strays, items, gap, least_count, position)
   }
 
-  // A setting over the gap would leave outlines larger than the ones that are known not to meet.
-  if gap < 0 or gap < max_edge { fail GapTooSmall { gap, max_edge } }
-
-  lowest = lowest_in_group(items.map(position), gap)
-  division = divide(items, lowest, least_count, position)
-  proof division_keeps_rules(division, items, lowest, gap, least_count, position)
-  prove is_lowest_in_group(items.map(position), gap, lowest)
-  prove division.is_given_by(items, gap, least_count, position)
-
+  (division, pinned) = share_out(items, max_edge, gap, least_count, position)
   var found = List<Patch<T>>(), twice_area: i128 = 0
   for at, members in division.kept {
     invariant identical(found.map(patch => patch.members), division.kept[..at])
     invariant every patch in found { patch.is_fitted(max_edge, position) }
     invariant twice_area == found.sum(patch => patch.outline.twice_area)
 
-    fitted = outline(members, max_edge, position)
+    snug = outline(pinned.kept[at], max_edge, pin => pin.spot)
+    fitted = snug.map(pin => pin.item)
+    proof unpinned_outline_is_fitted(fitted, snug, members, pinned.kept[at], max_edge, position)
     twice_area = add_area(twice_area, fitted.twice_area)
     found.push(Patch { members, outline: fitted })
   }
 
   Patches { patches: found, strays: division.strays, twice_area }
+}
+
+// Returns the members and the strays, and then the same with each item pinned to its position.
+fn share_out<T: Owned + Copy>(
+  items: [T],
+  max_edge: Int,
+  gap: Int,
+  least_count: Int,
+  position: fn(T) -> (Int, Int),
+) -> (Division<T>, Division<Pin<T>>) fails GapTooSmall | OutOfRange {
+  spec is_gap_allowed = gap >= 0 and gap >= max_edge
+
+  claim (fails GapTooSmall) == not is_gap_allowed
+  claim succeeds == (is_gap_allowed and every item in items { is_in_range(position(item)) })
+  claim if fails OutOfRange { index } {
+    items.find_where(item => not is_in_range(position(item))) == index
+  }
+
+  claim if succeeds {
+    result.0.keeps_rules(items, gap, least_count, position)
+      and result.0.is_given_by(items, gap, least_count, position)
+  }
+
+  claim if succeeds { is_pinning_of(result.1, result.0, position) }
+
+  // A setting over the gap would leave outlines larger than the ones that are known not to meet.
+  if gap < 0 or gap < max_edge { fail GapTooSmall { gap, max_edge } }
+
+  pins = pin_all(items, position)
+  spots = pins.map(pin => pin.spot)
+  prove spots == items.map(position)
+  lowest = lowest_in_group(spots, gap)
+  pinned = divide(pins, lowest, least_count, pin => pin.spot)
+  division = Division {
+    kept: pinned.kept.map(members => unpin_all(members)),
+    strays: unpin_all(pinned.strays),
+    labels: pinned.labels,
+  }
+
+  proof unpinned_division_is_sorted_out(
+    division, pinned, items, pins, lowest, least_count, position,
+  )
+  proof division_keeps_rules(division, items, lowest, gap, least_count, position)
+  prove is_lowest_in_group(items.map(position), gap, lowest)
+  (division, pinned)
 }
 
 internal spec fn Patches.member_lists(self) -> [List<T>] { @patches.map(patch => patch.members) }
@@ -147,7 +186,7 @@ fn divide<T: Owned + Copy>(
   items: [T],
   lowest: Labels,
   least_count: Int,
-  position: fn(T) -> (Int, Int),
+  position: pure fn(T) -> (Int, Int),
 ) -> Division<T> {
   claim result.is_sorted_out(items, lowest, least_count, position)
 
@@ -172,7 +211,7 @@ fn divide<T: Owned + Copy>(
 fn group_items<T: Owned + Copy>(
   items: [T],
   lowest: Labels,
-  position: fn(T) -> (Int, Int),
+  position: pure fn(T) -> (Int, Int),
 ) -> Map<Point, List<T>> {
   claim every item in items {
     lowest.has(position(item)) and result.has(label_at(lowest, position(item)))

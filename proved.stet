@@ -148,6 +148,7 @@ pub fn a_limited_outline_is_the_one_at_its_setting<T: Owned + Copy>(
 
   found = limited_outline(items, max_edge, corner_limit, position)
   plain = outline(items, found.setting, position)
+  proof there_is_one_outline(found.outline, plain, items, found.setting, position)
   proof_only(identical(found.outline, plain))
 }
 

@@ -115,6 +115,23 @@ spec fn is_rare<T: Exact>(
   with_label(items, label_at(lowest, position(item)), lowest, position).size < least_count
 }
 
+spec fn Division.keeps_rules(
+  self,
+  items: [T],
+  gap: Int,
+  least_count: Int,
+  position: fn(T) -> (Int, Int),
+) -> Bool {
+  is_shared_out(items, @kept, @strays, position)
+    and is_largest_first(@kept, position)
+    and (every members in @kept {
+      members.size >= max(least_count, 1)
+        and (every member in members { items.has(member) })
+        and keeps_neighbors(members, items, gap, position)
+    })
+    and every stray in @strays { crowd(stray, items, gap, position) < least_count }
+}
+
 proof fn division_keeps_rules<T: Owned + Copy>(
   division: Division<T>,
   items: [T],
@@ -129,15 +146,7 @@ proof fn division_keeps_rules<T: Owned + Copy>(
   spec kept = division.kept
   spec labels = division.labels
 
-  claim is_shared_out(items, kept, division.strays, position)
-  claim is_largest_first(kept, position)
-  claim every members in kept {
-    members.size >= max(least_count, 1)
-      and (every member in members { items.has(member) })
-      and keeps_neighbors(members, items, gap, position)
-  }
-
-  claim every stray in division.strays { crowd(stray, items, gap, position) < least_count }
+  claim division.keeps_rules(items, gap, least_count, position)
 
   prove kept.size == labels.size
   prove every i in 0..kept.size {
