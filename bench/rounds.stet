@@ -1,0 +1,81 @@
+// Divides a herringbone of short rows into patches, and fails if that's far slower than one outline
+// of its items. Each round of joining gives an outline that meets just one more row.
+import concave { Outline }
+
+type Spot = (Int, Int)
+
+// These take about 10 times as long as one outline. With a round for each row, they'd take hundreds
+// of times as long.
+const allowed_ratio = 40
+
+// A row's first item, and the step to each of the others.
+data Row { x: Int, y: Int, run: Int, rise: Int }
+
+data Pattern {
+  left: Row = Row { x: -19, y: 104, run: -11, rise: 89 },
+  right: Row = Row { x: 210, y: -270, run: 22, rise: 87 },
+  period: Int = 662,
+}
+
+fn Row.spots(self, count: Size, lift: Int) -> List<Spot> {
+  List.filled_by(count, i => (@x + @run * i, @y + @rise * i + lift))
+}
+
+// Some pairs of rows, and six items across their start.
+fn Pattern.spots(self, pairs: Size) -> List<Spot> {
+  var spots = List<Spot>()
+  for k in 0..pairs {
+    spots.append(@left.spots(12, @period * k) + @right.spots(13, @period * k))
+  }
+
+  spots + Row { x: 502, y: 261, run: -89, rise: -12 }.spots(6, 0)
+}
+
+// Whether the call was quick enough.
+fn is_quick<E>(name: Str, spots: [Spot], gap: Int, call: fn() fails E) -> Bool
+    fails E | concave.OutOfRange {
+  start = Clock.monotonic()
+  _ = concave.outline(spots, gap, spot => spot)
+  middle = Clock.monotonic()
+  call()
+  (usual, elapsed) = (middle - start, Clock.monotonic() - middle)
+  Console.print("{name}: {elapsed.ms()} ms, and {usual.ms()} ms for one outline")
+  elapsed <= usual * allowed_ratio
+}
+
+fn only_patch(spots: [Spot], gap: Int) -> Outline<Spot> {
+  found = concave.patches(spots, gap, gap, 3, spot => spot)
+  if found.patches.size != 1 or not found.strays.is_empty() { panic("all the rows should join") }
+  found.patches[0].outline
+}
+
+fn check_answer(pairs: Size, corners: Int, stuck: Int, twice_area: i128) -> Bool {
+  spots = Pattern {}.spots(pairs)
+  is_quick("{pairs} pairs of rows", spots, 100, () => {
+    found = only_patch(spots, 100)
+    if (found.boundary.size, found.stuck.size, found.twice_area) != (corners, stuck, twice_area) {
+      panic("the outline is wrong")
+    }
+  })
+}
+
+fn main() -> u8 {
+  var verdicts: List<Bool> = [
+    check_answer(800, 16_813, 804, 469_470_894),
+    check_answer(4000, 84_013, 4004, 2_348_491_694),
+  ]
+
+  spots = Pattern {}.spots(800)
+  turned = spots.map(((x, y)) => (3 * x - 4 * y, 4 * x + 3 * y))
+  verdicts.push(is_quick("turned", turned, 500, () => { _ = only_patch(turned, 500) }))
+  verdicts.push(is_quick("with a limit", spots, 100, () => {
+    found = concave.limited_patches(spots, 100, 100, 3, 5000, spot => spot)
+    if not (found.patches is [only] and only.meets_limit) { panic("one patch should meet it") }
+  }))
+
+  too_slow = verdicts.count(is_in_time => not is_in_time)
+  Console.print(
+    "{too_slow} of {verdicts.size} took over {allowed_ratio} times as long as one outline"
+  )
+  if too_slow > 0 { 1 } else { 0 }
+}
