@@ -1,8 +1,11 @@
 // Divides a herringbone of short rows into patches, and fails if that's far slower than one outline
 // of its items. Each round of joining gives an outline that meets just one more row.
 import concave { Outline }
+import random
 
 type Spot = (Int, Int)
+
+const drawn_cases = 16
 
 // These take about 10 times as long as one outline. With a round for each row, they'd take hundreds
 // of times as long.
@@ -59,6 +62,40 @@ fn check_answer(pairs: Size, corners: Int, stuck: Int, twice_area: i128) -> Bool
   })
 }
 
+fn draw_row(edit rng: random.Rng, usual: Row) -> Row {
+  Row {
+    x: usual.x + rng.below(21) - 10,
+    y: usual.y + rng.below(21) - 10,
+    run: usual.run + rng.below(3) - 1,
+    rise: usual.rise + rng.below(5) - 2,
+  }
+}
+
+// One or two herringbones of other proportions, at any heading, with strays 20 gaps to one side.
+// However their rows are joined, that mustn't cost the strays or the other herringbone their place.
+fn check_draw(edit rng: random.Rng, name: Str) -> Bool {
+  usual = Pattern {}
+  (across, up, scale) = [(1, 0, 1), (0, 1, 1), (3, 4, 5), (-12, 5, 13)][rng.below(4)]
+  mirror = 1 - 2 * rng.below(2)
+  var spots = List.filled_by(100, i => (-2000, 2000 * i))
+  for bone in 0..1 + rng.below(2) {
+    (left, right) = (draw_row(edit rng, usual.left), draw_row(edit rng, usual.right))
+    pattern = Pattern { left, right, period: usual.period + rng.below(21) - 10 }
+    spots.append(pattern.spots(400).map(((x, y)) => (x + 5000 * bone, y)))
+  }
+
+  gap = 100 * scale
+  place = spots.map(((x, y)) => (mirror * (x * across - y * up), x * up + y * across))
+  is_quick(name, place, gap, () => {
+    found = concave.patches(List.filled_by(spots.size, i => i), gap, gap, 3, i => place[i])
+    is_mixed = found.patches.any(patch => {
+      patch.members.any(i => (spots[i].0 > 2500) != (spots[patch.members[0]].0 > 2500))
+    })
+
+    if is_mixed or found.strays != List.filled_by(100, i => i) { panic("too much was joined") }
+  })
+}
+
 fn main() -> u8 {
   var verdicts: List<Bool> = [
     check_answer(800, 16_813, 804, 469_470_894),
@@ -72,6 +109,9 @@ fn main() -> u8 {
     found = concave.limited_patches(spots, 100, 100, 3, 5000, spot => spot)
     if not (found.patches is [only] and only.meets_limit) { panic("one patch should meet it") }
   }))
+
+  var rng = random.new(1)
+  for draw in 0..drawn_cases { verdicts.push(check_draw(edit rng, "draw {draw}")) }
 
   too_slow = verdicts.count(is_in_time => not is_in_time)
   Console.print(
