@@ -47,6 +47,7 @@ Of `patches`:
 - Items are in one group if a chain of items links them with no step longer than the gap. Steps are straight lines, measured exactly.
 - Each group is outlined with the gap as its setting. Two outlines meet if they have any point in common, inside or on them, even if they're segments or single points.
 - All groups that meet, directly or through others, are joined at once. The joined groups are then outlined afresh, and that repeats until none meet.
+- From the 21st round of joining, the groups that meet also take in every group that a chain of longer steps leads to from them. Those steps are up to twice the gap in the 21st round, and double again in each one after it. So there are never more than 82 rounds.
 - Only then is a group with fewer items than the least count set aside. Every item counts, even at a repeated position.
 - Every other group is a patch, with exactly the outline that `outline` gives its members at the longest edge.
 - Members and strays are in the order given, but that order has no effect on which positions go together.

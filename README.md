@@ -75,6 +75,8 @@ fn main() {
 
 Items go together if a chain of them has no step longer than `gap`. Groups are then joined until their outlines, at a setting of `gap`, no longer cross, touch or nest. So an island in a closed lake joins its shore, but a colony in a bay that's been dug out stays separate. A group that ends up with fewer than `least_count` items, counting repeats, is set aside.
 
+A joined group is outlined afresh, and may then meet another, so joining goes in rounds. **From the 21st round, the groups that meet also take in every group that a chain of longer steps leads to from them.** Those steps are up to twice the gap in the 21st round, and double again in each one after it. Random scatters of a million items needed no more than 10 rounds, but an exact pattern, such as a herringbone of short rows, can need one for each row.
+
 | Field | What it is |
 |-|-|
 | `patches` | Each one's `members`, in the order given, and the `outline` that they have at `max_edge`. The one with the most members is first, and a tie goes to the lowest position, by x and then y |

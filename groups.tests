@@ -1,8 +1,9 @@
 import /tests/model { Spot }
+import /tests/patch_rules { trails }
 import ./plane/samples { at }
 
-fn grouped(spots: [Spot], gap: Int) -> List<List<Spot>> {
-  separate_groups(spots.map(((x, y)) => at(x, y)), gap)
+fn grouped(spots: [Spot], gap: Int, plain_rounds: Size = max_plain_rounds) -> List<List<Spot>> {
+  separate_groups(spots.map(((x, y)) => at(x, y)), gap, plain_rounds)
     .map(group => group.map(point => (Int(point.x), Int(point.y))).sorted())
     .sorted()
 }
@@ -38,4 +39,31 @@ test "all the groups that meet are joined at once" {
   (first, second) = each(((70, 15), (15, 82)), ((15, 70), (82, 15)))
   expect not model.holds_all(model.corners(arms + [first], 10), [second])
   expect grouped(arms + [first, second], 10).size == 1
+}
+
+// The L meets (15, 15), and nothing meets the rest.
+test "a late round takes in what longer steps lead to from a meeting, and nothing else" {
+  near: List<Spot> = [(-20, 0), (-40, 0), (-61, 0)]
+  far: List<Spot> = [(500, 0), (511, 0)]
+  spots = corner + [(15, 15)] + near + far
+  expect grouped(spots, 10, 1).size == 6
+  expect grouped(spots, 10, 0)
+    == [[(-61, 0)], (corner + [(15, 15)] + near[..2]).sorted(), [(500, 0)], [(511, 0)]]
+}
+
+// Twenty rounds would take too many spots for the model, so the late ones start sooner.
+test "late rounds join the groups that the model's do" {
+  set_time_limit(120s)
+  var changed = 0
+  for seed in 0..200 {
+    spots = Set.of(trails(u64(seed))).keys()
+    for plain_rounds in 0..2 {
+      expected = model.split(spots, 5, 1, plain_rounds).members
+      found = grouped(spots, 5, plain_rounds)
+      expect found == expected.map(group => group.sorted()).sorted()
+      changed += Int(found != grouped(spots, 5))
+    }
+  }
+
+  expect changed >= 20
 }

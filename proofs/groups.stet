@@ -123,3 +123,18 @@ proof fn joining_keeps_count(groups: [Group], meetings: [List<Place>], point: Po
   prove every_place(groups).sum(place => points_at(groups, place.index).count_of(point))
     == lists(groups).sum(part => part.count_of(point))
 }
+
+proof fn extending_a_part(before: [List<Place>], after: [List<Place>], at: Int, places: [Place]) {
+  require 0 <= at < before.size, after.size == before.size, after[at] == before[at] + places
+  require every other in 0..before.size { other == at or after[other] == before[other] }
+
+  claim is_permutation(after.flat_map(part => part), before.flat_map(part => part) + places)
+
+  prove every place: Place {
+    after.flat_map(part => part).count_of(place)
+      == before.flat_map(part => part).count_of(place) + places.count_of(place)
+  } by {
+    pieces_add_up(before, part => part, place)
+    pieces_add_up(after, part => part, place)
+  }
+}

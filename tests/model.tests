@@ -158,12 +158,28 @@ fn joined(groups: [List<Spot>], is_linked: fn(Size, Size) -> Bool) -> List<List<
 // `rounds` is how many times some groups were joined because their outlines met.
 pub data Split { members: List<List<Spot>>, strays: List<Spot>, rounds: Int }
 
-pub fn split(spots: [Spot], gap: Size, least_count: Int) -> Split {
-  alone: List<List<Spot>> = spots.map(spot => [spot])
-  var groups = joined(alone, (a, b) => squared(spots[a], spots[b]) <= gap * gap), rounds = 0
+fn chains(spots: [Spot], step: Int) -> List<List<Spot>> {
+  joined(spots.map(spot => [spot]), (a, b) => squared(spots[a], spots[b]) <= step * step)
+}
+
+pub fn split(spots: [Spot], gap: Size, least_count: Int, plain_rounds: Size = 20) -> Split {
+  var groups = chains(spots, gap), rounds = 0
   loop {
     rings = groups.map(group => corners(group, gap))
-    groups = joined(groups, (a, b) => meet(rings[a], rings[b]))
+    var paths = List<List<Spot>>()
+    if rounds >= plain_rounds {
+      meeting = rings.filter(ring => rings.count(other => meet(ring, other)) > 1)
+      starts = groups.filter(group => meeting.any(ring => group.has(ring[0]))).flat_map(all => all)
+      paths = chains(spots, gap * 2.pow(rounds + 1 - plain_rounds))
+        .filter(path => path.any(spot => starts.has(spot)))
+    }
+
+    groups = joined(groups, (a, b) => {
+      meet(rings[a], rings[b]) or paths.any(path => {
+        groups[a].any(spot => path.has(spot)) and groups[b].any(spot => path.has(spot))
+      })
+    })
+
     if groups.size == rings.size { break }
     rounds += 1
   }

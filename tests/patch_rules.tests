@@ -53,7 +53,7 @@ test "the rules hold for scatters that are only just linked" (seed: u64, least: 
 // Some trails in steps of 5. The first two make a V, whose long side can't be dug. Each of the
 // others starts midway between two earlier ends, so it's often in an outline, or will be after a
 // join.
-fn trails(seed: u64) -> List<Spot> {
+pub fn trails(seed: u64) -> List<Spot> {
   steps: List<Spot> = [(5, 0), (4, 3), (3, 4), (0, 5), (-3, 4), (-4, 3)]
   var rng = random.new(seed), spots = List<Spot>(), ends = List<Spot>()
   for trail in 0..8 {
@@ -78,6 +78,23 @@ test "the rules hold for trails that are joined over several rounds" {
   set_time_limit(120s)
   rounds = List.filled_by(500, seed => check_settings(trails(u64(seed)), 5, seed % 8))
   expect rounds.count(count => count >= 2) >= 20 and rounds.any(count => count >= 3)
+}
+
+// The left rows are one chain. Each round of joining takes in one more of the right rows.
+fn herringbone(pairs: Size) -> List<Spot> {
+  List.filled_by(pairs, k => k).flat_map(k => {
+    List.filled_by(12, i => (-19 - 11 * i, 104 + 89 * i + 662 * k))
+      + List.filled_by(13, i => (210 + 22 * i, -270 + 87 * i + 662 * k))
+  }) + List.filled_by(6, i => (502 - 89 * i, 261 - 12 * i))
+}
+
+// The first stray is under two gaps from the herringbone, and the second is over two from both.
+test "longer steps are taken only if a 21st round is needed" {
+  set_time_limit(120s)
+  strays: List<Spot> = [(-340, 1083), (-541, 1083)]
+  (pairs, left_out) = each((21, strays), (22, strays[1..]))
+  found = checked_patches(herringbone(pairs) + strays, 100, 100, 3)
+  expect found.patches.size == 1 and found.strays == left_out
 }
 
 // The model is too slow to group this many, but it can still judge the outlines.
