@@ -64,6 +64,9 @@ internal fn separate_groups(
       proof parts_share_the_whole(meetings, every_place(groups))
     }
 
+    // A lone group has no other to meet, so it needn't be outlined.
+    if meetings.size == 1 { return [points.sorted()] }
+
     spec joined = meetings.map(places => points_of(groups, places))
     proof joining_keeps_grouping(groups, meetings, points, gap)
     proof parts_share_the_whole(joined, points)

@@ -120,6 +120,8 @@ fn highest(a: Point, b: Point) -> Point { Point { x: max(a.x, b.x), y: max(a.y, 
 
 // If this is false, the notch covers no point in the rectangle, and collides with no edge in it.
 pub fn Bounds.may_meet(self, notch: Notch) -> Bool {
+  if @overlaps(notch.tip.bounds()) { return true }
+
   low = lowest(lowest(notch.base.from, notch.base.to), notch.tip)
   high = highest(highest(notch.base.from, notch.base.to), notch.tip)
   low.x <= @high.x

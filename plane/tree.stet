@@ -8,7 +8,7 @@ import ./fence {
 }
 import ./geometry { Edge, Notch, Point }
 
-const leaf_size = 8
+const leaf_size = 16
 
 // A path down the tree has at most this many cuts between rows. Each of its other cuts halves a
 // side of under 2^61, so there are at most 122 of those.
@@ -26,6 +26,12 @@ pub type Tree { content: Content, inner: Fence?, edges: Fence? }
   }
   claim every edge: Edge {
     if @content.has_edge(edge) { surrounds(@edges, edge.from) and surrounds(@edges, edge.to) }
+  }
+  claim every point: Point {
+    if @content is :halves(_, lower, upper)
+        and (surrounds(lower.edges, point) or surrounds(upper.edges, point)) {
+      surrounds(@edges, point)
+    }
   }
   claim every point: Point {
     if @content is :halves(cut, lower, upper) {
@@ -73,6 +79,7 @@ internal fn Tree.of(points: [Point], row_cuts: Size = max_row_cuts) -> Tree {
   claim every point: Point { result.has_inner(point) == points.has(point) }
   claim every point: Point { result.has_point(point) == points.has(point) }
   claim every edge: Edge { not result.has_edge(edge) }
+  claim result.edges is none
 
   content: Content = if points.size > leaf_size and Bounds.around(points) is some(bounds) {
     lane = if row_cuts > 0 { Cut.between_rows(points, bounds) } else { none }
@@ -94,7 +101,13 @@ internal fn Tree.of(points: [Point], row_cuts: Size = max_row_cuts) -> Tree {
 }
 
 // Adds an edge from one of the tree's points, in place of any that already starts there.
-pub fn Tree.link(edit self, edge: Edge) {
+pub fn Tree.link(edit self, edge: Edge) { _ = @relink(edge) }
+
+// Which of a tree's fences a link has moved. One that's made of two unmoved ones is left as it is.
+data Moved { inner: Bool, edges: Bool }
+
+fn Tree.relink(edit self, edge: Edge) -> Moved {
+  claim result.edges or @edges == old @edges
   claim every point: Point { @has_point(point) == (old self).has_point(point) }
   claim every point: Point {
     @has_inner(point) == ((old self).has_inner(point) and point != edge.from)
@@ -109,18 +122,25 @@ pub fn Tree.link(edit self, edge: Edge) {
       }
   }
 
-  match edit @content {
-    :leaf(sites) => link_site(edit sites, edge)
+  below = match edit @content {
+    :leaf(sites) => {
+      link_site(edit sites, edge)
+      Moved { inner: true, edges: true }
+    }
     :halves(cut, lower, upper) => if cut.is_lower(edge.from) {
-      lower.link(edge)
+      lower.relink(edge)
     } else {
-      upper.link(edge)
+      upper.relink(edge)
     }
   }
 
-  @inner = @content.around_inner()
-  @edges = @content.around_edges()
+  Moved {
+    inner: below.inner and moves(edit @inner, @content.around_inner()),
+    edges: below.edges and moves(edit @edges, @content.around_edges()),
+  }
 }
+
+fn moves(edit fence: Fence?, to: Fence?) -> Bool { replace(edit fence, to) != to }
 
 fn link_site(edit sites: List<Site>, edge: Edge) {
   claim sites.size == old sites.size and every at in 0..sites.size {
@@ -159,6 +179,13 @@ fn Content.around_inner(self) -> Fence? {
 fn Content.around_edges(self) -> Fence? {
   claim every edge: Edge {
     if @has_edge(edge) { surrounds(result, edge.from) and surrounds(result, edge.to) }
+  }
+
+  claim every point: Point {
+    if self is :halves(_, lower, upper)
+        and (surrounds(lower.edges, point) or surrounds(upper.edges, point)) {
+      surrounds(result, point)
+    }
   }
 
   match self {
