@@ -28,6 +28,29 @@ fn time_patches(name: Str, spots: [Spot], gap: Int, limit: Int) -> Duration {
   elapsed
 }
 
+// Rows that are 5 apart, at a slant. Digging them at a setting below 5 is very slow.
+fn slanted_grid(side: Size) -> List<Spot> {
+  List.filled_by(side * side, at => {
+    (i, j) = (at / side, at % side)
+    (3 * i - 4 * j, 4 * i + 3 * j)
+  })
+}
+
+fn time_slanted_million() -> Duration {
+  spots = slanted_grid(1000)
+  start = Clock.monotonic()
+  found = concave.limited_outline(spots, 0, 5000, spot => spot)
+  elapsed = Clock.monotonic() - start
+  concave.Outline { boundary, digs, stuck, twice_area, .. } = found.outline
+  if not found.meets_limit or found.setting != 5 { panic("the limit is met at 5") }
+  if (boundary.size, digs.size, stuck.size, twice_area) != (3996, 0, 0, 49_900_050) {
+    panic("the outline should be the hull")
+  }
+
+  Console.print("a slanted grid of a million: {elapsed.ms()} ms")
+  elapsed
+}
+
 fn main() -> u8 {
   var rng = random.new(1), times = List<Duration>()
 
@@ -53,6 +76,7 @@ fn main() -> u8 {
   })
 
   times.push(time_patches("four bands", bands, 100, 10))
+  times.push(time_slanted_million())
 
   too_slow = times.count(taken => taken > usual * allowed_ratio)
   Console.print("{too_slow} of {times.size} took over {allowed_ratio} times as long as one outline")
