@@ -10,6 +10,9 @@ const count = 100_000
 // A search that tried one setting after another would take 20 times as long or more.
 const allowed_ratio = 10
 
+// A call that has to raise its setting starts again, so it takes about twice as long.
+const allowed_ratio_from_zero = 6
+
 fn time_outline(name: Str, spots: [Spot], limit: Int) -> Duration {
   start = Clock.monotonic()
   found = concave.limited_outline(spots, 0, limit, spot => spot)
@@ -51,6 +54,47 @@ fn time_slanted_million() -> Duration {
   elapsed
 }
 
+// A grid at any slant, which may be a little uneven, and a setting that digs little of it.
+fn draw_grid(edit rng: random.Rng) -> (List<Spot>, Int) {
+  (run, rise) = (1 + rng.below(9), rng.below(10))
+  step = (run * run + rise * rise).isqrt() + 1
+  jitter = 1 + rng.below(2) * rng.below(step / 3 + 1)
+  spots = List.filled_by(300 * 300, at => {
+    (i, j) = (at / 300, at % 300)
+    (run * i - rise * j + rng.below(jitter), rise * i + run * j + rng.below(jitter))
+  })
+
+  (spots, 2 * step)
+}
+
+// A low limit should cost about what its answer does, however much there would be to dig without
+// it. So a longest edge of 0 shouldn't be far slower than a loose one.
+fn digs_too_far(edit rng: random.Rng, is_patch: Bool) -> Bool {
+  var from_zero = 0ms, from_loose = 0ms
+  for _ in 0..12 {
+    (spots, loose) = draw_grid(edit rng)
+    limit = rng.below(2000)
+    from_zero += time_either(spots, 0, loose, limit, is_patch)
+    from_loose += time_either(spots, loose, loose, limit, is_patch)
+  }
+
+  Console.print(
+    "drawn grids: {from_zero.ms()} ms from 0, and {from_loose.ms()} ms from a loose edge"
+  )
+  from_zero > from_loose * allowed_ratio_from_zero
+}
+
+fn time_either(spots: [Spot], max_edge: Int, gap: Int, limit: Int, is_patch: Bool) -> Duration {
+  start = Clock.monotonic()
+  if is_patch {
+    _ = concave.limited_patches(spots, max_edge, gap, 3, limit, spot => spot)
+  } else {
+    _ = concave.limited_outline(spots, max_edge, limit, spot => spot)
+  }
+
+  Clock.monotonic() - start
+}
+
 fn main() -> u8 {
   var rng = random.new(1), times = List<Duration>()
 
@@ -80,5 +124,6 @@ fn main() -> u8 {
 
   too_slow = times.count(taken => taken > usual * allowed_ratio)
   Console.print("{too_slow} of {times.size} took over {allowed_ratio} times as long as one outline")
-  if too_slow > 0 { 1 } else { 0 }
+  wasteful = [false, true].count(is_patch => digs_too_far(edit rng, is_patch))
+  if too_slow + wasteful > 0 { 1 } else { 0 }
 }
