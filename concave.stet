@@ -5,7 +5,9 @@ pub module
 part limits, patches, pins
 part proofs/limits, proofs/patch_settings, proofs/patches, proofs/pins, proofs/settings
 
-import ./plane/digger { Digger }
+import ./plane/digger {
+  Digger, looser_is_on_the_way, new_digger_is_bound, tighter_takes_more_turns,
+}
 import ./plane/geometry { Coordinate, Notch, Point }
 import ./plane/hull { add_area }
 import ./plane/proofs/lines { one_line_holds_all }
@@ -79,16 +81,19 @@ pub fn outline<T: Owned + Copy>(
   first_at = first_indexes(items, position)
   distinct = first_at.keys().sorted()
   found = outline_of_points(distinct, max_edge)
-  proof order_and_repeats_are_ignored(figure(found, point => point), distinct, points, max_edge)
-  named = found.map(point => {
+  named = name(found, items, first_at)
+  proof named_outline_is_fitted(named, found, items, distinct, max_edge, position)
+  named
+}
+
+inline fn name<T: Owned + Copy>(
+  found: Outline<Point>,
+  items: [T],
+  first_at: Map<Point, Size>,
+) -> Outline<T> {
+  found.map(point => {
     items[first_at.get(point) else panic("an outline has only the points that it was given")]
   })
-
-  spec drawn = figure(found, point => point)
-  prove figure(named, item => placed(position(item))).corners == drawn.corners
-  prove figure(named, item => placed(position(item))).digs == drawn.digs
-  prove figure(named, item => placed(position(item))).stuck == drawn.stuck
-  named
 }
 
 // Maps each position to the index of the first item that's there.
@@ -149,31 +154,43 @@ internal spec fn placed(position: (Int, Int)) -> Point {
 
 internal fn outline_of_points(points: [Point], max_edge: Int) -> Outline<Point> {
   proved require is_ascending(points)
-  claim figure(result, point => point).keeps_rules(points, max_edge)
-  claim all_items(result, point => points.has(point))
-  claim if result.shape == :polygon {
-    is_drawn_by(dug_to(points, max_edge), figure(result, point => point))
+  claim is_fitted_to(result, points, max_edge)
+
+  if flat_outline(points, max_edge) is some(flat) { return flat }
+  var digger = Digger.new(points)
+  proof new_digger_is_bound(points, digger, max_edge)
+  digger.dig_down_to(max_edge)
+  found = polygon_of(digger)
+  proof dug_polygon_is_fitted(found, digger, points, max_edge)
+  found
+}
+
+// The outline of points that don't make a polygon.
+fn flat_outline(points: [Point], max_edge: Int) -> Outline<Point>? {
+  proved require is_ascending(points)
+  claim if result is some(flat) {
+    figure(flat, point => point).keeps_rules(points, max_edge)
+      and all_items(flat, point => points.has(point))
   }
 
   if points.is_empty() { return Outline { shape: :empty, boundary: [] } }
   if points is [only] { return Outline { shape: :point, boundary: [only] } }
 
   span = geometry.Edge { from: points[0], to: points[points.size - 1] }
-  if points.all(point => span.leftward(point) == 0) {
-    proof one_line_holds_all(points, span.from, span.to)
-    return Outline {
-      shape: :segment,
-      boundary: [span.from, span.to],
-      stuck: if span.is_longer_than(max_edge) {
-        [Edge { from: span.from, to: span.to }]
-      } else {
-        []
-      },
-    }
+  if points.any(point => span.leftward(point) != 0) { return none }
+  proof one_line_holds_all(points, span.from, span.to)
+  Outline {
+    shape: :segment,
+    boundary: [span.from, span.to],
+    stuck: if span.is_longer_than(max_edge) { [Edge { from: span.from, to: span.to }] } else { [] },
   }
+}
 
-  digger = dug_to(points, max_edge)
-  found = Outline {
+fn polygon_of(digger: Digger) -> Outline<Point> {
+  claim is_drawn_by(digger, figure(result, point => point))
+  claim all_items(result, point => digger.points.has(point))
+
+  Outline {
     shape: :polygon,
     boundary: digger.boundary(),
     digs: digger.digs.map(notch => Dig {
@@ -184,17 +201,6 @@ internal fn outline_of_points(points: [Point], max_edge: Int) -> Outline<Point> 
     stuck: digger.stuck.map(edge => Edge { from: edge.from, to: edge.to }),
     twice_area: digger.twice_area,
   }
-
-  prove figure(found, point => point).corners == digger.corners
-  prove figure(found, point => point).stuck == digger.stuck
-  prove figure(found, point => point).digs == digger.digs
-  found
-}
-
-inline fn dug_to(points: [Point], max_edge: Int) -> Digger {
-  var digger = Digger.new(points)
-  digger.dig_down_to(max_edge)
-  digger
 }
 
 fn Outline.map<T: Owned, U: Owned>(self, convert: fn(T) -> U) -> Outline<U> {

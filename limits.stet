@@ -1,8 +1,8 @@
 // Fits outlines to a limit on their corners, by raising the setting.
 //
 // A looser setting makes the same digs in the same order, but stops at the first whose edge isn't
-// too long for it. Each dig adds one corner. So the digs at the longest edge tell how many corners
-// every looser setting gives, and none has to be tried.
+// too long for it. Each dig adds one corner. So it's enough to dig toward the longest edge until
+// there's one dig too many. Those digs tell which settings stop in time, and none has to be tried.
 part of concave
 
 import ./plane/scatter { Scatter }
@@ -57,12 +57,7 @@ pub fn limited_outline<T: Owned + Copy>(
     result.meets_limit or is_fewest(points, max_edge, result.outline.boundary.size)
   }
 
-  pins = pin_all(items, position)
-  snug = outline(pins, max_edge, pin => pin.spot)
-  pinned = loosen(snug, pins, max_edge, corner_limit, 0, pin => pin.spot)
-  found = pinned.outline.map(pin => pin.item)
-  proof unpinned_outline_is_fitted(found, pinned.outline, items, pins, pinned.setting, position)
-  LimitedOutline { outline: found, setting: pinned.setting, meets_limit: pinned.meets_limit }
+  loosen(items, max_edge, corner_limit, none, position)
 }
 
 // Returns what `patches` does, but with each outline fitted to `corner_limit` as `limited_outline`
@@ -98,7 +93,7 @@ pub fn limited_patches<T: Owned + Copy>(
   }
 
   (division, pinned) = share_out(items, max_edge, gap, least_count, position)
-  scatter = Scatter.of(all_points(pinned))
+  scatter = Scatter.of(all_points(pinned), gap)
   var found = List<LimitedPatch<T>>(), twice_area: i128 = 0
   for at, members in division.kept {
     invariant identical(found.map(done => done.members), division.kept[..at])
@@ -110,9 +105,7 @@ pub fn limited_patches<T: Owned + Copy>(
     // straight edge. So another outline's edge can't enter it and leave again, and would have to
     // end there.
     pins = pinned.kept[at]
-    snug = outline(pins, max_edge, pin => pin.spot)
-    least_digs = scatter.digs_to_clear(snug.notches(pin => pin.spot))
-    fit = loosen(snug, pins, max_edge, corner_limit, least_digs, pin => pin.spot)
+    fit = loosen(pins, max_edge, corner_limit, scatter, pin => pin.spot)
     fitted = fit.outline.map(pin => pin.item)
     proof unpinned_outline_is_fitted(fitted, fit.outline, members, pins, fit.setting, position)
     twice_area = add_area(twice_area, fitted.twice_area)
@@ -172,80 +165,108 @@ internal spec fn LimitedOutline.keeps_limit(
     and all_exceed(points, max_edge, @setting, max(corner_limit, corners))
 }
 
-// `snug` is the items' outline at `max_edge`. Its first `least_digs` digs are kept, whatever the
-// limit is.
+// A patch isn't loosened so far that it takes in any of the `others`. This asks for each position
+// once.
 fn loosen<T: Owned + Copy>(
-  snug: Outline<T>,
   items: [T],
   max_edge: Int,
   corner_limit: Int,
-  least_digs: Size,
-  position: pure fn(T) -> (Int, Int),
+  others: read Scatter?,
+  position: fn(T) -> (Int, Int),
 ) -> LimitedOutline<T> fails OutOfRange {
   spec points = items.map(item => placed(position(item)))
 
-  proved require snug.is_fitted(items, max_edge, position) and least_digs <= snug.digs.size
-  proved require every item in items { is_in_range(position(item)) }
-  claim succeeds and result.keeps_limit(items, max_edge, corner_limit, position)
-  claim if succeeds and least_digs == 0 {
+  proved require if others is some(scatter) { scatter.gap >= max_edge }
+  claim succeeds == every item in items { is_in_range(position(item)) }
+  claim if fails far {
+    items.find_where(item => not is_in_range(position(item))) == far.index
+  }
+
+  claim if succeeds { result.keeps_limit(items, max_edge, corner_limit, position) }
+  claim if succeeds and others is none {
     result.meets_limit or is_fewest(points, max_edge, result.outline.boundary.size)
   }
 
-  lengths = whole_lengths(snug.notches(position))
-  most_digs = max(snug.digs_within(corner_limit), fewest_digs(lengths, least_digs))
-  setting = smallest_setting(lengths, most_digs, max_edge)
-  found = if setting == max_edge { snug } else { outline(items, setting, position) }
-  proof setting_is_best(
-    points,
-    max_edge,
-    figure(snug, item => placed(position(item))),
-    lengths,
-    most_digs,
-    setting,
-    figure(found, item => placed(position(item))),
-  )
-
-  meets_limit = found.boundary.size <= corner_limit
-  LimitedOutline { outline: found, setting, meets_limit }
+  first_at = first_indexes(items, position)
+  distinct = first_at.keys().sorted()
+  (found, setting) = loosen_points(distinct, max_edge, corner_limit, others)
+  named = name(found, items, first_at)
+  proof named_outline_is_fitted(named, found, items, distinct, setting, position)
+  proof rivals_ignore_order(distinct, points, max_edge, setting, corner_limit, found.boundary.size)
+  LimitedOutline { outline: named, setting, meets_limit: named.boundary.size <= corner_limit }
 }
 
-// How many digs the limit leaves room for, after the corners that no setting removes.
-fn Outline.digs_within(self, corner_limit: Int) -> Int {
-  undug = @boundary.size - @digs.size
-  if corner_limit > undug { corner_limit - undug } else { 0 }
+// Returns the outline and its setting.
+fn loosen_points(
+  points: [Point],
+  max_edge: Int,
+  corner_limit: Int,
+  others: read Scatter?,
+) -> (Outline<Point>, Int) {
+  proved require is_ascending(points)
+  proved require if others is some(scatter) { scatter.gap >= max_edge }
+  claim is_fitted_to(result.0, points, result.1) and result.1 >= max_edge
+  claim all_exceed(points, max_edge, result.1, max(corner_limit, result.0.boundary.size))
+  claim if others is none {
+    result.0.boundary.size <= corner_limit or is_fewest(points, max_edge, result.0.boundary.size)
+  }
+
+  if flat_outline(points, max_edge) is some(flat) {
+    proof flat_corners_are_fixed(points, max_edge, flat)
+    return (flat, max_edge)
+  }
+
+  var digger = Digger.new(points)
+  hull_size = digger.hull_size()
+  var most_digs = if corner_limit > hull_size { corner_limit - hull_size } else { 0 }
+  proof new_digger_is_bound(points, digger, max_edge)
+  if others is some(scatter) {
+    // Any dig that cuts away one of the others is made by then.
+    proof new_digger_is_bound(points, digger, scatter.gap)
+    digger.dig_down_to(scatter.gap)
+    proof looser_is_on_the_way(digger, max_edge, scatter.gap)
+    most_digs = max(most_digs, fewest_digs(digger.digs, scatter.digs_to_clear(digger.digs)))
+  }
+
+  digger.dig_down_to(max_edge, most_digs)
+  if digger.digs.size <= most_digs {
+    snug = polygon_of(digger)
+    proof dug_polygon_is_fitted(snug, digger, points, max_edge)
+    proof setting_is_best(
+      points,
+      max_edge,
+      digger,
+      most_digs,
+      max_edge,
+      figure(snug, point => point),
+    )
+    return (snug, max_edge)
+  }
+
+  setting = shortest_length(digger.digs[..most_digs + 1])
+  found = outline_of_points(points, setting)
+  proof setting_is_best(points, max_edge, digger, most_digs, setting, figure(found, point => point))
+  (found, setting)
 }
 
-// The smallest setting that makes at most `most_digs` digs. `lengths` are those of the edges that
-// are dug at `max_edge`, in order. A dig can make an edge longer, so they needn't be descending.
-fn smallest_setting(lengths: [Int], most_digs: Int, max_edge: Int) -> Int {
-  proved require most_digs >= 0
-  claim stops_in_time(lengths, most_digs, max_edge, result)
+// The smallest setting that doesn't make all of these digs. A dig can make an edge longer, so the
+// last needn't be the shortest.
+fn shortest_length(digs: [Notch]) -> Int {
+  proved require not digs.is_empty()
+  claim is_shortest_length(result, digs)
 
-  if most_digs >= lengths.size { return max_edge }
-  lengths[..most_digs + 1].min() else panic("there's at least one length")
+  shortest = digs.min_by(dig => dig.base.squared_length()) else panic("there's at least one dig")
+  shortest.base.whole_length()
 }
 
 // The fewest digs that any setting makes, if it has to make `least_digs`. A setting that's tight
 // enough for those goes on until it comes to an edge that's shorter than all of theirs.
-fn fewest_digs(lengths: [Int], least_digs: Size) -> Size {
-  shortest = lengths[..least_digs].min() else return 0
-  lengths.find_where(length => length < shortest) else lengths.size
-}
+fn fewest_digs(digs: [Notch], least_digs: Size) -> Size {
+  proved require least_digs <= digs.size
 
-fn whole_lengths(digs: [Notch]) -> List<Int> {
-  claim are_lengths_of(result, digs)
-
-  digs.map(dig => dig.base.whole_length())
-}
-
-fn Outline.notches(self, position: pure fn(T) -> (Int, Int)) -> List<Notch> {
-  proved require all_items(self, item => is_in_range(position(item)))
-  claim result == figure(self, item => placed(position(item))).digs
-
-  @digs.map(dig => Notch {
-    base: geometry.Edge { from: located(position(dig.from)), to: located(position(dig.to)) },
-    tip: located(position(dig.through)),
-  })
+  if least_digs == 0 { return 0 }
+  loosest = shortest_length(digs[..least_digs]) - 1
+  digs.find_where(dig => not dig.base.is_longer_than(loosest)) else digs.size
 }
 
 fn located(position: (Int, Int)) -> Point {

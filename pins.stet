@@ -1,6 +1,6 @@
 // A caller's `position` may give a different answer each time, as one that blurs a site does. So a
 // call that needs positions more than once pins each item to its first answer, and works on the
-// pins. The functions that it calls take a `pure fn`, so they can't be handed the caller's.
+// pins. A function that asks more than once takes a `pure fn`, so it can't be handed the caller's.
 part of concave
 
 data Pin<T: Owned> { item: T, spot: (Int, Int) }

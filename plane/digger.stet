@@ -48,10 +48,7 @@ pub type Digger {
 // since a `proved require` on a `pub` function would have every importer repeat the package's
 // proofs.
 pub fn Digger.new(points: [Point]) -> Digger {
-  require every i in 1..points.size { points[i - 1] < points[i] }
-  require any point in points {
-    Edge { from: points[0], to: points[points.size - 1] }.leftward(point) != 0
-  }
+  require can_start(points)
 
   claim result.points == points and result.stuck.is_empty() and result.digs.is_empty()
 
@@ -81,17 +78,27 @@ pub fn Digger.new(points: [Point]) -> Digger {
   }
 }
 
-// Digs until every edge that's longer than `max_edge` is stuck. The setting only says when to stop,
-// and must have no say in which dig comes next. That's why a tighter one can't give a larger area.
-pub fn Digger.dig_down_to(edit self, max_edge: Int) {
-  claim (old self).leads_to(self, max_edge) and not @has_edge_over(max_edge)
-  claim @points == old @points
+fn can_start(points: [Point]) -> Bool {
+  span = Edge { from: points.first() else return false, to: points[points.size - 1] }
+  (every i in 1..points.size { points[i - 1] < points[i] })
+    and points.any(point => span.leftward(point) != 0)
+}
+
+// Digs until every edge that's longer than `max_edge` is stuck, or there are over `most_digs` digs.
+// Those only say when to stop, and must have no say in which dig comes next. That's why a tighter
+// setting can't give a larger area.
+pub fn Digger.dig_down_to(edit self, max_edge: Int, most_digs: Int = Int.max_value()) {
+  claim if (old self).is_bound_for(max_edge) { @is_bound_for(max_edge) }
+  claim not @has_edge_over(max_edge) or @digs.size > most_digs
+  claim @points == old @points and (old @digs).is_prefix_of(@digs)
   claim every dig in @digs { (old @digs).has(dig) or is_too_long(dig.base, max_edge) }
-  claim if every edge in old @stuck { is_too_long(edge, max_edge) } {
+  claim every edge in @stuck { (old @stuck).has(edge) or is_too_long(edge, max_edge) }
+  claim if not @has_edge_over(max_edge) and every edge in @stuck { is_too_long(edge, max_edge) } {
     lists_long_edges(@stuck, sides(@corners), max_edge)
   }
 
-  while @has_edge_over(max_edge) {
+  spec before = self
+  while @has_edge_over(max_edge) and @digs.size <= most_digs {
     // Each turn adds a corner or a stuck side, and there can't be more of either than of points.
     spec turns_left = 2 * @points.size - @turns_taken()
 
@@ -104,6 +111,29 @@ pub fn Digger.dig_down_to(edit self, max_edge: Int) {
   }
 
   proof only_stuck_edges_are_long(@waiting.items(), @stuck, sides(@corners), max_edge)
+  proof turns_add_up(before, self, max_edge)
+}
+
+// Whether digging the points down to `max_edge` passes through this state.
+pub spec fn Digger.is_bound_for(self, max_edge: Int) -> Bool {
+  opaque
+
+  @points.size <= Size.max_items()
+    and can_start(@points)
+    and Digger.new(@points) returns _
+    and Digger.new(@points).leads_to(self, max_edge)
+}
+
+// Whether digging the points down to `max_edge` ends in this state.
+pub spec fn Digger.is_done_at(self, max_edge: Int) -> Bool {
+  @is_bound_for(max_edge) and not @has_edge_over(max_edge)
+}
+
+// The corners that no setting removes.
+pub fn Digger.hull_size(self) -> Int {
+  claim result == @band.size and result == @corners.size - @digs.size
+
+  @waiting.size + @stuck.size - @digs.size
 }
 
 // Some turns lead from this state to `end`. Each begins with an edge over `max_edge` still waiting,
@@ -121,7 +151,10 @@ spec fn Digger.leads_to(self, end: Digger, max_edge: Int) -> Bool {
 // longest that it has waiting, is no longer than the longest that's waiting here.
 spec fn Digger.is_continued_by(self, later: Digger) -> Bool {
   next = if later.digs.get(@digs.size) is some(dig) { squared(dig.base) } else { later.longest() }
-  later.twice_area <= @twice_area and @digs.is_prefix_of(later.digs) and next <= @longest()
+  later.band == @band
+    and later.twice_area <= @twice_area
+    and @digs.is_prefix_of(later.digs)
+    and next <= @longest()
 }
 
 // The square of the length of the longest edge that's waiting.

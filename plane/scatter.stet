@@ -3,9 +3,14 @@
 import ./geometry { Notch, Point }
 import ./tree { Tree }
 
-pub type Scatter { tree: Tree }
+// At a setting of `gap`, no patch's outline holds a point that isn't its own.
+pub type Scatter { tree: Tree, pub readonly gap: Int }
 
-pub fn Scatter.of(points: [Point]) -> Scatter { Scatter { tree: Tree.of(Set.of(points).keys()) } }
+pub fn Scatter.of(points: [Point], gap: Int) -> Scatter {
+  claim result.gap == gap
+
+  Scatter { tree: Tree.of(Set.of(points).keys()), gap }
+}
 
 // How many of a patch's digs it takes to cut away the last point that isn't its own. Of its own
 // points, a dig's triangle holds just the three corners.

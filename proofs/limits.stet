@@ -25,74 +25,153 @@ internal spec fn is_fewest(points: [Point], from: Int, corners: Int) -> Bool {
   }
 }
 
-// Whether each length is the smallest setting at which its dig's edge isn't too long.
-spec fn are_lengths_of(lengths: [Int], digs: [Notch]) -> Bool {
-  lengths.size == digs.size and every at in 0..digs.size {
-    every setting: Int {
-      is_too_long(digs[at].base, setting) == (setting < lengths[at])
-    }
+// Whether the length is the smallest setting at which one of the digs' edges isn't too long.
+spec fn is_shortest_length(length: Int, digs: [Notch]) -> Bool {
+  every setting: Int {
+    (setting < length) == every dig in digs { is_too_long(dig.base, setting) }
   }
 }
 
-// Whether the setting is the shortest of the lengths up to that of the first dig that's one too
-// many, or is `max_edge` if there's no such dig.
-spec fn stops_in_time(lengths: [Int], most_digs: Int, max_edge: Int, setting: Int) -> Bool {
-  if most_digs >= lengths.size { return setting == max_edge }
-  (any at in 0..most_digs + 1 { lengths.get(at) == setting })
-    and every at in 0..most_digs + 1 { setting <= lengths[at] }
+// Whether the digger was on its way to `max_edge`. Either it got there within `most_digs` and
+// that's the setting, or the setting is the smallest that would have stopped it in time.
+spec fn stops_in_time(digger: Digger, most_digs: Int, max_edge: Int, setting: Int) -> Bool {
+  most_digs >= 0
+    and digger.is_bound_for(max_edge)
+    and (every dig in digger.digs { is_too_long(dig.base, max_edge) })
+    and if digger.digs.size <= most_digs {
+      digger.is_done_at(max_edge) and setting == max_edge
+    } else {
+      is_shortest_length(setting, digger.digs[..most_digs + 1])
+    }
 }
 
 proof fn digs_follow_setting(
-  points: [Point],
+  digger: Digger,
   max_edge: Int,
-  snug: Figure,
-  lengths: [Int],
+  most_digs: Int,
+  setting: Int,
+  other: Int,
+  rival: Digger,
+) {
+  require stops_in_time(digger, most_digs, max_edge, setting)
+  require max_edge <= other, rival.points == digger.points, rival.is_done_at(other)
+  require every dig in rival.digs { is_too_long(dig.base, other) }
+
+  claim (rival.digs.size <= most_digs) == (setting <= other)
+  claim rival.corners.size - rival.digs.size == digger.band.size
+
+  tighter_takes_more_turns(digger, rival, max_edge, other)
+
+  // So the rival's digs end at the first edge that its setting allows.
+  prove every at in 0..min(rival.digs.size, digger.digs.size) { rival.digs[at] == digger.digs[at] }
+  prove if rival.digs.size < digger.digs.size {
+    not is_too_long(digger.digs[rival.digs.size].base, other)
+  }
+}
+
+proof fn sorted_points_are_used(sorted: [Point], max_edge: Int, found: Figure) {
+  require is_ascending(sorted), is_outline_of(sorted, max_edge, found)
+
+  claim is_outline_at(sorted, max_edge, found)
+
+  prove every used: List<Point> {
+    if is_outline_by(used, sorted, max_edge, found) { is_outline_at(sorted, max_edge, found) }
+  } by {
+    there_is_one_order(used, sorted)
+  }
+}
+
+proof fn corners_follow_setting(
+  sorted: [Point],
+  max_edge: Int,
+  digger: Digger,
   most_digs: Int,
   setting: Int,
   other: Int,
   rival: Figure,
 ) {
-  require is_outline_of(points, max_edge, snug), are_lengths_of(lengths, snug.digs)
-  require most_digs >= 0, stops_in_time(lengths, most_digs, max_edge, setting)
-  require max_edge <= other, is_outline_of(points, other, rival)
+  require digger.points == sorted, stops_in_time(digger, most_digs, max_edge, setting)
+  require max_edge <= other,
+    is_outline_at(sorted, other, rival),
+    flat_outline(sorted, max_edge) is none
 
-  claim (rival.digs.size <= most_digs) == (setting <= other)
-  claim rival.corners.size - rival.digs.size == snug.corners.size - snug.digs.size
+  claim rival.corners.size >= digger.band.size
+  claim (rival.corners.size <= digger.band.size + most_digs) == (setting <= other)
 
-  looser_stops_sooner(points, max_edge, other, snug, rival)
-
-  // So the rival's digs end at the first length that its setting allows.
-  prove every at in 0..rival.digs.size { rival.digs[at] == snug.digs[at] and other < lengths[at] }
-  prove if rival.digs.size < lengths.size { lengths[rival.digs.size] <= other }
+  prove every its: Digger {
+    if is_dug_by(its, sorted, other, rival) {
+      rival.corners.size >= digger.band.size
+        and (rival.corners.size <= digger.band.size + most_digs) == (setting <= other)
+    }
+  } by {
+    digs_follow_setting(digger, max_edge, most_digs, setting, other, its)
+  }
 }
 
 proof fn setting_is_best(
-  points: [Point],
+  sorted: [Point],
   max_edge: Int,
-  snug: Figure,
-  lengths: [Int],
+  digger: Digger,
   most_digs: Int,
   setting: Int,
   found: Figure,
 ) {
-  require is_outline_of(points, max_edge, snug), are_lengths_of(lengths, snug.digs)
-  require most_digs >= 0, stops_in_time(lengths, most_digs, max_edge, setting)
-  require is_outline_of(points, setting, found)
+  require digger.points == sorted, stops_in_time(digger, most_digs, max_edge, setting)
+  require is_outline_at(sorted, setting, found), flat_outline(sorted, max_edge) is none
 
-  spec undug = snug.corners.size - snug.digs.size
+  spec undug = digger.band.size
 
   claim setting >= max_edge and found.corners.size <= undug + most_digs
-  claim all_exceed(points, max_edge, setting, undug + most_digs)
-  claim is_fewest(points, max_edge, undug)
+  claim all_exceed(sorted, max_edge, setting, undug + most_digs)
+  claim is_fewest(sorted, max_edge, undug)
 
-  digs_follow_setting(points, max_edge, snug, lengths, most_digs, setting, setting, found)
+  corners_follow_setting(sorted, max_edge, digger, most_digs, setting, setting, found)
   prove every other: Int {
     every rival: Figure {
-      if max_edge <= other and is_outline_of(points, other, rival) {
+      if max_edge <= other and is_outline_of(sorted, other, rival) {
         rival.corners.size >= undug and (other >= setting or rival.corners.size > undug + most_digs)
       }
     }
   } by {
-    digs_follow_setting(points, max_edge, snug, lengths, most_digs, setting, other, rival)
+    sorted_points_are_used(sorted, other, rival)
+    corners_follow_setting(sorted, max_edge, digger, most_digs, setting, other, rival)
+  }
+}
+
+proof fn flat_corners_are_fixed(sorted: [Point], max_edge: Int, flat: Outline<Point>) {
+  require sorted.size <= 1 << 48, is_ascending(sorted), flat_outline(sorted, max_edge) == flat
+
+  claim is_fewest(sorted, max_edge, flat.boundary.size)
+
+  prove every other: Int {
+    every rival: Figure {
+      if is_outline_of(sorted, other, rival) { rival.corners.size == flat.boundary.size }
+    }
+  } by {
+    sorted_points_are_used(sorted, other, rival)
+  }
+}
+
+proof fn rivals_ignore_order(
+  sorted: [Point],
+  points: [Point],
+  from: Int,
+  to: Int,
+  limit: Int,
+  corners: Int,
+) {
+  require has_same_points(sorted, points), all_exceed(sorted, from, to, max(limit, corners))
+
+  claim all_exceed(points, from, to, max(limit, corners))
+  claim if is_fewest(sorted, from, corners) { is_fewest(points, from, corners) }
+
+  prove every setting: Int {
+    every rival: Figure {
+      every used: List<Point> {
+        if is_outline_by(used, points, setting, rival) {
+          is_outline_by(used, sorted, setting, rival)
+        }
+      }
+    }
   }
 }

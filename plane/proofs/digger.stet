@@ -35,9 +35,9 @@ spec fn is_longest_first(waiting: [Edge]) -> Bool { is_heap(waiting, (a, b) => g
 
 proof fn only_stuck_edges_are_long(waiting: [Edge], stuck: [Edge], edges: [Edge], max_edge: Int) {
   require share(waiting, stuck, edges), is_longest_first(waiting)
-  require waiting.is_empty() or not is_too_long(waiting[0], max_edge)
 
-  claim if every edge in stuck { is_too_long(edge, max_edge) } {
+  claim if (waiting.is_empty() or not is_too_long(waiting[0], max_edge))
+      and every edge in stuck { is_too_long(edge, max_edge) } {
     lists_long_edges(stuck, edges, max_edge)
   }
 
@@ -227,21 +227,75 @@ proof fn heap_follows_dig(
   dig_splits_a_side(corners, notch)
 }
 
-// Two settings take the same turns, until the looser one stops.
-proof fn tighter_takes_more_turns(
-  start: Digger,
-  snug: Digger,
-  roomy: Digger,
-  tight: Int,
-  loose: Int,
-) {
-  about start.leads_to(snug, tight), start.leads_to(roomy, loose)
+proof fn after_adds_up(start: Digger, first: Int, more: Int) {
+  require first >= 0, more >= 0
 
-  require start.leads_to(snug, tight), not snug.has_edge_over(tight)
-  require start.leads_to(roomy, loose), not roomy.has_edge_over(loose), tight <= loose
+  claim identical(start.after(first).after(more), start.after(first + more))
 
-  claim snug.twice_area <= roomy.twice_area and stops_short(roomy.digs, snug.digs, loose)
+  if more > 0 { after_adds_up(start, first, more - 1) }
+}
 
-  prove not snug.has_edge_over(loose)
-  prove roomy.is_continued_by(snug)
+proof fn leading_is_transitive(start: Digger, middle: Digger, end: Digger, max_edge: Int) {
+  require start.leads_to(middle, max_edge), middle.leads_to(end, max_edge)
+
+  claim start.leads_to(end, max_edge)
+
+  spec first = middle.turns_taken() - start.turns_taken()
+  spec more = end.turns_taken() - middle.turns_taken()
+  after_adds_up(start, first, more)
+  prove middle.is_continued_by(end)
+  prove every turn in 0..first + more {
+    start.after(turn).has_edge_over(max_edge) and start.after(turn).is_continued_by(end)
+  } by {
+    if turn >= first { after_adds_up(start, first, turn - first) }
+  }
+}
+
+proof fn turns_add_up(middle: Digger, end: Digger, max_edge: Int) {
+  require middle.leads_to(end, max_edge), middle.points == end.points
+
+  claim if middle.is_bound_for(max_edge) { end.is_bound_for(max_edge) }
+
+  if middle.is_bound_for(max_edge) {
+    leading_is_transitive(Digger.new(middle.points), middle, end, max_edge)
+  }
+}
+
+pub proof fn new_digger_is_bound(points: [Point], digger: Digger, max_edge: Int) {
+  require points.size <= Size.max_items(),
+    can_start(points),
+    Digger.new(points) returns _ and identical(Digger.new(points), digger)
+
+  claim digger.is_bound_for(max_edge)
+
+  prove digger.leads_to(digger, max_edge)
+}
+
+pub proof fn looser_is_on_the_way(digger: Digger, tight: Int, loose: Int) {
+  require digger.is_bound_for(loose), tight <= loose
+
+  claim digger.is_bound_for(tight)
+
+  prove Digger.new(digger.points).leads_to(digger, tight)
+}
+
+// Two settings take the same turns, until the looser one stops, or the tighter one is cut short.
+pub proof fn tighter_takes_more_turns(snug: Digger, roomy: Digger, tight: Int, loose: Int) {
+  require snug.is_bound_for(tight),
+    roomy.is_done_at(loose),
+    snug.points == roomy.points,
+    tight <= loose
+
+  claim snug.band == roomy.band
+  claim (snug.twice_area <= roomy.twice_area and stops_short(roomy.digs, snug.digs, loose))
+    or (not snug.is_done_at(tight) and snug.digs.is_prefix_of(roomy.digs))
+  claim if snug.is_done_at(tight) and tight == loose { identical(snug, roomy) }
+
+  spec start = Digger.new(snug.points)
+  prove start.leads_to(snug, tight) and start.leads_to(roomy, loose)
+  if snug.turns_taken() < roomy.turns_taken() {
+    prove snug.has_edge_over(loose) and snug.is_continued_by(roomy)
+  } else {
+    prove roomy.is_continued_by(snug)
+  }
 }
