@@ -38,6 +38,8 @@ The 10 is the longest edge that you'd like to keep, so a smaller number gives a 
 
 Of several items at one position, the first stands for them all. A coordinate beyond ±10^18 fails with `OutOfRange`, which has the item's index. NOTES.md says which point a dig chooses.
 
+Every call asks for each item's position once at most, and its whole answer is about the positions that it was given. So `position` may blur a site at random.
+
 ## Separate patches
 One outline joins separate colonies across empty land, and each stray drags out a spike. `patches` outlines each colony by itself:
 
@@ -112,16 +114,23 @@ if fit.meets_limit { Console.print("{fit.outline.boundary.size} corners at {fit.
     stet build demo/main.stet -o tmp/demo && tmp/demo > tmp/island.svg
     stet build bench/main.stet -o tmp/bench && tmp/bench 100000
 
-The demo draws an island's outline at three settings. In the benchmark, 100,000 points took up to 0.7 seconds at a snug setting, and 1.5 at a setting of 0. A million took up to 11 and 36 seconds, in about 500 MB.
+The demo draws an island's outline at three settings. In the benchmark, 100,000 points took up to 0.6 seconds at a snug setting, and 1.6 at a setting of 0. A million took up to 11 and 46 seconds, in about 450 MB. A dense plot with a far road and a stray, in bench/far.stet, took under a second for 100,000.
 
-Some shapes are slower, and their time grows faster than their size. At a setting of 0, a slanted grid of a million points took nearly two minutes, and the worst that we found for 44,000, in two uneven bundles of rows, took 9 seconds.
+`patches` took 0.1 to 2 seconds for 100,000 items in bench/patches.stet, and up to 20 for a scatter of a million. It's slowest when the gap only just links a colony, since every round of joining outlines the joined groups again.
 
-`patches` took 0.1 to 2 seconds for 100,000 items in bench/patches.stet, and up to 17 for a million, in about 700 MB. It's slowest when the gap only just links a colony, since every round of joining outlines the joined groups again.
+A corner limit digs until there's one corner too many, and then starts again if the setting has to rise. So its time depends on the limit, and a longest edge of 0 is fine. In bench/limits.stet, 100,000 items took up to 2 seconds. A million took 1 second with a limit of 5,000, and 11 with one of 800,000.
 
-A corner limit first digs all the way to your longest edge, and then again if the setting has to rise. In bench/limits.stet, 100,000 items took up to 2 seconds at a longest edge of 0. An even scatter of a million took about 20.
+These layouts are known to be slow. The time of the first three grows faster than their size.
+
+| Layout | Items | Time |
+|-|-|-|
+| A slanted grid, at a setting below its spacing. A corner limit pays for its share of those digs, which was 4 seconds for a limit of 50,000 | 1,000,000 | about 2 minutes |
+| Two uneven bundles of long rows, at a setting of 0 | 44,000 | up to 9 seconds |
+| A slanted plot whose rows are far apart, with a far road and a stray | 100,000 | up to 8 seconds |
+| A herringbone of short rows in patches, which takes 21 rounds of joining | 100,000 | 6 seconds, or 11 at a slant |
 
 ## What's proved and what's tested
-The proofs suppose that memory doesn't run out, and that your `position` returns, has no effects and always gives an item the same position. They were made with Ints as the items, and with the demo's and the benchmark's items. The package only copies items, so their type shouldn't matter.
+The proofs suppose that memory doesn't run out, and that your `position` returns, has no effects and always gives an item the same position. A `position` that varies is only tested. They were made with Ints as the items, and with the demo's and the benchmark's items. The package only copies items, so their type shouldn't matter.
 
 ### Proved of `outline`
 - **Every point is inside or on the outline.**
@@ -159,14 +168,16 @@ Every call with fewer than 2^32 items is proved to end. It's also proved not to 
 
 ### Only tested
 - **That no two patches overlap or touch, and that no stray is inside or on a patch,** with or without a corner limit.
-- **That separate colonies get separate patches.** Items should only be together if a chain or a meeting of outlines joins them, and only a small group should be set aside.
+- **That separate colonies get separate patches.** Items should only be together if a chain, a meeting of outlines or a late round's longer steps join them, and only a small group should be set aside.
+- **That a call asks for each position once at most,** and that if they vary, it answers just as it would for fixed ones.
+- That the longer steps start in the 21st round of joining, and which groups they take in.
 - **That a patch is loosened to meet its corner limit.** It should miss the limit only if no setting meets it while keeping the other items out, and should then have the fewest corners that do keep them out.
 - That with the same corner limit, a tighter longest edge never gives a larger area.
 - Which edge is dug next and to which point, how ties are settled, and the order of `stuck`.
 - That a polygon's area is positive, so that it runs counterclockwise.
 - That a patch's outline from `patches` is the very one that `outline` gives.
 - That the order of the items has no effect on where an outline runs, or on which positions go together.
-- Speed. The scripts in test/ time a million points, long rows, and 100,000 items in patches and with corner limits. Other layouts can be far slower, and REVIEWS.md has one on which `patches` takes minutes.
+- Speed. The scripts in test/ time a million points, long rows, far roads, herringbones, and 100,000 items in patches and with corner limits. The slow layouts that we know of are listed above, and there may be others.
 
 The tests compare the package with a slow model that shares none of its code. They try every subset of a 4 by 3 grid, many generated scatters, and trails that take several rounds to join. For a corner limit, the model tries every setting.
 
