@@ -85,14 +85,15 @@ fn check_draw(edit rng: random.Rng, name: Str) -> Bool {
   }
 
   gap = 100 * scale
-  place = spots.map(((x, y)) => (mirror * (x * across - y * up), x * up + y * across))
-  is_quick(name, place, gap, () => {
-    found = concave.patches(List.filled_by(spots.size, i => i), gap, gap, 3, i => place[i])
+  turned = spots.map(((x, y)) => (mirror * (x * across - y * up), x * up + y * across))
+  second = Set.of(turned[(spots.find_where(((x, _)) => x > 2500) else spots.size)..])
+  is_quick(name, turned, gap, () => {
+    found = concave.patches(turned, gap, gap, 3, spot => spot)
     is_mixed = found.patches.any(patch => {
-      patch.members.any(i => (spots[i].0 > 2500) != (spots[patch.members[0]].0 > 2500))
+      0 < patch.members.count(spot => second.has(spot)) < patch.members.size
     })
 
-    if is_mixed or found.strays != List.filled_by(100, i => i) { panic("too much was joined") }
+    if is_mixed or found.strays != turned[..100] { panic("too much was joined") }
   })
 }
 
