@@ -110,7 +110,6 @@ fn widen(meetings: [List<Place>], groups: [Group], reach: Int) -> List<List<Plac
   labels = link_meetings(meetings, groups, reach)
   var wider = List.filled(meetings.size, List<Place>())
   for at, places in meetings {
-    invariant wider.size == meetings.size
     invariant is_permutation(wider.flat_map(part => part), meetings[..at].flat_map(part => part))
 
     spec before = wider

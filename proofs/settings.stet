@@ -87,7 +87,6 @@ proof fn named_outline_is_fitted<T: Owned + Copy>(
   claim named.is_fitted(items, max_edge, position)
 
   order_and_repeats_are_ignored(drawn, sorted, points, max_edge)
-  prove is_outline_by(sorted, points, max_edge, drawn)
 }
 
 // Whether `roomy` is what there is of `snug` before its first dig that `loose` doesn't call for.

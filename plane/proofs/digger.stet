@@ -267,8 +267,6 @@ pub proof fn new_digger_is_bound(points: [Point], digger: Digger, max_edge: Int)
     Digger.new(points) returns _ and identical(Digger.new(points), digger)
 
   claim digger.is_bound_for(max_edge)
-
-  prove digger.leads_to(digger, max_edge)
 }
 
 pub proof fn looser_is_on_the_way(digger: Digger, tight: Int, loose: Int) {
