@@ -1,5 +1,5 @@
+import /tests/inputs { corner, trails }
 import /tests/model { Spot }
-import /tests/patch_rules { trails }
 import ./plane/samples { at }
 
 fn grouped(spots: [Spot], gap: Int, plain_rounds: Size = max_plain_rounds) -> List<List<Spot>> {
@@ -7,8 +7,6 @@ fn grouped(spots: [Spot], gap: Int, plain_rounds: Size = max_plain_rounds) -> Li
     .map(group => group.map(point => (Int(point.x), Int(point.y))).sorted())
     .sorted()
 }
-
-const corner: List<Spot> = [(0, 0), (0, 10), (0, 20), (0, 30), (10, 0), (20, 0), (30, 0)]
 
 test "a chain of short steps makes one group" {
   expect grouped([(6, 8), (0, 0), (3, 4), (9, 13)], 5) == [[(0, 0), (3, 4), (6, 8)], [(9, 13)]]
@@ -18,7 +16,7 @@ test "a chain of short steps makes one group" {
 
 test "groups are joined if their outlines meet" {
   expect grouped(corner + [(15, 15)], 10).size == 1
-  expect grouped(corner + [(15, 16)], 10) == [corner, [(15, 16)]]
+  expect grouped(corner + [(15, 16)], 10) == [corner.sorted(), [(15, 16)]]
 }
 
 test "a joined group's outline can take in another" {

@@ -1,4 +1,4 @@
-import ./samples { Cell, at, edge }
+import ./samples { Cell, all_cells, at, edge }
 
 fn around(a: Point, b: Point) -> Bounds { Bounds { low: lowest(a, b), high: highest(a, b) } }
 
@@ -9,8 +9,8 @@ test "a rectangle isn't skipped if a notch meets something in it" (
   d: Cell,
 ) {
   other = edge(c.point(), d.point())
-  for i in 0..121 {
-    notch = Notch { base: edge(a.point(), b.point()), tip: at(i / 11 - 5, i % 11 - 5) }
+  for tip in all_cells() {
+    notch = Notch { base: edge(a.point(), b.point()), tip }
     if notch.base.leftward(notch.tip) > 0
         and (notch.covers(other.from) or notch.collides_with(other)) {
       expect around(other.from, other.to).may_meet(notch)

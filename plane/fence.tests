@@ -1,5 +1,5 @@
 import ./geometry { max_coordinate }
-import ./samples { Cell, at, edge }
+import ./samples { Cell, all_cells, at, edge }
 
 // Made in two parts, as a tree's are.
 fn fence_of(points: [Point]) -> Fence? {
@@ -23,8 +23,8 @@ test "a fence isn't skipped if a notch could use or meet something in it" (
     }
   }
 
-  for i in 0..121 {
-    notch = Notch { base, tip: at(i / 11 - 5, i % 11 - 5) }
+  for tip in all_cells() {
+    notch = Notch { base, tip }
     is_met = points.any(from => notch.covers(from) or notch.collides_with(edge(from, points[0])))
     if base.leftward(notch.tip) > 0 and is_met { expect fence.may_meet(notch) }
   }

@@ -1,12 +1,13 @@
-// Inputs that several files of tests share.
+// Points and edges for the tests of the geometry.
+import /tests/inputs { Small }
 import ./geometry { Coordinate, Edge, Point }
-
-// On so small a grid, points often coincide, line up or tie.
-pub type Small = Int where -5 <= it <= 5
 
 pub data Cell { x: Small, y: Small }
 
 pub fn Cell.point(self) -> Point { Point { x: @x, y: @y } }
+
+// Every point that a Cell can be at.
+pub fn all_cells() -> List<Point> { List.filled_by(13 * 13, i => at(i / 13 - 6, i % 13 - 6)) }
 
 pub fn at(x: Coordinate, y: Coordinate) -> Point { Point { x, y } }
 

@@ -1,6 +1,6 @@
 // Tries the rules for a corner limit in NOTES.md on many scatters, through the public calls.
 import concave { LimitedOutline, LimitedPatches }
-import random
+import ./inputs { Few, Small, scatter, spots_at }
 import ./model { Spot }
 
 // Checks every limit that could matter against the model.
@@ -21,19 +21,15 @@ fn check_limits(spots: [Spot], max_edge: Size) {
   }
 }
 
-type Small = Int where -6 <= it <= 6
-type Few = Int where 0 <= it <= 5
-
 test "generated spots get the model's setting" (cells: List<(Small, Small)>, max_edge: Few) {
   set_time_limit(120s)
-  check_limits(cells.map(((x, y)) => (Int(x), Int(y))), max_edge)
+  check_limits(spots_at(cells), max_edge)
 }
 
 test "sparse and thin scatters get the model's setting" (seed: u64, max_edge: Few) {
   set_time_limit(120s)
-  var rng = random.new(seed)
-  check_limits(List.filled_by(20, _ => (rng.below(40), rng.below(40))), max_edge)
-  check_limits(List.filled_by(20, _ => (rng.below(40), rng.below(6))), max_edge)
+  check_limits(scatter(seed, 20, 40, 40), max_edge)
+  check_limits(scatter(seed, 20, 40, 6), max_edge)
 }
 
 // Whether no two of the outlines meet, and no stray is inside one or on it.
@@ -93,17 +89,15 @@ fn check_patches(spots: [Spot], gap: Size, limits: [Int]) -> Int {
 
 test "generated patches get the model's settings" (cells: List<(Small, Small)>, gap: Few) {
   set_time_limit(120s)
-  _ = check_patches(cells.map(((x, y)) => (Int(x), Int(y))), gap, [0, 4, 6, 9])
+  _ = check_patches(spots_at(cells), gap, [0, 4, 6, 9])
 }
 
 // Patches that are only just linked are ragged, and reach into each other's bays.
 test "ragged patches stay apart, and are held back no more than they must be" {
   set_time_limit(120s)
   held_back = List.filled_by(60, seed => {
-    var rng = random.new(u64(seed))
-    (side, gap) = if seed % 2 == 0 { (12, 1) } else { (40, 5) }
-    spots = List.filled_by(if gap == 1 { 120 } else { 80 }, _ => (rng.below(side), rng.below(side)))
-    check_patches(spots, gap, [0, 6, 10, 14, 20])
+    (count, side, gap) = if seed % 2 == 0 { (120, 12, 1) } else { (80, 40, 5) }
+    check_patches(scatter(u64(seed), count, side, side), gap, [0, 6, 10, 14, 20])
   })
 
   expect held_back.count(count => count > 0) >= 20
@@ -112,7 +106,5 @@ test "ragged patches stay apart, and are held back no more than they must be" {
 // The model is too slow to choose for this many, but it can still judge the outlines.
 test "the patches of a large scatter stay apart" {
   set_time_limit(120s)
-  var rng = random.new(1)
-  spots = List.filled_by(2000, _ => (rng.below(4500), rng.below(4500)))
-  _ = checked_patches(spots, 50, each(100, 115, 130), each(0, 30))
+  _ = checked_patches(scatter(1, 2000, 4500, 4500), 50, each(100, 115, 130), each(0, 30))
 }

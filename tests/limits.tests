@@ -1,5 +1,6 @@
 // Cases of a corner limit that can be worked out by hand.
 import concave { GapTooSmall, LimitedPatches, OutOfRange }
+import ./inputs { bay, room }
 import ./model { Spot }
 
 fn fit(spots: [Spot], max_edge: Int, corner_limit: Int) -> concave.LimitedOutline<Spot> {
@@ -12,8 +13,6 @@ fn fit(spots: [Spot], max_edge: Int, corner_limit: Int) -> concave.LimitedOutlin
 fn summary(found: concave.LimitedOutline<Spot>) -> (Int, Bool, Int, i128) {
   (found.setting, found.meets_limit, found.outline.boundary.size, found.outline.twice_area)
 }
-
-const room: List<Spot> = [(0, 0), (12, 0), (12, 10), (0, 10), (6, 2)]
 
 test "an outline that fits is unchanged, and one that doesn't is loosened" {
   snug = fit(room, 10, each(5, Int.max_value()))
@@ -40,13 +39,6 @@ test "a setting is rounded up, and is never below the longest edge" {
   max_edge = each(20, Int.max_value())
   expect summary(fit(spots, max_edge, 3)) == (max_edge, true, 3, 100)
   expect fit(spots, -1, 4).setting == -1
-}
-
-// A U of 26 spots, which opens upward.
-fn bay() -> List<Spot> {
-  List
-    .filled_by(35, i => (i % 7 * 10, i / 7 * 10))
-    .filter(((x, y)) => x <= 10 or x >= 50 or y <= 10)
 }
 
 test "corners along a straight side count" {

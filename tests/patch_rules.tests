@@ -1,6 +1,6 @@
 // Tries the rules for patches in NOTES.md on many scatters, through the package's public call.
 import concave { Patches }
-import random
+import ./inputs { Few, Small, herringbone, scatter, spots_at, trails }
 import ./model { Spot }
 
 // Checks the rules that must always hold, without asking how the items should have been grouped.
@@ -32,60 +32,20 @@ fn check_settings(spots: [Spot], gap: Size, least_count: Int) -> Int {
   expected.rounds
 }
 
-fn scatter(seed: u64, count: Size, side: Int) -> List<Spot> {
-  var rng = random.new(seed)
-  List.filled_by(count, _ => (rng.below(side), rng.below(side)))
-}
-
-type Small = Int where -6 <= it <= 6
-type Few = Int where 0 <= it <= 5
-
 test "the rules hold for generated spots" (cells: List<(Small, Small)>, gap: Few, least: Few) {
-  _ = check_settings(cells.map(((x, y)) => (Int(x), Int(y))), gap, least)
+  _ = check_settings(spots_at(cells), gap, least)
 }
 
 test "the rules hold for scatters that are only just linked" (seed: u64, least: Few) {
   set_time_limit(120s)
-  _ = check_settings(scatter(seed, 60, 9), 1, least)
-  _ = check_settings(scatter(seed, 60, 100), 14, least)
+  _ = check_settings(scatter(seed, 60, 9, 9), 1, least)
+  _ = check_settings(scatter(seed, 60, 100, 100), 14, least)
 }
-
-// Some trails in steps of 5. The first two make a V, whose long side can't be dug. Each of the
-// others starts midway between two earlier ends, so it's often in an outline, or will be after a
-// join.
-pub fn trails(seed: u64) -> List<Spot> {
-  steps: List<Spot> = [(5, 0), (4, 3), (3, 4), (0, 5), (-3, 4), (-4, 3)]
-  var rng = random.new(seed), spots = List<Spot>(), ends = List<Spot>()
-  for trail in 0..8 {
-    (x, y) = if trail < 2 {
-      (0, 0)
-    } else {
-      midway(ends[ends.size - 1], ends[rng.below(trail - 1)])
-    }
-
-    (run, rise) = steps[rng.below(steps.size)]
-    length = if trail < 2 { 8 + rng.below(8) } else { rng.below(2) * rng.below(12) }
-    spots.append(List.filled_by(length + 1, step => (x + step * run, y + step * rise)))
-    ends.push(spots[spots.size - 1])
-  }
-
-  spots
-}
-
-fn midway(a: Spot, b: Spot) -> Spot { ((a.0 + b.0) / 2, (a.1 + b.1) / 2) }
 
 test "the rules hold for trails that are joined over several rounds" {
   set_time_limit(120s)
   rounds = List.filled_by(500, seed => check_settings(trails(u64(seed)), 5, seed % 8))
   expect rounds.count(count => count >= 2) >= 20 and rounds.any(count => count >= 3)
-}
-
-// The left rows are one chain. Each round of joining takes in one more of the right rows.
-fn herringbone(pairs: Size) -> List<Spot> {
-  List.filled_by(pairs, k => k).flat_map(k => {
-    List.filled_by(12, i => (-19 - 11 * i, 104 + 89 * i + 662 * k))
-      + List.filled_by(13, i => (210 + 22 * i, -270 + 87 * i + 662 * k))
-  }) + List.filled_by(6, i => (502 - 89 * i, 261 - 12 * i))
 }
 
 // The first stray is under two gaps from the herringbone, and the second is over two from both.
@@ -100,7 +60,7 @@ test "longer steps are taken only if a 21st round is needed" {
 // The model is too slow to group this many, but it can still judge the outlines.
 test "the rules hold for a large scatter, as its patches grow together" {
   set_time_limit(120s)
-  _ = checked_patches(scatter(1, 2000, 4500), 50, each(80, 110, 120, 130), 3)
+  _ = checked_patches(scatter(1, 2000, 4500, 4500), 50, each(80, 110, 120, 130), 3)
 }
 
 test "the order of the items has no effect on which positions go together" (seed: u64) {

@@ -1,5 +1,6 @@
 // Cases of `patches` that can be worked out by hand.
 import concave { Dig, Edge, GapTooSmall, OutOfRange, Outline, Patch, Patches }
+import ./inputs { bay, corner, grid }
 import ./model { Spot }
 
 fn split(spots: [Spot], max_edge: Int, gap: Int, least_count: Int) -> Patches<Spot> {
@@ -63,10 +64,6 @@ test "a patch may be a segment or a point, and repeats count" {
   expect split_letters(4, 2) == Patches { patches: [point], strays: ['a', 'b', 'c'], twice_area: 0 }
 }
 
-fn grid(columns: Int, rows: Int) -> List<Spot> {
-  List.filled_by(columns * rows, i => (i % columns * 10, i / columns * 10))
-}
-
 test "an island joins its lake's shore before they're counted" {
   shore = grid(5, 5).filter(((x, y)) => x % 40 == 0 or y % 40 == 0)
   spots = shore + [(20, 20)]
@@ -76,8 +73,6 @@ test "an island joins its lake's shore before they're counted" {
   expect split(spots, 10, 10, each(18, Int.max_value()))
     == Patches { patches: [], strays: spots, twice_area: 0 }
 }
-
-const corner: List<Spot> = [(0, 0), (10, 0), (20, 0), (30, 0), (0, 10), (0, 20), (0, 30)]
 
 test "an item that touches an outline joins it, and one that's just off it doesn't" {
   touching = split(corner + [(15, 15)], 10, 10, 2)
@@ -107,10 +102,9 @@ test "a smaller gap can give a larger area" {
 }
 
 test "an item in a bay that's been dug out stays separate" {
-  bay = grid(7, 5).filter(((x, y)) => x <= 10 or x >= 50 or y <= 10)
   (max_edge, twice_area) = each((15, 2500), (10, 2400))
-  found = split(bay + [(30, 30)], max_edge, 15, 1)
-  expect bay.size == 26 and members(found) == [bay, [(30, 30)]]
+  found = split(bay() + [(30, 30)], max_edge, 15, 1)
+  expect bay().size == 26 and members(found) == [bay(), [(30, 30)]]
   expect found.patches.map(patch => patch.outline.shape) == [:polygon, :point]
   expect found.patches[0].outline.twice_area == twice_area
 }

@@ -1,6 +1,7 @@
 // Tries each call with a `position` that gives a different answer every time that it's asked.
 import concave
 import random
+import ./inputs { Few, room }
 import ./model { Spot }
 
 // The items are indexes. The nth time that one is asked for, it's at n times its listed spot.
@@ -15,7 +16,7 @@ fn Survey.ask(edit self, item: Int) -> Spot {
 }
 
 test "a corner limit is met at the positions that were first given" {
-  var survey = Survey.of([(0, 0), (12, 0), (12, 10), (0, 10), (6, 2)])
+  var survey = Survey.of(room)
   found = concave.limited_outline([0, 1, 2, 3, 4], 10, 4, item => survey.ask(item))
   expect found.meets_limit and found.setting == 12
   expect found.outline.boundary == [0, 1, 2, 3] and found.outline.twice_area == 240
@@ -77,8 +78,6 @@ fn answer(call: Int, items: [Int], edge: Int, limit: Int, position: fn(Int) -> S
     "{refusal}"
   }
 }
-
-type Few = Int where 0 <= it <= 7
 
 test "every call asks once at most, and answers as it would for the positions it was given" (
   seed: u64,

@@ -1,6 +1,7 @@
 // Tries the rules in NOTES.md on many scatters, through the package's public call.
 import concave
 import random
+import ./inputs { Small, scatter, spots_at }
 import ./model { Spot }
 
 // Checks one outline against the rules and against the model, and returns it.
@@ -50,11 +51,6 @@ fn check_settings(spots: [Spot], settings: [Size]) {
   }
 }
 
-fn scatter(seed: u64, count: Size, width: Int, height: Int) -> List<Spot> {
-  var rng = random.new(seed)
-  List.filled_by(count, _ => (rng.below(width), rng.below(height)))
-}
-
 test "the rules hold for every set of spots on a 4 by 3 grid" {
   set_time_limit(120s)
   grid = List.filled_by(12, i => (i % 4, i / 4))
@@ -63,10 +59,8 @@ test "the rules hold for every set of spots on a 4 by 3 grid" {
   }
 }
 
-type Small = Int where -6 <= it <= 6
-
 test "the rules hold for generated spots" (cells: List<(Small, Small)>) {
-  check_settings(cells.map(((x, y)) => (Int(x), Int(y))), [20, 8, 5, 3, 2, 0])
+  check_settings(spots_at(cells), [20, 8, 5, 3, 2, 0])
 }
 
 test "the rules hold for crowded, thin and sparse scatters" (seed: u64) {
