@@ -1,6 +1,6 @@
 // Cases of a corner limit that can be worked out by hand.
 import concave { GapTooSmall, LimitedPatches, OutOfRange }
-import ./inputs { bay, room }
+import ./inputs { bay, grid, room }
 import ./model { Spot }
 
 fn fit(spots: [Spot], max_edge: Int, corner_limit: Int) -> concave.LimitedOutline<Spot> {
@@ -104,6 +104,73 @@ test "a patch stops short of the limit before it takes in or touches a stray or 
 test "an item that the loosened outline doesn't reach is no hindrance" {
   expect summaries(fit_patches(bay() + [(30, 41)], 2, 22)) == [(40, true, 17, 4800)]
   expect summaries(fit_patches(bay() + [(30, 30)], 2, 23)) == [(32, true, 23, 2700)]
+}
+
+test "one stray in a bay leaves a patch far over a limit that its members meet alone" {
+  disk =
+    grid(21, 21).map(((x, y)) => (x - 100, y - 100)).filter(((x, y)) => x * x + y * y <= 10_000)
+  members = disk.filter(((x, y)) => x.abs() > 10 or y < 50)
+  found = fit_patches(members + [(0, 60)], 3, 30)
+  expect members.size == 301 and found.patches.map(patch => patch.members) == [members]
+  expect found.strays == [(0, 60)] and summaries(found) == [(32, false, 43, 55_700)]
+
+  alone = fit(members, 10, 30)
+  expect summary(alone) == (42, true, 27, 60_000)
+  expect model.holds_all(alone.outline.boundary, found.strays)
+}
+
+test "a stray holds a patch back exactly, at the largest scale" {
+  step = 10.pow(17)
+  (lift, expected) = each(
+    (0, (316_227_766_016_837_934, false, 23, i128(step) * step * 27)),
+    (1, (4 * step, true, 17, i128(step) * step * 48)),
+  )
+
+  stray = (3 * step, 4 * step + lift)
+  spots = bay().map(((x, y)) => (x / 10 * step, y / 10 * step)) + [stray]
+  found = concave.limited_patches(spots, step, step * 3 / 2, 2, 22, spot => spot)
+  expect found.strays == [stray] and summaries(found) == [expected]
+}
+
+// The items are letters from a, one for each spot. The least count is 2.
+fn fit_letters(spots: [Spot], max_edge: Int, gap: Int, limit: Int) -> LimitedPatches<Char> {
+  letters = "abcdefghi"[..spots.size].char_list()
+  concave.limited_patches(letters, max_edge, gap, 2, limit, letter => spots[Int(letter) - 'a'])
+}
+
+// Each patch's members, its boundary, its setting and whether it meets the limit.
+fn spelled(found: LimitedPatches<Char>) -> List<(Text, Text, Int, Bool)> {
+  found.patches.map(patch => {
+    (word(patch.members), word(patch.outline.boundary), patch.setting, patch.meets_limit)
+  })
+}
+
+fn word(letters: [Char]) -> Text { letters.map(letter => "{letter}").join("") }
+
+test "the first item at a position stands for the others, whether or not a patch is loosened" {
+  spots: List<Spot> = [
+    (6, 2),
+    (12, 0),
+    (0, 0),
+    (12, 0),
+    (12, 10),
+    (0, 10),
+    (6, 2),
+    (50, 50),
+    (50, 50),
+  ]
+  (limit, boundary, setting, twice_area) = each((5, "cabef", 10, 216), (4, "cbef", 12, 240))
+  found = fit_letters(spots, 10, 12, limit)
+  expect spelled(found) == [("abcdefg", boundary, setting, true), ("hi", "h", 10, true)]
+  expect found.patches.map(patch => patch.outline.shape) == [:polygon, :point]
+  expect found.strays.is_empty() and found.twice_area == twice_area
+}
+
+test "patches of one position keep a negative setting" {
+  (limit, is_met) = each((1, true), (0, false))
+  found = fit_letters([(5, 5), (0, 0), (5, 5), (1, 0), (0, 0)], -1, 0, limit)
+  expect spelled(found) == [("be", "b", -1, is_met), ("ac", "a", -1, is_met)]
+  expect found.patches.all(patch => patch.outline.shape == :point) and found.strays == ['d']
 }
 
 test "patches with a limit are refused as those without one are" {

@@ -1,6 +1,6 @@
 // Tries the rules for patches in NOTES.md on many scatters, through the package's public call.
 import concave { Patches }
-import ./inputs { Few, Small, herringbone, scatter, spots_at, trails }
+import ./inputs { Few, Small, grid, herringbone, scatter, spots_at, trails }
 import ./model { Spot }
 
 // Checks the rules that must always hold, without asking how the items should have been grouped.
@@ -55,6 +55,33 @@ test "longer steps are taken only if a 21st round is needed" {
   (pairs, left_out) = each((21, strays), (22, strays[1..]))
   found = checked_patches(herringbone(pairs) + strays, 100, 100, 3)
   expect found.patches.size == 1 and found.strays == left_out
+}
+
+// The 21st round takes in the square. Its center is then inside the outline, which calls for a
+// 22nd. The first outlier is four gaps from the square, and the second is just over four from the
+// first.
+test "a 22nd round reaches four gaps" {
+  set_time_limit(120s)
+  square = grid(9, 9)
+    .filter(((x, y)) => x % 80 == 0 or y % 80 == 0)
+    .map(((x, y)) => (15 * x - 1500, 15 * y + 1000))
+
+  center: List<Spot> = [(-900, 1600)]
+  outliers: List<Spot> = [(-1900, 1600), (-2301, 1600)]
+  (inner, strays, expected) = each(
+    (center, outliers[1..], (590, 503, 15_799_268)),
+    (center[..0], outliers, (588, 502, 15_739_268)),
+  )
+
+  spots = herringbone(22) + square + inner + outliers
+  found = checked_patches(spots, 100, 100, 3)
+  [patch] = found.patches else panic("there should be one patch")
+  expect (patch.members.size, patch.outline.boundary.size, found.twice_area) == expected
+  expect found.strays == strays
+
+  limited = concave.limited_patches(spots, 100, 100, 3, 50, spot => spot)
+  expect limited.patches.map(each_patch => each_patch.members) == [patch.members]
+  expect limited.strays == strays
 }
 
 // The model is too slow to group this many, but it can still judge the outlines.

@@ -109,6 +109,23 @@ test "an item in a bay that's been dug out stays separate" {
   expect found.patches[0].outline.twice_area == twice_area
 }
 
+test "far plots leave one outline with long stuck edges, but not their patches" {
+  spots = [(0, 0), (-100, -800), (-100, 900), (800, 0)].flat_map(((left, bottom)) => {
+    grid(5, 5).map(((x, y)) => (left + x, bottom + y))
+  })
+
+  whole = concave.outline(spots, 30, spot => spot)
+  expect (whole.boundary.size, whole.stuck.size, whole.twice_area) == (65, 5, 607_700)
+  expect whole.stuck.has(Edge { from: (40, 0), to: (-60, -760) })
+
+  found = split(spots, 30, 30, 3)
+  expect found.patches.size == 4 and found.strays.is_empty()
+  for patch in found.patches {
+    Outline { boundary, stuck, twice_area, .. } = patch.outline
+    expect (boundary.size, stuck.size, twice_area) == (16, 0, 3200)
+  }
+}
+
 test "the largest gaps are exact, and equal patches are in order of position" {
   far = 10.pow(18)
   spots: List<Spot> = [(far, far), (-far, far), (far, -far), (-far, -far)]
