@@ -2,8 +2,7 @@
 // scatter. A long edge is dug once for each item on the road, with the plot hidden close behind it.
 import concave { Outline }
 import random
-
-type Spot = (Int, Int)
+import ./harness { Bench, Spot, even_scatter, only_patch, outline, scatter }
 
 const max_edge = 20_000
 const drawn_cases = 80
@@ -25,7 +24,7 @@ fn grid_plot(side: Size) -> List<Spot> {
 
 fn random_plot(seed: u64) -> List<Spot> {
   var rng = random.new(seed)
-  plot = List.filled_by(50_000, _ => (rng.below(3000), rng.below(3000)))
+  plot = scatter(edit rng, 50_000, 3000)
   plot + road(50_000, 2).map(((x, y)) => (x + rng.below(3) - 1, y + rng.below(3) - 1)) + [stray]
 }
 
@@ -68,56 +67,41 @@ const random_answers: List<Summary> = [
   (50_531, 50_500, 4, 800_025_847_932),
 ]
 
-fn summary(found: Outline<Spot>) -> Summary {
-  (found.boundary.size, found.digs.size, found.stuck.size, found.twice_area)
+fn check(found: Outline<Spot>, expected: Summary) {
+  summary = (found.boundary.size, found.digs.size, found.stuck.size, found.twice_area)
+  if summary != expected { panic("{summary} should have been {expected}") }
 }
 
-fn time<E>(name: Str, expected: Summary?, call: fn() -> Outline<Spot> fails E) -> Duration fails E {
-  start = Clock.monotonic()
-  found = summary(call())
-  elapsed = Clock.monotonic() - start
-  Console.print("{name}: {found}, {elapsed.ms()} ms")
-  if expected is some(answer) and found != answer { panic("that should have been {answer}") }
-  elapsed
-}
-
-fn time_outline(name: Str, spots: [Spot], setting: Int, expected: Summary? = none) -> Duration {
-  time(name, expected, () => concave.outline(spots, setting, spot => spot))
-}
-
-fn only_patch(spots: [Spot]) -> Outline<Spot> {
-  found = concave.patches(spots, max_edge, 1_200_000, 3, spot => spot)
-  if found.patches.size != 1 or not found.strays.is_empty() { panic("the gap joins all three") }
-  found.patches[0].outline
+fn run(edit bench: Bench, name: Str, spots: [Spot], setting: Int = max_edge) -> Outline<Spot> {
+  bench.run(name, () => outline(spots, setting))
 }
 
 fn main() -> u8 {
-  var rng = random.new(1), times = List<Duration>()
-  square = List.filled_by(100_000, _ => (rng.below(31_623), rng.below(31_623)))
-  usual = time_outline("a scatter", square, 0)
+  var rng = random.new(1), bench = Bench(allowed_ratio)
+  bench.compare_with_outline(even_scatter(edit rng), 0)
 
   small = grid_plot(100)
   answer: Summary = (10_397, 10_196, 4, 960_057_526_920)
-  times.push(time_outline("a side of 100", small, max_edge, answer))
-  times.push(time("as a patch", answer, () => only_patch(small)))
-  times.push(time("with a limit", answer, () => {
-    concave.limited_outline(small, max_edge, 10_397, spot => spot).outline
-  }))
+  check(run(edit bench, "a side of 100", small), answer)
+  check(bench.run("as a patch", () => only_patch(small, max_edge, 1_200_000)), answer)
+  fit = bench.run("with a limit", () => {
+    concave.limited_outline(small, max_edge, 10_397, spot => spot)
+  })
+
+  check(fit.outline, answer)
 
   large = grid_plot(200)
-  times.push(time_outline("a side of 200", large, max_edge, (40_797, 40_396, 4, 960_032_292_090)))
-  times.push(time_outline("turned", large.map(((x, y)) => (-y, x)), max_edge))
-  times.push(time_outline("mirrored", large.map(((x, y)) => (-x, y)), max_edge))
+  check(run(edit bench, "a side of 200", large), (40_797, 40_396, 4, 960_032_292_090))
+  _ = run(edit bench, "turned", large.map(((x, y)) => (-y, x)))
+  _ = run(edit bench, "mirrored", large.map(((x, y)) => (-x, y)))
 
   for seed, expected in random_answers {
-    times.push(time_outline("random plot {seed}", random_plot(u64(seed)), max_edge, expected))
+    check(run(edit bench, "random plot {seed}", random_plot(u64(seed))), expected)
   }
 
   for draw in 0..drawn_cases {
-    times.push(time_outline("draw {draw}", draw_layout(edit rng), draw % 2 * max_edge))
+    _ = run(edit bench, "draw {draw}", draw_layout(edit rng), draw % 2 * max_edge)
   }
 
-  too_slow = times.count(taken => taken > usual * allowed_ratio)
-  Console.print("{too_slow} of {times.size} took over {allowed_ratio} times as long as the scatter")
-  if too_slow > 0 { 1 } else { 0 }
+  bench.report()
 }

@@ -1,11 +1,11 @@
 // Outlines a grid that's too large for the model, and panics if the outline is wrong.
-import concave
+import ./harness { outline }
 
 const side = 1000
 
 fn main() {
   grid = List.filled_by(side * side, i => (i % side, i / side))
-  found = concave.outline(grid, 0, spot => spot)
+  found = outline(grid, 0)
   ring = found.boundary
   var twice_area = 0
   for i, (x, y) in ring {

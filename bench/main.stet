@@ -1,18 +1,15 @@
 // Times the package on scatters of several shapes. Its argument is how many points each one has.
-import concave
 import math { tau }
 import random
+import ./harness { Spot, Timed, outline, scatter, time }
 
-fn time(name: Str, points: [(Int, Int)], max_edge: Int) {
-  start = Clock.monotonic()
-  found = concave.outline(points, max_edge, point => point)
-  elapsed = (Clock.monotonic() - start).ms()
-  Console.print(
-    "{name} at {max_edge}: {found.digs.size} digs, {found.stuck.size} stuck, {elapsed} ms"
-  )
+fn show_time(name: Str, points: [Spot], max_edge: Int) {
+  Timed { answer, elapsed } = time(() => outline(points, max_edge))
+  counts = "{answer.digs.size} digs, {answer.stuck.size} stuck"
+  Console.print("{name} at {max_edge}: {counts}, {elapsed.ms()} ms")
 }
 
-fn polar(radius: F64, turns: F64) -> (Int, Int) {
+fn polar(radius: F64, turns: F64) -> Spot {
   (whole(radius * (turns * tau).cos()), whole(radius * (turns * tau).sin()))
 }
 
@@ -26,7 +23,7 @@ fn main() -> u8 {
   var rng = random.new(1)
 
   // Neighbors are about 100 apart in each of these.
-  square = List.filled_by(count, _ => (rng.below(side * 100), rng.below(side * 100)))
+  square = scatter(edit rng, count, side * 100)
   scatters = [
     ("square", square),
     ("grid", List.filled_by(count, i => (i % side * 100, i / side * 100))),
@@ -46,7 +43,7 @@ fn main() -> u8 {
   ]
 
   for (name, points) in scatters {
-    for max_edge in [400, 0] { time(name, points, max_edge) }
+    for max_edge in [400, 0] { show_time(name, points, max_edge) }
   }
 
   0

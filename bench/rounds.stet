@@ -1,9 +1,8 @@
 // Divides a herringbone of short rows into patches, and fails if that's far slower than one outline
 // of its items. Each round of joining gives an outline that meets just one more row.
-import concave { Outline }
+import concave
 import random
-
-type Spot = (Int, Int)
+import ./harness { Bench, Spot, only_patch }
 
 const drawn_cases = 16
 
@@ -34,32 +33,13 @@ fn Pattern.spots(self, pairs: Size) -> List<Spot> {
   spots + Row { x: 502, y: 261, run: -89, rise: -12 }.spots(6, 0)
 }
 
-// Whether the call was quick enough.
-fn is_quick<E>(name: Str, spots: [Spot], gap: Int, call: fn() fails E) -> Bool
-    fails E | concave.OutOfRange {
-  start = Clock.monotonic()
-  _ = concave.outline(spots, gap, spot => spot)
-  middle = Clock.monotonic()
-  call()
-  (usual, elapsed) = (middle - start, Clock.monotonic() - middle)
-  Console.print("{name}: {elapsed.ms()} ms, and {usual.ms()} ms for one outline")
-  elapsed <= usual * allowed_ratio
-}
-
-fn only_patch(spots: [Spot], gap: Int) -> Outline<Spot> {
-  found = concave.patches(spots, gap, gap, 3, spot => spot)
-  if found.patches.size != 1 or not found.strays.is_empty() { panic("all the rows should join") }
-  found.patches[0].outline
-}
-
-fn check_answer(pairs: Size, corners: Int, stuck: Int, twice_area: i128) -> Bool {
+fn check_answer(edit bench: Bench, pairs: Size, corners: Int, stuck: Int, twice_area: i128) {
   spots = Pattern {}.spots(pairs)
-  is_quick("{pairs} pairs of rows", spots, 100, () => {
-    found = only_patch(spots, 100)
-    if (found.boundary.size, found.stuck.size, found.twice_area) != (corners, stuck, twice_area) {
-      panic("the outline is wrong")
-    }
-  })
+  bench.compare_with_outline(spots, 100)
+  found = bench.run("{pairs} pairs of rows", () => only_patch(spots, 100, 100))
+  if (found.boundary.size, found.stuck.size, found.twice_area) != (corners, stuck, twice_area) {
+    panic("the outline is wrong")
+  }
 }
 
 fn draw_row(edit rng: random.Rng, usual: Row) -> Row {
@@ -73,7 +53,7 @@ fn draw_row(edit rng: random.Rng, usual: Row) -> Row {
 
 // One or two herringbones of other proportions, at any heading, with strays 20 gaps to one side.
 // However their rows are joined, that mustn't cost the strays or the other herringbone their place.
-fn check_draw(edit rng: random.Rng, name: Str) -> Bool {
+fn check_draw(edit bench: Bench, edit rng: random.Rng, name: Str) {
   usual = Pattern {}
   (across, up, scale) = [(1, 0, 1), (0, 1, 1), (3, 4, 5), (-12, 5, 13)][rng.below(4)]
   mirror = 1 - 2 * rng.below(2)
@@ -87,36 +67,32 @@ fn check_draw(edit rng: random.Rng, name: Str) -> Bool {
   gap = 100 * scale
   turned = spots.map(((x, y)) => (mirror * (x * across - y * up), x * up + y * across))
   second = Set.of(turned[(spots.find_where(((x, _)) => x > 2500) else spots.size)..])
-  is_quick(name, turned, gap, () => {
-    found = concave.patches(turned, gap, gap, 3, spot => spot)
-    is_mixed = found.patches.any(patch => {
-      0 < patch.members.count(spot => second.has(spot)) < patch.members.size
-    })
-
-    if is_mixed or found.strays != turned[..100] { panic("too much was joined") }
+  bench.compare_with_outline(turned, gap)
+  found = bench.run(name, () => concave.patches(turned, gap, gap, 3, spot => spot))
+  is_mixed = found.patches.any(patch => {
+    0 < patch.members.count(spot => second.has(spot)) < patch.members.size
   })
+
+  if is_mixed or found.strays != turned[..100] { panic("too much was joined") }
 }
 
 fn main() -> u8 {
-  var verdicts: List<Bool> = [
-    check_answer(800, 16_813, 804, 469_470_894),
-    check_answer(4000, 84_013, 4004, 2_348_491_694),
-  ]
+  var rng = random.new(1), bench = Bench(allowed_ratio)
+  check_answer(edit bench, 800, 16_813, 804, 469_470_894)
+  check_answer(edit bench, 4000, 84_013, 4004, 2_348_491_694)
 
   spots = Pattern {}.spots(800)
   turned = spots.map(((x, y)) => (3 * x - 4 * y, 4 * x + 3 * y))
-  verdicts.push(is_quick("turned", turned, 500, () => { _ = only_patch(turned, 500) }))
-  verdicts.push(is_quick("with a limit", spots, 100, () => {
-    found = concave.limited_patches(spots, 100, 100, 3, 5000, spot => spot)
-    if not (found.patches is [only] and only.meets_limit) { panic("one patch should meet it") }
-  }))
+  bench.compare_with_outline(turned, 500)
+  _ = bench.run("turned", () => only_patch(turned, 500, 500))
 
-  var rng = random.new(1)
-  for draw in 0..drawn_cases { verdicts.push(check_draw(edit rng, "draw {draw}")) }
+  bench.compare_with_outline(spots, 100)
+  found = bench.run("with a limit", () => {
+    concave.limited_patches(spots, 100, 100, 3, 5000, spot => spot)
+  })
 
-  too_slow = verdicts.count(is_in_time => not is_in_time)
-  Console.print(
-    "{too_slow} of {verdicts.size} took over {allowed_ratio} times as long as one outline"
-  )
-  if too_slow > 0 { 1 } else { 0 }
+  if not (found.patches is [only] and only.meets_limit) { panic("one patch should meet it") }
+
+  for draw in 0..drawn_cases { check_draw(edit bench, edit rng, "draw {draw}") }
+  bench.report()
 }

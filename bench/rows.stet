@@ -1,8 +1,6 @@
 // Outlines points that are in long rows, and fails if that's far slower than for an even scatter.
-import concave
 import random
-
-type Spot = (Int, Int)
+import ./harness { Bench, Spot, outline, scatter }
 
 const count = 40_000
 const drawn_cases = 30
@@ -11,11 +9,9 @@ const drawn_cases = 30
 // had to look at every point that it runs beside.
 const allowed_ratio = 8
 
-fn time(spots: [Spot], max_edge: Int) -> Duration {
-  start = Clock.monotonic()
-  found = concave.outline(spots, max_edge, spot => spot)
+fn run(edit bench: Bench, name: Str, spots: [Spot], max_edge: Int) {
+  found = bench.run(name, () => outline(spots, max_edge))
   if found.shape != :polygon { panic("each case has points that aren't in one line") }
-  Clock.monotonic() - start
 }
 
 // Both sides of a road that runs northeast, and a house on each side of its start.
@@ -46,15 +42,9 @@ fn draw_rows(edit rng: random.Rng) -> List<Spot> {
 }
 
 fn main() -> u8 {
-  var rng = random.new(1)
-  usual = time(List.filled_by(count, _ => (rng.below(20_000), rng.below(20_000))), 0)
-  Console.print("a scatter: {usual.ms()} ms")
-
-  var times: List<Duration> = [time(road(), 400)]
-  for _ in 0..drawn_cases { times.push(time(draw_rows(edit rng), 0)) }
-  Console.print("the road, and then the drawn rows: {times.map(taken => taken.ms())} ms")
-
-  too_slow = times.count(taken => taken > usual * allowed_ratio)
-  Console.print("{too_slow} of {times.size} took over {allowed_ratio} times as long as the scatter")
-  if too_slow > 0 { 1 } else { 0 }
+  var rng = random.new(1), bench = Bench(allowed_ratio)
+  bench.compare_with_outline(scatter(edit rng, count, 20_000), 0)
+  run(edit bench, "a road", road(), 400)
+  for draw in 0..drawn_cases { run(edit bench, "draw {draw}", draw_rows(edit rng), 0) }
+  bench.report()
 }
