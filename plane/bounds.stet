@@ -120,6 +120,8 @@ fn highest(a: Point, b: Point) -> Point { Point { x: max(a.x, b.x), y: max(a.y, 
 
 // If this is false, the notch covers no point in the rectangle, and collides with no edge in it.
 pub fn Bounds.may_meet(self, notch: Notch) -> Bool {
+  // This is only for speed. A rectangle that holds an inward tip would pass the tests below, and
+  // every search goes down through several of those, so it saves their 128-bit products.
   if @overlaps(notch.tip.bounds()) { return true }
 
   low = lowest(lowest(notch.base.from, notch.base.to), notch.tip)

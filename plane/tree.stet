@@ -134,13 +134,20 @@ fn Tree.relink(edit self, edge: Edge) -> Moved {
     }
   }
 
-  Moved {
-    inner: below.inner and moves(edit @inner, @content.around_inner()),
-    edges: below.edges and moves(edit @edges, @content.around_edges()),
+  var moved = Moved { inner: false, edges: false }
+  if below.inner {
+    moved.inner = replace_fence(edit @inner, @content.around_inner())
   }
+
+  if below.edges {
+    moved.edges = replace_fence(edit @edges, @content.around_edges())
+  }
+
+  moved
 }
 
-fn moves(edit fence: Fence?, to: Fence?) -> Bool { replace(edit fence, to) != to }
+// Returns whether the new fence differs from the old one.
+fn replace_fence(edit fence: Fence?, to: Fence?) -> Bool { replace(edit fence, to) != to }
 
 fn link_site(edit sites: List<Site>, edge: Edge) {
   claim sites.size == old sites.size and every at in 0..sites.size {
