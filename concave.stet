@@ -3,7 +3,8 @@
 pub module
 
 part limits, patches, pins
-part proofs/limits, proofs/patch_settings, proofs/patches, proofs/pins, proofs/settings
+part proofs/limits, proofs/outlines, proofs/patch_settings
+part proofs/patches, proofs/pins, proofs/settings
 
 import ./plane/digger {
   Digger, looser_is_on_the_way, new_digger_is_bound, tighter_takes_more_turns,
@@ -11,8 +12,11 @@ import ./plane/digger {
 import ./plane/geometry { Coordinate, Notch, Point }
 import ./plane/hull { add_area }
 import ./plane/proofs/lines { one_line_holds_all }
-import ./plane/terms { is_ascending }
-import ./rules { Figure, all_items, figure, order_and_repeats_are_ignored }
+import ./plane/terms { is_ascending, is_hull }
+import ./rules {
+  Figure, all_items, digging_gives, figure, has_finished_with, is_first_at, is_first_there,
+  is_in_range, is_outline_of, is_right_for_items, is_right_for_points, placed, sorts_and_gives,
+}
 
 // The items at fewer than three positions, or all in one line, don't make a polygon.
 pub type Shape = empty | point | segment | polygon
@@ -82,7 +86,7 @@ pub fn outline<T: Owned + Copy>(
   distinct = first_at.keys().sorted()
   found = outline_of_points(distinct, max_edge)
   named = name(found, items, first_at)
-  proof named_outline_is_fitted(named, found, items, distinct, max_edge, position)
+  proof named_outline_is_right(named, found, items, distinct, max_edge, position)
   named
 }
 
@@ -124,49 +128,21 @@ fn first_indexes<T>(items: [T], position: fn(T) -> (Int, Int)) -> Map<Point, Siz
 
 fn point_at(x: Int, y: Int) -> Point? { Point { x: try Coordinate.of(x), y: try Coordinate.of(y) } }
 
-// Whether this is one of the items, and no earlier one has its position.
-spec fn is_first_there<T>(items: [T], item: T, position: fn(T) -> (Int, Int)) -> Bool {
-  any index in 0..items.size {
-    identical(items[index], item) and is_first_at(items, index, placed(position(item)), position)
-  }
-}
-
-spec fn is_first_at<T>(
-  items: [T],
-  index: Int,
-  point: Point,
-  position: fn(T) -> (Int, Int),
-) -> Bool {
-  0 <= index < items.size
-    and placed(position(items[index])) == point
-    and every earlier in 0..index { placed(position(items[earlier])) != point }
-}
-
-spec fn is_in_range(position: (Int, Int)) -> Bool {
-  limit = 1_000_000_000_000_000_000
-  -limit <= position.0 <= limit and -limit <= position.1 <= limit
-}
-
-// A position as a Point. No claim depends on what this gives for one that's out of range.
-internal spec fn placed(position: (Int, Int)) -> Point {
-  if is_in_range(position) { Point { x: position.0, y: position.1 } } else { Point { x: 0, y: 0 } }
-}
-
 internal fn outline_of_points(points: [Point], max_edge: Int) -> Outline<Point> {
   proved require is_ascending(points)
-  claim is_fitted_to(result, points, max_edge)
+  claim is_right_for_points(result, points, max_edge)
 
   if flat_outline(points, max_edge) is some(flat) { return flat }
   var digger = Digger.new(points)
   proof new_digger_is_bound(points, digger, max_edge)
   digger.dig_down_to(max_edge)
   found = polygon_of(digger)
-  proof dug_polygon_is_fitted(found, digger, points, max_edge)
+  proof dug_polygon_is_right(found, digger, points, max_edge)
   found
 }
 
 // The outline of points that don't make a polygon.
-fn flat_outline(points: [Point], max_edge: Int) -> Outline<Point>? {
+internal fn flat_outline(points: [Point], max_edge: Int) -> Outline<Point>? {
   proved require is_ascending(points)
   claim if result is some(flat) {
     figure(flat, point => point).keeps_rules(points, max_edge)
@@ -187,7 +163,7 @@ fn flat_outline(points: [Point], max_edge: Int) -> Outline<Point>? {
 }
 
 fn polygon_of(digger: Digger) -> Outline<Point> {
-  claim is_drawn_by(digger, figure(result, point => point))
+  claim figure(result, point => point).is_snapshot_of(digger)
   claim all_items(result, point => digger.points.has(point))
 
   Outline {

@@ -5,6 +5,7 @@
 // there's one dig too many. Those digs tell which settings stop in time, and none has to be tried.
 part of concave
 
+import ./limit_rules { all_exceed, is_fewest, keeps_limit, patch_keeps_limit }
 import ./plane/scatter { Scatter }
 
 pub data LimitedOutline<T: Owned> {
@@ -52,7 +53,7 @@ pub fn limited_outline<T: Owned + Copy>(
     items.find_where(item => not is_in_range(position(item))) == far.index
   }
 
-  claim if succeeds { result.keeps_limit(items, max_edge, corner_limit, position) }
+  claim if succeeds { keeps_limit(result, items, max_edge, corner_limit, position) }
   claim if succeeds {
     result.meets_limit or is_fewest(points, max_edge, result.outline.boundary.size)
   }
@@ -80,7 +81,7 @@ pub fn limited_patches<T: Owned + Copy>(
   }
 
   claim if succeeds {
-    every patch in result.patches { patch.keeps_limit(max_edge, corner_limit, position) }
+    every patch in result.patches { patch_keeps_limit(patch, max_edge, corner_limit, position) }
   }
 
   claim if succeeds {
@@ -89,7 +90,14 @@ pub fn limited_patches<T: Owned + Copy>(
 
   // The limit has no say in the members. See `a_limit_keeps_the_members`.
   claim if succeeds {
-    is_division_of(result.member_lists(), result.strays, items, gap, least_count, position)
+    is_division_of(
+      result.patches.map(patch => patch.members),
+      result.strays,
+      items,
+      gap,
+      least_count,
+      position,
+    )
   }
 
   (division, pinned) = share_out(items, max_edge, gap, least_count, position)
@@ -97,7 +105,7 @@ pub fn limited_patches<T: Owned + Copy>(
   var found = List<LimitedPatch<T>>(), twice_area: i128 = 0
   for at, members in division.kept {
     invariant identical(found.map(done => done.members), division.kept[..at])
-    invariant every done in found { done.keeps_limit(max_edge, corner_limit, position) }
+    invariant every done in found { patch_keeps_limit(done, max_edge, corner_limit, position) }
     invariant twice_area == found.sum(done => done.outline.twice_area)
 
     // Keeping the other items out is enough to keep patches apart, however each is loosened.
@@ -107,7 +115,7 @@ pub fn limited_patches<T: Owned + Copy>(
     pins = pinned.kept[at]
     fit = loosen(pins, max_edge, corner_limit, scatter, pin => pin.spot)
     fitted = fit.outline.map(pin => pin.item)
-    proof unpinned_outline_is_fitted(fitted, fit.outline, members, pins, fit.setting, position)
+    proof unpinned_outline_is_right(fitted, fit.outline, members, pins, fit.setting, position)
     twice_area = add_area(twice_area, fitted.twice_area)
     found.push(LimitedPatch {
       members,
@@ -131,40 +139,6 @@ fn all_points<T: Owned + Copy>(pinned: Division<Pin<T>>) -> List<Point> {
     + pinned.strays.map(pin => located(pin.spot))
 }
 
-internal spec fn LimitedPatches.member_lists(self) -> [List<T>] {
-  @patches.map(patch => patch.members)
-}
-
-spec fn LimitedPatch.keeps_limit(
-  self,
-  max_edge: Int,
-  corner_limit: Int,
-  position: fn(T) -> (Int, Int),
-) -> Bool {
-  opaque
-
-  LimitedOutline { outline: @outline, setting: @setting, meets_limit: @meets_limit }.keeps_limit(
-    @members, max_edge, corner_limit, position,
-  )
-}
-
-// Whether this is the outline at the setting that it reports, and is right about the limit. Every
-// smaller setting that's allowed would be over the limit, and would have more corners too.
-internal spec fn LimitedOutline.keeps_limit(
-  self,
-  items: [T],
-  max_edge: Int,
-  corner_limit: Int,
-  position: fn(T) -> (Int, Int),
-) -> Bool {
-  points = items.map(item => placed(position(item)))
-  corners = @outline.boundary.size
-  @outline.is_fitted(items, @setting, position)
-    and @meets_limit == (corners <= corner_limit)
-    and @setting >= max_edge
-    and all_exceed(points, max_edge, @setting, max(corner_limit, corners))
-}
-
 // A patch isn't loosened so far that it takes in any of the `others`. This asks for each position
 // once.
 fn loosen<T: Owned + Copy>(
@@ -182,7 +156,7 @@ fn loosen<T: Owned + Copy>(
     items.find_where(item => not is_in_range(position(item))) == far.index
   }
 
-  claim if succeeds { result.keeps_limit(items, max_edge, corner_limit, position) }
+  claim if succeeds { keeps_limit(result, items, max_edge, corner_limit, position) }
   claim if succeeds and others is none {
     result.meets_limit or is_fewest(points, max_edge, result.outline.boundary.size)
   }
@@ -191,7 +165,7 @@ fn loosen<T: Owned + Copy>(
   distinct = first_at.keys().sorted()
   (found, setting) = loosen_points(distinct, max_edge, corner_limit, others)
   named = name(found, items, first_at)
-  proof named_outline_is_fitted(named, found, items, distinct, setting, position)
+  proof named_outline_is_right(named, found, items, distinct, setting, position)
   proof rivals_ignore_order(distinct, points, max_edge, setting, corner_limit, found.boundary.size)
   LimitedOutline { outline: named, setting, meets_limit: named.boundary.size <= corner_limit }
 }
@@ -205,7 +179,7 @@ fn loosen_points(
 ) -> (Outline<Point>, Int) {
   proved require is_ascending(points)
   proved require if others is some(scatter) { scatter.gap >= max_edge }
-  claim is_fitted_to(result.0, points, result.1) and result.1 >= max_edge
+  claim is_right_for_points(result.0, points, result.1) and result.1 >= max_edge
   claim all_exceed(points, max_edge, result.1, max(corner_limit, result.0.boundary.size))
   claim if others is none {
     result.0.boundary.size <= corner_limit or is_fewest(points, max_edge, result.0.boundary.size)
@@ -231,7 +205,7 @@ fn loosen_points(
   digger.dig_down_to(max_edge, most_digs)
   if digger.digs.size <= most_digs {
     snug = polygon_of(digger)
-    proof dug_polygon_is_fitted(snug, digger, points, max_edge)
+    proof dug_polygon_is_right(snug, digger, points, max_edge)
     proof setting_is_best(
       points,
       max_edge,

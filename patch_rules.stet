@@ -1,8 +1,8 @@
 // The rules in NOTES.md that are about sharing items out, as `patches` claims them. In each, `kept`
 // has every patch's members.
-import ./concave { placed }
 import ./plane/geometry { Edge }
 import ./plane/terms { is_too_long, precedes }
+import ./rules { placed }
 
 // Whether each item is a stray or is in just one patch, in the order given. Items at one position
 // stay together.

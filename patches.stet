@@ -59,8 +59,8 @@ pub fn patches<T: Owned + Copy>(
   }
 
   claim if succeeds {
-    is_shared_out(items, result.member_lists(), result.strays, position)
-      and is_largest_first(result.member_lists(), position)
+    is_shared_out(items, result.patches.map(patch => patch.members), result.strays, position)
+      and is_largest_first(result.patches.map(patch => patch.members), position)
   }
 
   claim if succeeds {
@@ -81,7 +81,9 @@ pub fn patches<T: Owned + Copy>(
   }
 
   claim if succeeds {
-    every patch in result.patches { patch.is_fitted(max_edge, position) }
+    every patch in result.patches {
+      is_right_for_items(patch.outline, patch.members, max_edge, position)
+    }
   }
 
   claim if succeeds {
@@ -90,19 +92,29 @@ pub fn patches<T: Owned + Copy>(
 
   // The longest edge has no say in the members. See `tighter_patches_are_never_larger`.
   claim if succeeds {
-    is_division_of(result.member_lists(), result.strays, items, gap, least_count, position)
+    is_division_of(
+      result.patches.map(patch => patch.members),
+      result.strays,
+      items,
+      gap,
+      least_count,
+      position,
+    )
   }
 
   (division, pinned) = share_out(items, max_edge, gap, least_count, position)
   var found = List<Patch<T>>(), twice_area: i128 = 0
   for at, members in division.kept {
     invariant identical(found.map(patch => patch.members), division.kept[..at])
-    invariant every patch in found { patch.is_fitted(max_edge, position) }
+    invariant every patch in found {
+      is_right_for_items(patch.outline, patch.members, max_edge, position)
+    }
+
     invariant twice_area == found.sum(patch => patch.outline.twice_area)
 
     snug = outline(pinned.kept[at], max_edge, pin => pin.spot)
     fitted = snug.map(pin => pin.item)
-    proof unpinned_outline_is_fitted(fitted, snug, members, pinned.kept[at], max_edge, position)
+    proof unpinned_outline_is_right(fitted, snug, members, pinned.kept[at], max_edge, position)
     twice_area = add_area(twice_area, fitted.twice_area)
     found.push(Patch { members, outline: fitted })
   }
@@ -153,27 +165,6 @@ fn share_out<T: Owned + Copy>(
   proof division_keeps_rules(division, items, lowest, gap, least_count, position)
   prove is_lowest_in_group(items.map(position), gap, lowest)
   (division, pinned)
-}
-
-internal spec fn Patches.member_lists(self) -> [List<T>] { @patches.map(patch => patch.members) }
-
-internal spec fn Patch.is_fitted(self, max_edge: Int, position: fn(T) -> (Int, Int)) -> Bool {
-  @outline.is_fitted(@members, max_edge, position)
-}
-
-// Whether the outline has all that `outline` claims for these items.
-internal spec fn Outline.is_fitted(
-  self,
-  items: [T],
-  max_edge: Int,
-  position: fn(T) -> (Int, Int),
-) -> Bool {
-  opaque
-
-  points = items.map(item => placed(position(item)))
-  figure(self, item => placed(position(item))).keeps_rules(points, max_edge)
-    and all_items(self, item => is_first_there(items, item, position))
-    and is_outline_of(points, max_edge, figure(self, item => placed(position(item))))
 }
 
 // Maps each position to the lowest point in its group, which stands for the group.

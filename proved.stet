@@ -2,11 +2,11 @@
 //
 // Each takes any `position` function, so the calls' own claims are proved here for all of those.
 import ./concave {
-  limited_outline, limited_patches, looser_stops_sooner, outline, patches, placed,
-  members_ignore_settings, there_is_one_outline, total_areas_follow_settings,
+  limited_outline, limited_patches, looser_stops_sooner, outline, patches, members_ignore_settings,
+  there_is_one_outline, total_areas_follow_settings,
 }
 import ./plane/hull { add_area }
-import ./rules { figure }
+import ./rules { figure, placed }
 
 pub fn tighter_is_never_larger<T: Owned + Copy>(
   items: [T],
@@ -76,9 +76,9 @@ pub fn tighter_patches_are_never_larger<T: Owned + Copy>(
   snug = patches(items, tight, gap, least_count, position)
   roomy = patches(items, loose, gap, least_count, position)
   proof members_ignore_settings(
-    snug.member_lists(),
+    snug.patches.map(patch => patch.members),
     snug.strays,
-    roomy.member_lists(),
+    roomy.patches.map(patch => patch.members),
     roomy.strays,
     items,
     gap,
@@ -87,7 +87,7 @@ pub fn tighter_patches_are_never_larger<T: Owned + Copy>(
   )
   proof total_areas_follow_settings(snug, roomy, tight, loose, position)
   proof_only(
-    identical(snug.member_lists(), roomy.member_lists())
+    identical(snug.patches.map(patch => patch.members), roomy.patches.map(patch => patch.members))
       and identical(snug.strays, roomy.strays)
       and snug.twice_area <= roomy.twice_area
   )
@@ -166,9 +166,9 @@ pub fn a_limit_keeps_the_members<T: Owned + Copy>(
   found = limited_patches(items, max_edge, gap, least_count, corner_limit, position)
   plain = patches(items, other_edge, gap, least_count, position)
   proof members_ignore_settings(
-    found.member_lists(),
+    found.patches.map(patch => patch.members),
     found.strays,
-    plain.member_lists(),
+    plain.patches.map(patch => patch.members),
     plain.strays,
     items,
     gap,
@@ -176,7 +176,8 @@ pub fn a_limit_keeps_the_members<T: Owned + Copy>(
     position,
   )
   proof_only(
-    identical(found.member_lists(), plain.member_lists()) and identical(found.strays, plain.strays)
+    identical(found.patches.map(patch => patch.members), plain.patches.map(patch => patch.members))
+      and identical(found.strays, plain.strays)
   )
 }
 

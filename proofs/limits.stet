@@ -1,30 +1,6 @@
 // Why the setting that's read off one outline's digs is the best of all the settings.
 part of concave
 
-// Whether every setting from `from` up to `to`, but not `to` itself, gives more corners than this.
-internal spec fn all_exceed(points: [Point], from: Int, to: Int, corners: Int) -> Bool {
-  opaque
-
-  every setting: Int {
-    every rival: Figure {
-      if from <= setting < to and is_outline_of(points, setting, rival) {
-        rival.corners.size > corners
-      }
-    }
-  }
-}
-
-// Whether no setting from `from` up gives fewer corners than this.
-internal spec fn is_fewest(points: [Point], from: Int, corners: Int) -> Bool {
-  opaque
-
-  every setting: Int {
-    every rival: Figure {
-      if from <= setting and is_outline_of(points, setting, rival) { rival.corners.size >= corners }
-    }
-  }
-}
-
 // Whether the length is the smallest setting at which one of the digs' edges isn't too long.
 spec fn is_shortest_length(length: Int, digs: [Notch]) -> Bool {
   every setting: Int {
@@ -72,10 +48,10 @@ proof fn digs_follow_setting(
 proof fn sorted_points_are_used(sorted: [Point], max_edge: Int, found: Figure) {
   require is_ascending(sorted), is_outline_of(sorted, max_edge, found)
 
-  claim is_outline_at(sorted, max_edge, found)
+  claim digging_gives(sorted, max_edge, found)
 
   prove every used: List<Point> {
-    if is_outline_by(used, sorted, max_edge, found) { is_outline_at(sorted, max_edge, found) }
+    if sorts_and_gives(used, sorted, max_edge, found) { digging_gives(sorted, max_edge, found) }
   } by {
     there_is_one_order(used, sorted)
   }
@@ -92,14 +68,14 @@ proof fn corners_follow_setting(
 ) {
   require digger.points == sorted, stops_in_time(digger, most_digs, max_edge, setting)
   require max_edge <= other,
-    is_outline_at(sorted, other, rival),
+    digging_gives(sorted, other, rival),
     flat_outline(sorted, max_edge) is none
 
   claim rival.corners.size >= digger.band.size
   claim (rival.corners.size <= digger.band.size + most_digs) == (setting <= other)
 
   prove every its: Digger {
-    if is_dug_by(its, sorted, other, rival) {
+    if has_finished_with(its, sorted, other, rival) {
       rival.corners.size >= digger.band.size
         and (rival.corners.size <= digger.band.size + most_digs) == (setting <= other)
     }
@@ -117,7 +93,7 @@ proof fn setting_is_best(
   found: Figure,
 ) {
   require digger.points == sorted, stops_in_time(digger, most_digs, max_edge, setting)
-  require is_outline_at(sorted, setting, found), flat_outline(sorted, max_edge) is none
+  require digging_gives(sorted, setting, found), flat_outline(sorted, max_edge) is none
 
   spec undug = digger.band.size
 
@@ -139,7 +115,9 @@ proof fn setting_is_best(
 }
 
 proof fn flat_corners_are_fixed(sorted: [Point], max_edge: Int, flat: Outline<Point>) {
-  require sorted.size <= 1 << 48, is_ascending(sorted), flat_outline(sorted, max_edge) == flat
+  require sorted.size <= Size.max_items(),
+    is_ascending(sorted),
+    flat_outline(sorted, max_edge) == flat
 
   claim is_fewest(sorted, max_edge, flat.boundary.size)
 
@@ -168,8 +146,8 @@ proof fn rivals_ignore_order(
   prove every setting: Int {
     every rival: Figure {
       every used: List<Point> {
-        if is_outline_by(used, points, setting, rival) {
-          is_outline_by(used, sorted, setting, rival)
+        if sorts_and_gives(used, points, setting, rival) {
+          sorts_and_gives(used, sorted, setting, rival)
         }
       }
     }

@@ -101,9 +101,15 @@ internal proof fn total_areas_follow_settings<T: Owned + Copy>(
   loose: Int,
   position: fn(T) -> (Int, Int),
 ) {
-  require tight <= loose, identical(snug.member_lists(), roomy.member_lists())
-  require every patch in snug.patches { patch.is_fitted(tight, position) }
-  require every patch in roomy.patches { patch.is_fitted(loose, position) }
+  require tight <= loose,
+    identical(snug.patches.map(patch => patch.members), roomy.patches.map(patch => patch.members))
+  require every patch in snug.patches {
+    is_right_for_items(patch.outline, patch.members, tight, position)
+  }
+
+  require every patch in roomy.patches {
+    is_right_for_items(patch.outline, patch.members, loose, position)
+  }
 
   claim snug.patches.sum(patch => patch.outline.twice_area)
     <= roomy.patches.sum(patch => patch.outline.twice_area)

@@ -41,7 +41,7 @@ spec fn is_unpinned<T: Owned + Copy>(found: Outline<T>, pinned: Outline<Pin<T>>)
     and found.twice_area == pinned.twice_area
 }
 
-proof fn unpinned_outline_is_fitted<T: Owned + Copy>(
+proof fn unpinned_outline_is_right<T: Owned + Copy>(
   found: Outline<T>,
   pinned: Outline<Pin<T>>,
   items: [T],
@@ -50,9 +50,9 @@ proof fn unpinned_outline_is_fitted<T: Owned + Copy>(
   position: fn(T) -> (Int, Int),
 ) {
   require are_pins_of(pins, items, position), is_unpinned(found, pinned)
-  require pinned.is_fitted(pins, max_edge, pin => pin.spot)
+  require is_right_for_items(pinned, pins, max_edge, pin => pin.spot)
 
-  claim found.is_fitted(items, max_edge, position)
+  claim is_right_for_items(found, items, max_edge, position)
   claim items.map(item => placed(position(item))) == pins.map(pin => placed(pin.spot))
 
   prove items.map(item => placed(position(item))) == pins.map(pin => placed(pin.spot))
