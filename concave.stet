@@ -3,23 +3,26 @@
 pub module
 
 part limits, patches, pins
-part proofs/limits, proofs/outlines, proofs/patch_settings
+part proofs/limits, proofs/naming, proofs/patch_settings
 part proofs/patches, proofs/pins, proofs/settings
 
+import ./drawings { Drawing, draw, draw_flat, draw_polygon, dug_polygon_is_right }
+import ./figure_rules {
+  Figure, as_figure, digging_gives, has_finished_with, is_outline_of, is_right_for_points,
+  sorts_and_gives,
+}
 import ./plane/digger {
   Digger, looser_is_on_the_way, new_digger_is_bound, tighter_takes_more_turns,
 }
 import ./plane/geometry { Coordinate, Notch, Point }
 import ./plane/hull { add_area }
-import ./plane/proofs/lines { one_line_holds_all }
 import ./plane/terms { is_ascending, is_hull }
 import ./rules {
-  Figure, all_items, digging_gives, figure, has_finished_with, is_first_at, is_first_there,
-  is_in_range, is_outline_of, is_right_for_items, is_right_for_points, placed, sorts_and_gives,
+  all_items, figure, is_first_at, is_first_there, is_in_range, is_right_for_items, placed,
 }
 
-// The items at fewer than three positions, or all in one line, don't make a polygon.
-pub type Shape = empty | point | segment | polygon
+// One of `:empty`, `:point`, `:segment` and `:polygon`.
+pub type Shape = drawings.Shape
 
 pub data Edge<T: Owned> { from: T, to: T }
 
@@ -84,20 +87,35 @@ pub fn outline<T: Owned + Copy>(
 
   first_at = first_indexes(items, position)
   distinct = first_at.keys().sorted()
-  found = outline_of_points(distinct, max_edge)
+  found = draw(distinct, max_edge)
   named = name(found, items, first_at)
   proof named_outline_is_right(named, found, items, distinct, max_edge, position)
   named
 }
 
+// Replaces each point with the first item that's there.
 inline fn name<T: Owned + Copy>(
-  found: Outline<Point>,
+  found: Drawing,
   items: [T],
   first_at: Map<Point, Size>,
 ) -> Outline<T> {
-  found.map(point => {
+  Outline.of(found, point => {
     items[first_at.get(point) else panic("an outline has only the points that it was given")]
   })
+}
+
+fn Outline.of(drawing: Drawing, item_at: fn(Point) -> T) -> Outline<T> {
+  Outline {
+    shape: drawing.shape,
+    boundary: drawing.boundary.map(item_at),
+    digs: drawing.digs.map(notch => Dig {
+      from: item_at(notch.base.from),
+      through: item_at(notch.tip),
+      to: item_at(notch.base.to),
+    }),
+    stuck: drawing.stuck.map(edge => Edge { from: item_at(edge.from), to: item_at(edge.to) }),
+    twice_area: drawing.twice_area,
+  }
 }
 
 // Maps each position to the index of the first item that's there.
@@ -127,57 +145,6 @@ fn first_indexes<T>(items: [T], position: fn(T) -> (Int, Int)) -> Map<Point, Siz
 }
 
 fn point_at(x: Int, y: Int) -> Point? { Point { x: try Coordinate.of(x), y: try Coordinate.of(y) } }
-
-internal fn outline_of_points(points: [Point], max_edge: Int) -> Outline<Point> {
-  proved require is_ascending(points)
-  claim is_right_for_points(result, points, max_edge)
-
-  if flat_outline(points, max_edge) is some(flat) { return flat }
-  var digger = Digger.new(points)
-  proof new_digger_is_bound(points, digger, max_edge)
-  digger.dig_down_to(max_edge)
-  found = polygon_of(digger)
-  proof dug_polygon_is_right(found, digger, points, max_edge)
-  found
-}
-
-// The outline of points that don't make a polygon.
-internal fn flat_outline(points: [Point], max_edge: Int) -> Outline<Point>? {
-  proved require is_ascending(points)
-  claim if result is some(flat) {
-    figure(flat, point => point).keeps_rules(points, max_edge)
-      and all_items(flat, point => points.has(point))
-  }
-
-  if points.is_empty() { return Outline { shape: :empty, boundary: [] } }
-  if points is [only] { return Outline { shape: :point, boundary: [only] } }
-
-  span = geometry.Edge { from: points[0], to: points[points.size - 1] }
-  if points.any(point => span.leftward(point) != 0) { return none }
-  proof one_line_holds_all(points, span.from, span.to)
-  Outline {
-    shape: :segment,
-    boundary: [span.from, span.to],
-    stuck: if span.is_longer_than(max_edge) { [Edge { from: span.from, to: span.to }] } else { [] },
-  }
-}
-
-fn polygon_of(digger: Digger) -> Outline<Point> {
-  claim figure(result, point => point).is_snapshot_of(digger)
-  claim all_items(result, point => digger.points.has(point))
-
-  Outline {
-    shape: :polygon,
-    boundary: digger.boundary(),
-    digs: digger.digs.map(notch => Dig {
-      from: notch.base.from,
-      through: notch.tip,
-      to: notch.base.to,
-    }),
-    stuck: digger.stuck.map(edge => Edge { from: edge.from, to: edge.to }),
-    twice_area: digger.twice_area,
-  }
-}
 
 fn Outline.map<T: Owned, U: Owned>(self, convert: fn(T) -> U) -> Outline<U> {
   Outline {

@@ -3,7 +3,7 @@
 part proofs/groups
 
 import graph { UnionFind }
-import ./concave { outline_of_points }
+import ./drawings { draw }
 import ./plane/bounds { Bounded, Bounds }
 import ./plane/clusters { clusters }
 import ./plane/geometry { Edge, Point }
@@ -159,7 +159,7 @@ fn Group.of(points: [Point], gap: Int) -> Group {
   claim is_permutation(result.points, points)
 
   sorted = points.sorted()
-  region = Region.of(outline_of_points(sorted, gap).boundary)
+  region = Region.of(draw(sorted, gap).boundary)
   Group { points: sorted, region, is_fresh: true }
 }
 

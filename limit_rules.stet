@@ -1,7 +1,8 @@
 // The terms in which `limited_outline` and `limited_patches` make their claims about a limit.
 import ./concave { LimitedOutline, LimitedPatch }
+import ./figure_rules { Figure, is_outline_of }
 import ./plane/geometry { Point }
-import ./rules { Figure, is_outline_of, is_right_for_items, placed }
+import ./rules { is_right_for_items, placed }
 
 // Whether this is the outline at the setting that it reports, and is right about the limit. Every
 // smaller setting that's allowed would be over the limit, and would have more corners too.

@@ -176,7 +176,7 @@ fn loosen_points(
   max_edge: Int,
   corner_limit: Int,
   others: read Scatter?,
-) -> (Outline<Point>, Int) {
+) -> (Drawing, Int) {
   proved require is_ascending(points)
   proved require if others is some(scatter) { scatter.gap >= max_edge }
   claim is_right_for_points(result.0, points, result.1) and result.1 >= max_edge
@@ -185,7 +185,7 @@ fn loosen_points(
     result.0.boundary.size <= corner_limit or is_fewest(points, max_edge, result.0.boundary.size)
   }
 
-  if flat_outline(points, max_edge) is some(flat) {
+  if draw_flat(points, max_edge) is some(flat) {
     proof flat_corners_are_fixed(points, max_edge, flat)
     return (flat, max_edge)
   }
@@ -204,22 +204,15 @@ fn loosen_points(
 
   digger.dig_down_to(max_edge, most_digs)
   if digger.digs.size <= most_digs {
-    snug = polygon_of(digger)
+    snug = draw_polygon(digger)
     proof dug_polygon_is_right(snug, digger, points, max_edge)
-    proof setting_is_best(
-      points,
-      max_edge,
-      digger,
-      most_digs,
-      max_edge,
-      figure(snug, point => point),
-    )
+    proof setting_is_best(points, max_edge, digger, most_digs, max_edge, as_figure(snug))
     return (snug, max_edge)
   }
 
   setting = shortest_length(digger.digs[..most_digs + 1])
-  found = outline_of_points(points, setting)
-  proof setting_is_best(points, max_edge, digger, most_digs, setting, figure(found, point => point))
+  found = draw(points, setting)
+  proof setting_is_best(points, max_edge, digger, most_digs, setting, as_figure(found))
   (found, setting)
 }
 

@@ -69,7 +69,7 @@ proof fn corners_follow_setting(
   require digger.points == sorted, stops_in_time(digger, most_digs, max_edge, setting)
   require max_edge <= other,
     digging_gives(sorted, other, rival),
-    flat_outline(sorted, max_edge) is none
+    draw_flat(sorted, max_edge) is none
 
   claim rival.corners.size >= digger.band.size
   claim (rival.corners.size <= digger.band.size + most_digs) == (setting <= other)
@@ -93,7 +93,7 @@ proof fn setting_is_best(
   found: Figure,
 ) {
   require digger.points == sorted, stops_in_time(digger, most_digs, max_edge, setting)
-  require digging_gives(sorted, setting, found), flat_outline(sorted, max_edge) is none
+  require digging_gives(sorted, setting, found), draw_flat(sorted, max_edge) is none
 
   spec undug = digger.band.size
 
@@ -114,10 +114,8 @@ proof fn setting_is_best(
   }
 }
 
-proof fn flat_corners_are_fixed(sorted: [Point], max_edge: Int, flat: Outline<Point>) {
-  require sorted.size <= Size.max_items(),
-    is_ascending(sorted),
-    flat_outline(sorted, max_edge) == flat
+proof fn flat_corners_are_fixed(sorted: [Point], max_edge: Int, flat: Drawing) {
+  require sorted.size <= Size.max_items(), is_ascending(sorted), draw_flat(sorted, max_edge) == flat
 
   claim is_fewest(sorted, max_edge, flat.boundary.size)
 

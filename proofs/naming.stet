@@ -1,32 +1,16 @@
-// Why one outline has all that `outline` claims.
+// Why an outline keeps its claims when its points are replaced with the items that are at them.
 part of concave
-
-proof fn dug_polygon_is_right(
-  found: Outline<Point>,
-  digger: Digger,
-  sorted: [Point],
-  max_edge: Int,
-) {
-  require sorted.size <= Size.max_items(),
-    is_ascending(sorted),
-    flat_outline(sorted, max_edge) is none
-  require has_finished_with(digger, sorted, max_edge, figure(found, point => point))
-  require all_items(found, point => sorted.has(point)),
-    lists_long_edges(digger.stuck, sides(digger.corners), max_edge)
-
-  claim is_right_for_points(found, sorted, max_edge)
-}
 
 proof fn named_outline_is_right<T: Owned + Copy>(
   named: Outline<T>,
-  found: Outline<Point>,
+  found: Drawing,
   items: [T],
   sorted: [Point],
   max_edge: Int,
   position: fn(T) -> (Int, Int),
 ) {
   spec points = items.map(item => placed(position(item)))
-  spec drawn = figure(found, point => point)
+  spec drawn = as_figure(found)
 
   require is_right_for_points(found, sorted, max_edge), has_same_points(sorted, points)
   require all_items(named, item => is_first_there(items, item, position))
