@@ -23,12 +23,19 @@ Place is Bounded {
   fn bounds(self) -> Bounds { @box }
 }
 
-// After this many rounds of joining, each round reaches twice as far as the last. Otherwise a large
-// group could take in one small one each round, and be outlined thousands of times.
+// The groups that a round of joining makes into one. A group that it leaves alone is a batch by
+// itself.
+type Batch = List<Place>
+
+// The rounds after this many are late ones, and each reaches twice as far as the last. Otherwise a
+// large group could take in one small one each round, and be outlined thousands of times.
 const max_plain_rounds = 20
 
 // Divides some distinct points into groups whose outlines, at a setting of `gap`, don't meet. Each
 // group is sorted.
+//
+// Only the tests pass `plain_rounds`, so that an input that's small enough for the slow model can
+// get to the late rounds.
 internal fn separate_groups(
   points: [Point],
   gap: Int,
@@ -40,38 +47,56 @@ internal fn separate_groups(
 
   linked = chains(points, gap)
   proof parts_share_the_whole(linked, points)
-  var groups = linked.map(chain => Group.of(chain, gap))
+  var groups = linked.map(chain => Group.of(chain.sorted(), gap)), round = 1
   proof order_is_ignored(lists(groups), linked, points, gap)
-  var plain_rounds_left = plain_rounds, reach = gap
 
   // A joined group's outline needn't cover the old ones, so it would change the answer to outline
-  // any before the whole round's meetings are known.
+  // any before the whole round's batches are known.
   loop {
     // Each round leaves fewer groups, which still share out the points and keep near ones together.
     invariant is_grouping(lists(groups), points, gap)
+    invariant 1 <= round <= linked.size + 1 - groups.size
     decreases groups.size
 
-    var meetings = find_meetings(groups)
-    proof parts_share_the_whole(meetings, every_place(groups))
-    if meetings.size == groups.size { return groups.map(group => group.points) }
+    batches = plan_round(groups, late_reach(gap, round - plain_rounds))
+    proof parts_share_the_whole(batches, every_place(groups))
 
-    if plain_rounds_left > 0 {
-      plain_rounds_left -= 1
-    } else {
-      // No step is as long as the largest Int, so that reach is as good as any longer one.
-      reach = reach.saturating_mul(2)
-      meetings = widen(meetings, groups, reach)
-      proof parts_share_the_whole(meetings, every_place(groups))
+    spec joined = batches.map(batch => points_of(groups, batch))
+    proof joining_keeps_grouping(groups, batches, points, gap)
+    proof parts_share_the_whole(joined, points)
+
+    // If no groups join, or they all do, there are no new outlines to compare.
+    if batches.size == groups.size or batches.size == 1 {
+      found = batches.map(batch => sorted_points(groups, batch))
+      proof order_is_ignored(found, joined, points, gap)
+      return found
     }
 
-    // A lone group has no other to meet, so it needn't be outlined.
-    if meetings.size == 1 { return [points.sorted()] }
-
-    spec joined = meetings.map(places => points_of(groups, places))
-    proof joining_keeps_grouping(groups, meetings, points, gap)
-    proof parts_share_the_whole(joined, points)
-    groups = meetings.map(places => join(groups, places, gap))
+    groups = batches.map(batch => join(groups, batch, gap))
     proof order_is_ignored(lists(groups), joined, points, gap)
+    round += 1
+  }
+}
+
+// The longest step of a late round, counting those from 1. Any earlier round has none.
+fn late_reach(gap: Int, late_round: Int) -> Int? {
+  if late_round < 1 { return none }
+
+  // No step is as long as the largest Int, so that reach is as good as any longer one.
+  gap.saturating_mul(Int(2).checked_pow(late_round) else Int.max_value())
+}
+
+// Groups that meet are in one batch. In a late round, so is any group that a chain of steps no
+// longer than `reach` leads to from them.
+fn plan_round(groups: [Group], reach: Int?) -> List<Batch> {
+  claim is_partition(result, every_place(groups))
+
+  batches = batch_by_outlines(groups)
+  if reach is some(step) and batches.size < groups.size {
+    proof parts_share_the_whole(batches, every_place(groups))
+    merge_linked(batches, links_from_meetings(batches, groups, step))
+  } else {
+    batches
   }
 }
 
@@ -89,8 +114,8 @@ fn chains(points: [Point], gap: Int) -> List<List<Point>> {
   linked
 }
 
-// The groups that meet, directly or through others. One that meets none is alone.
-fn find_meetings(groups: [Group]) -> List<List<Place>> {
+// Puts the groups whose outlines meet, directly or through others, in one batch.
+fn batch_by_outlines(groups: [Group]) -> List<Batch> {
   claim is_partition(result, every_place(groups))
 
   places = List.filled_by(groups.size, index => Place { index, box: groups[index].region.bounds() })
@@ -101,77 +126,90 @@ fn find_meetings(groups: [Group]) -> List<List<Place>> {
   )
 }
 
-// Where groups meet, adds those that a chain of steps no longer than `reach` leads to.
-fn widen(meetings: [List<Place>], groups: [Group], reach: Int) -> List<List<Place>> {
-  proved require is_partition(meetings, every_place(groups))
-  claim is_partition(result, every_place(groups)) and result.size <= meetings.size
-
-  proof parts_share_the_whole(meetings, every_place(groups))
-  labels = link_meetings(meetings, groups, reach)
-  var wider = List.filled(meetings.size, List<Place>())
-  for at, places in meetings {
-    invariant is_permutation(wider.flat_map(part => part), meetings[..at].flat_map(part => part))
-
-    spec before = wider
-    wider[labels[at]].extend(places)
-    proof extending_a_part(before, wider, labels[at], places)
+// Follows each chain of steps no longer than `reach` that passes through a group which meets
+// another. For each one, returns the indexes of all the batches that it passes through.
+fn links_from_meetings(batches: [Batch], groups: [Group], reach: Int) -> List<List<Size>> {
+  proved require every batch in batches {
+    every place in batch { place.index < groups.size }
   }
 
-  proof filter_flat_map(wider, part => not part.is_empty(), part => part)
-  wider.filter(part => not part.is_empty())
-}
-
-// For each meeting, the first one that it's linked to. A chain links nothing unless one of the
-// groups that it passes through meets another.
-fn link_meetings(meetings: [List<Place>], groups: [Group], reach: Int) -> List<Size> {
-  proved require every places in meetings {
-    every place in places { place.index < groups.size }
+  claim every link in result {
+    every at in link { at < batches.size }
   }
 
-  claim result.size == meetings.size and every label in result { label < meetings.size }
-
-  var meeting_at = Map<Point, Size>()
-  for at, places in meetings {
-    for place in places {
+  var batch_at = Map<Point, Size>()
+  for at, batch in batches {
+    for place in batch {
       for point in groups[place.index].points {
-        invariant every _, index in meeting_at { index < meetings.size }
+        invariant every _, index in batch_at { index < batches.size }
 
-        meeting_at[point] = at
+        batch_at[point] = at
       }
     }
   }
 
-  var sets = UnionFind.new()
-  linked = chains(meeting_at.keys(), reach)
-  proof parts_share_the_whole(linked, meeting_at.keys())
-  for chain in linked {
-    passed = chain.map(point => meeting_at[point])
-    if passed.any(at => meetings[at].size > 1) {
-      for at in passed { _ = sets.union(passed[0], at) }
-    }
-  }
-
-  sets.labels(meetings.size)
+  linked = chains(batch_at.keys(), reach)
+  proof parts_share_the_whole(linked, batch_at.keys())
+  linked
+    .map(chain => chain.map(point => batch_at[point]))
+    .filter(link => link.any(at => batches[at].size > 1))
 }
 
-fn Group.of(points: [Point], gap: Int) -> Group {
-  proved require not points.is_empty() and points.all_distinct(point => point)
-  claim is_permutation(result.points, points)
+// Merges the batches whose indexes are in one link, directly or through other links.
+fn merge_linked(batches: [Batch], links: [List<Size>]) -> List<Batch> {
+  proved require every link in links {
+    every at in link { at < batches.size }
+  }
 
-  sorted = points.sorted()
-  region = Region.of(draw(sorted, gap).boundary)
-  Group { points: sorted, region, is_fresh: true }
+  claim is_permutation(result.flat_map(batch => batch), batches.flat_map(batch => batch))
+  claim result.size <= batches.size and every batch in result { not batch.is_empty() }
+
+  var sets = UnionFind.new()
+  for link in links {
+    for at in link { _ = sets.union(link[0], at) }
+  }
+
+  roots = sets.labels(batches.size)
+  var merged = List.filled(batches.size, List<Place>())
+  for at, batch in batches {
+    invariant is_permutation(merged.flat_map(part => part), batches[..at].flat_map(part => part))
+
+    spec before = merged
+    merged[roots[at]].extend(batch)
+    proof extending_a_part(before, merged, roots[at], batch)
+  }
+
+  proof filter_flat_map(merged, part => not part.is_empty(), part => part)
+  merged.filter(part => not part.is_empty())
+}
+
+fn Group.of(take points: List<Point>, gap: Int) -> Group {
+  proved require not points.is_empty() and is_ascending(points)
+  claim result.points == old points
+
+  region = Region.of(draw(points, gap).boundary)
+  Group { points, region, is_fresh: true }
 }
 
 fn Group.meets(self, other: Group) -> Bool {
   (@is_fresh or other.is_fresh) and @region.meets(other.region)
 }
 
-fn join(groups: [Group], places: [Place], gap: Int) -> Group {
-  proved require not places.is_empty() and every place in places { place.index < groups.size }
-  proved require points_of(groups, places).all_distinct(point => point)
-  claim is_permutation(result.points, points_of(groups, places))
+fn join(groups: [Group], batch: [Place], gap: Int) -> Group {
+  proved require not batch.is_empty() and every place in batch { place.index < groups.size }
+  proved require points_of(groups, batch).all_distinct(point => point)
+  claim is_permutation(result.points, points_of(groups, batch))
 
-  if places is [only] { return Group { ..groups[only.index], is_fresh: false } }
-  Group.of(places.flat_map(place => groups[place.index].points), gap)
+  if batch is [only] { return Group { ..groups[only.index], is_fresh: false } }
+  Group.of(sorted_points(groups, batch), gap)
+}
+
+fn sorted_points(groups: [Group], batch: [Place]) -> List<Point> {
+  proved require every place in batch { place.index < groups.size }
+  proved require points_of(groups, batch).all_distinct(point => point)
+  claim is_permutation(result, points_of(groups, batch)) and is_ascending(result)
+
+  var points = batch.flat_map(place => groups[place.index].points)
+  points.sort()
+  points
 }

@@ -109,7 +109,7 @@ pub fn every_call_for_patches_ends<T: Owned + Copy>(
     "deep recursion",
     concave.divide,
     concave.group_items,
-    groups.find_meetings,
+    groups.batch_by_outlines,
     region.Run.winding,
   ]
 
@@ -229,7 +229,7 @@ pub fn every_call_for_limited_patches_ends<T: Owned + Copy>(
     "deep recursion",
     concave.divide,
     concave.group_items,
-    groups.find_meetings,
+    groups.batch_by_outlines,
     region.Run.winding,
   ]
 

@@ -60,27 +60,22 @@ proof fn order_is_ignored(parts: [List<Point>], others: [List<Point>], points: [
   }
 }
 
-proof fn joining_keeps_grouping(
-  groups: [Group],
-  meetings: [List<Place>],
-  points: [Point],
-  gap: Int,
-) {
-  require is_grouping(lists(groups), points, gap), is_partition(meetings, every_place(groups))
+proof fn joining_keeps_grouping(groups: [Group], batches: [Batch], points: [Point], gap: Int) {
+  require is_grouping(lists(groups), points, gap), is_partition(batches, every_place(groups))
 
-  spec joined = meetings.map(places => points_of(groups, places))
+  spec joined = batches.map(places => points_of(groups, places))
 
   claim is_grouping(joined, points, gap)
 
-  parts_share_the_whole(meetings, every_place(groups))
+  parts_share_the_whole(batches, every_place(groups))
   prove every point: Point {
     joined.flat_map(part => part).count_of(point)
       == lists(groups).flat_map(part => part).count_of(point)
   } by {
-    joining_keeps_count(groups, meetings, point)
+    joining_keeps_count(groups, batches, point)
   }
 
-  prove every places in meetings {
+  prove every places in batches {
     not points_of(groups, places).is_empty() and is_closed(points_of(groups, places), points, gap)
   } by {
     union_is_closed(groups, places, points, gap)
@@ -101,24 +96,24 @@ proof fn union_is_closed(groups: [Group], places: [Place], points: [Point], gap:
   }
 }
 
-proof fn joining_keeps_count(groups: [Group], meetings: [List<Place>], point: Point) {
-  require is_partition(meetings, every_place(groups))
+proof fn joining_keeps_count(groups: [Group], batches: [Batch], point: Point) {
+  require is_partition(batches, every_place(groups))
 
-  spec joined = meetings.map(places => points_of(groups, places))
+  spec joined = batches.map(places => points_of(groups, places))
 
   claim joined.flat_map(part => part).count_of(point)
     == lists(groups).flat_map(part => part).count_of(point)
 
-  spec met = meetings.flat_map(places => places)
+  spec batched = batches.flat_map(places => places)
   pieces_add_up(joined, part => part, point)
-  prove every places in meetings {
+  prove every places in batches {
     points_of(groups, places).count_of(point)
       == places.sum(place => points_at(groups, place.index).count_of(point))
   } by {
     pieces_add_up(places, place => points_at(groups, place.index), point)
   }
 
-  sum_by_pieces(met, meetings, place => points_at(groups, place.index).count_of(point))
+  sum_by_pieces(batched, batches, place => points_at(groups, place.index).count_of(point))
   prove every_place(groups).map(place => points_at(groups, place.index)) == lists(groups)
   prove every_place(groups).sum(place => points_at(groups, place.index).count_of(point))
     == lists(groups).sum(part => part.count_of(point))
