@@ -2,9 +2,8 @@
 
 pub module
 
-part limits, patches, pins
-part proofs/limits, proofs/naming, proofs/patch_settings
-part proofs/patches, proofs/pins, proofs/settings
+part limits, patches, positions
+part proofs/limits, proofs/naming, proofs/patch_settings, proofs/patches, proofs/settings
 
 import ./drawings { Drawing, draw, draw_flat, draw_polygon, dug_polygon_is_right }
 import ./figure_rules {
@@ -85,77 +84,19 @@ pub fn outline<T: Owned + Copy>(
     is_outline_of(points, max_edge, figure(result, item => placed(position(item))))
   }
 
-  first_at = first_indexes(items, position)
-  distinct = first_at.keys().sorted()
-  found = draw(distinct, max_edge)
-  named = name(found, items, first_at)
-  proof named_outline_is_right(named, found, items, distinct, max_edge, position)
-  named
+  found = outline_located(items, locate(items, position), max_edge)
+  proof named_outline_is_right(found, items, points, max_edge, position)
+  found
 }
 
-// Replaces each point with the first item that's there.
-inline fn name<T: Owned + Copy>(
-  found: Drawing,
-  items: [T],
-  first_at: Map<Point, Size>,
-) -> Outline<T> {
-  Outline.of(found, point => {
-    items[first_at.get(point) else panic("an outline has only the points that it was given")]
-  })
-}
+// Returns the outline of some items, given the point that each is at.
+fn outline_located<T: Owned + Copy>(items: [T], points: [Point], max_edge: Int) -> Outline<T> {
+  proved require items.size == points.size
+  claim is_named_outline(result, items, points, max_edge)
 
-fn Outline.of(drawing: Drawing, item_at: fn(Point) -> T) -> Outline<T> {
-  Outline {
-    shape: drawing.shape,
-    boundary: drawing.boundary.map(item_at),
-    digs: drawing.digs.map(notch => Dig {
-      from: item_at(notch.base.from),
-      through: item_at(notch.tip),
-      to: item_at(notch.base.to),
-    }),
-    stuck: drawing.stuck.map(edge => Edge { from: item_at(edge.from), to: item_at(edge.to) }),
-    twice_area: drawing.twice_area,
-  }
-}
-
-// Maps each position to the index of the first item that's there.
-fn first_indexes<T>(items: [T], position: fn(T) -> (Int, Int)) -> Map<Point, Size>
-    fails OutOfRange {
-  claim succeeds == every item in items { is_in_range(position(item)) }
-  claim if fails far {
-    items.find_where(item => not is_in_range(position(item))) == far.index
-  }
-
-  claim if succeeds {
-    every item in items { result.has(placed(position(item))) }
-  }
-
-  claim if succeeds {
-    every point, index in result { is_first_at(items, index, point, position) }
-  }
-
-  var first_at = Map<Point, Size>()
-  for index, item in items {
-    (x, y) = position(item)
-    point = point_at(x, y) else fail OutOfRange { index }
-    _ = first_at.get_or_insert(point, index)
-  }
-
-  first_at
-}
-
-fn point_at(x: Int, y: Int) -> Point? { Point { x: try Coordinate.of(x), y: try Coordinate.of(y) } }
-
-fn Outline.map<T: Owned, U: Owned>(self, convert: fn(T) -> U) -> Outline<U> {
-  Outline {
-    shape: @shape,
-    boundary: @boundary.map(convert),
-    digs: @digs.map(dig => Dig {
-      from: convert(dig.from),
-      through: convert(dig.through),
-      to: convert(dig.to),
-    }),
-    stuck: @stuck.map(edge => Edge { from: convert(edge.from), to: convert(edge.to) }),
-    twice_area: @twice_area,
-  }
+  sites = Sites.of(points)
+  drawing = draw(sites.sorted, max_edge)
+  found = sites.name(drawing, items)
+  proof naming_gives_outline(found, drawing, items, sites, max_edge)
+  found
 }

@@ -14,11 +14,12 @@ test "the boundary, the digs and the stuck edges are the caller's items" {
   ]
 
   found = outline(sightings, 10, sighting => (sighting.x, sighting.y))
-  expect found.map(sighting => sighting.name) == Outline<Text> {
+  [heron, otter, crane, stoat, vole] = sightings
+  expect found == Outline<Sighting> {
     shape: :polygon,
-    boundary: ["heron", "vole", "otter", "crane", "stoat"],
-    digs: [Dig { from: "heron", through: "vole", to: "otter" }],
-    stuck: [Edge { from: "crane", to: "stoat" }],
+    boundary: [heron, vole, otter, crane, stoat],
+    digs: [Dig { from: heron, through: vole, to: otter }],
+    stuck: [Edge { from: crane, to: stoat }],
     twice_area: 216,
   }
 }

@@ -58,7 +58,9 @@ pub fn limited_outline<T: Owned + Copy>(
     result.meets_limit or is_fewest(points, max_edge, result.outline.boundary.size)
   }
 
-  loosen(items, max_edge, corner_limit, none, position)
+  found = loosen(items, locate(items, position), max_edge, corner_limit, none)
+  proof named_outline_is_right(found.outline, items, points, found.setting, position)
+  found
 }
 
 // Returns what `patches` does, but with each outline fitted to `corner_limit` as `limited_outline`
@@ -100,73 +102,56 @@ pub fn limited_patches<T: Owned + Copy>(
     )
   }
 
-  (division, pinned) = share_out(items, max_edge, gap, least_count, position)
-  scatter = Scatter.of(all_points(pinned), gap)
-  var found = List<LimitedPatch<T>>(), twice_area: i128 = 0
-  for at, members in division.kept {
-    invariant identical(found.map(done => done.members), division.kept[..at])
-    invariant every done in found { patch_keeps_limit(done, max_edge, corner_limit, position) }
-    invariant twice_area == found.sum(done => done.outline.twice_area)
+  shares = share_out(items, max_edge, gap, least_count, position)
+  scatter = Scatter.of(shares.points, gap)
 
-    // Keeping the other items out is enough to keep patches apart, however each is loosened.
-    // Undoing digs fills in a bay, which is walled by the outline at the gap and closed by one
-    // straight edge. So another outline's edge can't enter it and leave again, and would have to
-    // end there.
-    pins = pinned.kept[at]
-    fit = loosen(pins, max_edge, corner_limit, scatter, pin => pin.spot)
-    fitted = fit.outline.map(pin => pin.item)
-    proof unpinned_outline_is_right(fitted, fit.outline, members, pins, fit.setting, position)
-    twice_area = add_area(twice_area, fitted.twice_area)
-    found.push(LimitedPatch {
-      members,
-      outline: fitted,
+  // Keeping the other items out is enough to keep patches apart, however each is loosened. Undoing
+  // digs fills in a bay, which is walled by the outline at the gap and closed by one straight edge.
+  // So another outline's edge can't enter it and leave again, and would have to end there.
+  found = shares.colonies.map(colony => {
+    fit = loosen(colony.members, colony.points, max_edge, corner_limit, scatter)
+    LimitedPatch {
+      members: colony.members,
+      outline: fit.outline,
       setting: fit.setting,
       meets_limit: fit.meets_limit,
-    })
-  }
+    }
+  })
 
-  LimitedPatches { patches: found, strays: division.strays, twice_area }
+  twice_area = total_area(found, patch => patch.outline.twice_area)
+  LimitedPatches { patches: found, strays: shares.strays, twice_area }
 }
 
-fn all_points<T: Owned + Copy>(pinned: Division<Pin<T>>) -> List<Point> {
-  proved require every pins in pinned.kept {
-    every pin in pins { is_in_range(pin.spot) }
-  }
-
-  proved require every pin in pinned.strays { is_in_range(pin.spot) }
-
-  pinned.kept.flat_map(pins => pins.map(pin => located(pin.spot)))
-    + pinned.strays.map(pin => located(pin.spot))
-}
-
-// A patch isn't loosened so far that it takes in any of the `others`. This asks for each position
-// once.
+// A patch isn't loosened so far that it takes in any of the `others`.
 fn loosen<T: Owned + Copy>(
   items: [T],
+  points: [Point],
   max_edge: Int,
   corner_limit: Int,
   others: read Scatter?,
-  position: fn(T) -> (Int, Int),
-) -> LimitedOutline<T> fails OutOfRange {
-  spec points = items.map(item => placed(position(item)))
-
+) -> LimitedOutline<T> {
+  proved require items.size == points.size
   proved require if others is some(scatter) { scatter.gap >= max_edge }
-  claim succeeds == every item in items { is_in_range(position(item)) }
-  claim if fails far {
-    items.find_where(item => not is_in_range(position(item))) == far.index
-  }
-
-  claim if succeeds { keeps_limit(result, items, max_edge, corner_limit, position) }
-  claim if succeeds and others is none {
+  claim is_named_outline(result.outline, items, points, result.setting)
+  claim result.meets_limit == (result.outline.boundary.size <= corner_limit)
+    and result.setting >= max_edge
+  claim all_exceed(
+    points,
+    max_edge,
+    result.setting,
+    max(corner_limit, result.outline.boundary.size),
+  )
+  claim if others is none {
     result.meets_limit or is_fewest(points, max_edge, result.outline.boundary.size)
   }
 
-  first_at = first_indexes(items, position)
-  distinct = first_at.keys().sorted()
-  (found, setting) = loosen_points(distinct, max_edge, corner_limit, others)
-  named = name(found, items, first_at)
-  proof named_outline_is_right(named, found, items, distinct, setting, position)
-  proof rivals_ignore_order(distinct, points, max_edge, setting, corner_limit, found.boundary.size)
+  sites = Sites.of(points)
+  (found, setting) = loosen_points(sites.sorted, max_edge, corner_limit, others)
+  named = sites.name(found, items)
+  proof naming_gives_outline(named, found, items, sites, setting)
+  proof rivals_ignore_order(
+    sites.sorted, points, max_edge, setting, corner_limit, found.boundary.size,
+  )
   LimitedOutline { outline: named, setting, meets_limit: named.boundary.size <= corner_limit }
 }
 
@@ -234,8 +219,4 @@ fn fewest_digs(digs: [Notch], least_digs: Size) -> Size {
   if least_digs == 0 { return 0 }
   loosest = shortest_length(digs[..least_digs]) - 1
   digs.find_where(dig => not dig.base.is_longer_than(loosest)) else digs.size
-}
-
-fn located(position: (Int, Int)) -> Point {
-  point_at(position.0, position.1) else panic("a position that wasn't refused is in range")
 }

@@ -1,6 +1,7 @@
-// The rules in NOTES.md that are about sharing items out, as `patches` claims them. In each, `kept`
+// The terms in which the two calls for patches claim how the items are shared out. In each, `kept`
 // has every patch's members.
-import ./plane/geometry { Edge }
+import ./division { divide }
+import ./plane/geometry { Edge, Point }
 import ./plane/terms { is_too_long, precedes }
 import ./rules { placed }
 
@@ -79,4 +80,38 @@ pub spec fn crowd<T: Exact>(center: T, items: [T], gap: Int, position: fn(T) -> 
 
 pub spec fn is_near(a: (Int, Int), b: (Int, Int), gap: Int) -> Bool {
   not is_too_long(Edge { from: placed(a), to: placed(b) }, gap)
+}
+
+// Many divisions would keep the rules above. The terms below say which one the package gives, so
+// that two calls can be compared. Unlike those above, they have to refer to its code.
+
+// Whether these are the members and the strays that the items, the gap and the least count give.
+pub spec fn is_division_of<T: Exact>(
+  kept: [List<T>],
+  strays: [T],
+  items: [T],
+  gap: Int,
+  least_count: Int,
+  position: fn(T) -> (Int, Int),
+) -> Bool {
+  opaque
+
+  any points: List<Point> {
+    points == items.map(item => placed(position(item)))
+      and divide(points, gap, least_count) returns _
+      and are_picked(kept, items, divide(points, gap, least_count).kept)
+      and is_picked(strays, items, divide(points, gap, least_count).strays)
+  }
+}
+
+// Whether `picked` has the list's item at each of the indexes, in turn.
+pub spec fn is_picked<T: Exact>(picked: [T], list: [T], indexes: [Int]) -> Bool {
+  picked.size == indexes.size and every at in 0..indexes.size {
+    0 <= indexes[at] < list.size and identical(picked[at], list[indexes[at]])
+  }
+}
+
+pub spec fn are_picked<T: Exact>(parts: [List<T>], list: [T], indexes: [List<Int>]) -> Bool {
+  parts.size == indexes.size
+    and every at in 0..indexes.size { is_picked(parts[at], list, indexes[at]) }
 }

@@ -1,10 +1,15 @@
 // Outlines separate patches of items, and sets strays aside.
 part of concave
 
-import ./groups { separate_groups }
-import ./plane/proofs/partitions { parts_share_the_whole }
-import ./plane/terms { is_closed, is_partition, precedes }
-import ./patch_rules { crowd, is_largest_first, is_near, is_shared_out, is_taken, keeps_neighbors }
+import ./division {
+  Division, Labels, divide, is_labeled, is_rare, is_sorted_out, label_at, label_of_index,
+  with_label,
+}
+import ./patch_rules {
+  are_picked, crowd, is_division_of, is_largest_first, is_shared_out, is_taken, keeps_neighbors,
+  is_picked,
+}
+import ./plane/terms { precedes }
 
 pub data Patch<T: Owned> {
   // In the order given, including any that repeat a position.
@@ -102,34 +107,43 @@ pub fn patches<T: Owned + Copy>(
     )
   }
 
-  (division, pinned) = share_out(items, max_edge, gap, least_count, position)
-  var found = List<Patch<T>>(), twice_area: i128 = 0
-  for at, members in division.kept {
-    invariant identical(found.map(patch => patch.members), division.kept[..at])
-    invariant every patch in found {
-      is_right_for_items(patch.outline, patch.members, max_edge, position)
-    }
+  shares = share_out(items, max_edge, gap, least_count, position)
+  found = shares.colonies.map(colony => Patch {
+    members: colony.members,
+    outline: outline_located(colony.members, colony.points, max_edge),
+  })
 
-    invariant twice_area == found.sum(patch => patch.outline.twice_area)
-
-    snug = outline(pinned.kept[at], max_edge, pin => pin.spot)
-    fitted = snug.map(pin => pin.item)
-    proof unpinned_outline_is_right(fitted, snug, members, pinned.kept[at], max_edge, position)
-    twice_area = add_area(twice_area, fitted.twice_area)
-    found.push(Patch { members, outline: fitted })
+  prove identical(found.map(patch => patch.members), shares.member_lists())
+  prove every at in 0..found.size {
+    is_right_for_items(found[at].outline, found[at].members, max_edge, position)
+  } by {
+    named_outline_is_right(
+      found[at].outline,
+      found[at].members,
+      shares.colonies[at].points,
+      max_edge,
+      position,
+    )
   }
 
-  Patches { patches: found, strays: division.strays, twice_area }
+  twice_area = total_area(found, patch => patch.outline.twice_area)
+  Patches { patches: found, strays: shares.strays, twice_area }
 }
 
-// Returns the members and the strays, and then the same with each item pinned to its position.
+// The members of a patch that has yet to be outlined, and the point that each is at.
+data Colony<T: Owned> { members: List<T>, points: List<Point> }
+
+// `points` are those of all the items, whether they're members or strays.
+data Shares<T: Owned> { colonies: List<Colony<T>>, strays: List<T>, points: List<Point> }
+
+// Does all that the two calls for patches have in common, which is all but the outlines.
 fn share_out<T: Owned + Copy>(
   items: [T],
   max_edge: Int,
   gap: Int,
   least_count: Int,
   position: fn(T) -> (Int, Int),
-) -> (Division<T>, Division<Pin<T>>) fails GapTooSmall | OutOfRange {
+) -> Shares<T> fails GapTooSmall | OutOfRange {
   spec is_gap_allowed = gap >= 0 and gap >= max_edge
 
   claim (fails GapTooSmall) == not is_gap_allowed
@@ -139,124 +153,56 @@ fn share_out<T: Owned + Copy>(
   }
 
   claim if succeeds {
-    result.0.keeps_rules(items, gap, least_count, position)
-      and result.0.is_given_by(items, gap, least_count, position)
+    keeps_sharing_rules(result.member_lists(), result.strays, items, gap, least_count, position)
+      and is_division_of(result.member_lists(), result.strays, items, gap, least_count, position)
   }
 
-  claim if succeeds { is_pinning_of(result.1, result.0, position) }
+  claim if succeeds {
+    every colony in result.colonies {
+      colony.points == colony.members.map(member => placed(position(member)))
+    }
+  }
 
   // A setting over the gap would leave outlines larger than the ones that are known not to meet.
   if gap < 0 or gap < max_edge { fail GapTooSmall { gap, max_edge } }
 
-  pins = pin_all(items, position)
-  spots = pins.map(pin => pin.spot)
-  prove spots == items.map(position)
-  lowest = lowest_in_group(spots, gap)
-  pinned = divide(pins, lowest, least_count, pin => pin.spot)
-  division = Division {
-    kept: pinned.kept.map(members => unpin_all(members)),
-    strays: unpin_all(pinned.strays),
-    labels: pinned.labels,
-  }
+  points = locate(items, position)
+  divided = divide(points, gap, least_count)
+  colonies = divided.kept.map(indexes => Colony {
+    members: pick(items, indexes),
+    points: pick(points, indexes),
+  })
 
-  proof unpinned_division_is_sorted_out(
-    division, pinned, items, pins, lowest, least_count, position,
+  strays = pick(items, divided.strays)
+  proof division_keeps_rules(
+    colonies.map(colony => colony.members),
+    strays,
+    divided,
+    items,
+    points,
+    gap,
+    least_count,
+    position,
   )
-  proof division_keeps_rules(division, items, lowest, gap, least_count, position)
-  prove is_lowest_in_group(items.map(position), gap, lowest)
-  (division, pinned)
+  Shares { colonies, strays, points }
 }
 
-// Maps each position to the lowest point in its group, which stands for the group.
-type Labels = Map<(Int, Int), Point>
+fn pick<T: Owned + Copy>(list: [T], indexes: [Int]) -> List<T> {
+  proved require every index in indexes { 0 <= index < list.size }
+  claim is_picked(result, list, indexes)
 
-// Each patch's members, the strays and, for proofs, each patch's lowest point.
-data Division<T: Owned> { kept: List<List<T>>, strays: List<T>, labels: ProofOnly<List<Point>> }
-
-fn divide<T: Owned + Copy>(
-  items: [T],
-  lowest: Labels,
-  least_count: Int,
-  position: pure fn(T) -> (Int, Int),
-) -> Division<T> {
-  claim result.is_sorted_out(items, lowest, least_count, position)
-
-  groups = group_items(items, lowest, position)
-  large = groups.entry_list()
-    .filter(group => group.value.size >= least_count)
-    .sorted_by(group => (-group.value.size, group.key))
-
-  spec labels = large.map(group => group.key)
-  prove large.all_distinct(group => group.key)
-  prove every key, group in groups {
-    if group.size >= least_count { labels.has(key) }
-  }
-
-  Division {
-    kept: large.map(group => group.value),
-    strays: items.filter(item => groups[lowest[position(item)]].size < least_count),
-    labels: proof_only(labels),
-  }
+  indexes.map(index => list[index])
 }
 
-fn group_items<T: Owned + Copy>(
-  items: [T],
-  lowest: Labels,
-  position: pure fn(T) -> (Int, Int),
-) -> Map<Point, List<T>> {
-  claim every item in items {
-    lowest.has(position(item)) and result.has(label_at(lowest, position(item)))
+fn total_area<T>(found: [T], twice_area_of: pure fn(T) -> i128) -> i128 {
+  claim result == found.sum(twice_area_of)
+
+  var total: i128 = 0
+  for at, patch in found {
+    invariant total == found[..at].sum(twice_area_of)
+
+    total = add_area(total, twice_area_of(patch))
   }
 
-  claim every key, group in result {
-    not group.is_empty() and identical(group, with_label(items, key, lowest, position))
-  }
-
-  groups = items.group_by(item => lowest[position(item)])
-  prove every item in items { lowest.has(position(item)) }
-  prove every item in items { lowest[position(item)] == label_at(lowest, position(item)) }
-  prove every key, group in groups {
-    identical(group, items.filter(item => lowest[position(item)] == key))
-  }
-
-  prove every key, group in groups {
-    identical(group, with_label(items, key, lowest, position))
-  } by {
-    filter_same(
-      items,
-      item => lowest[position(item)] == key,
-      item => label_at(lowest, position(item)) == key,
-    )
-  }
-
-  groups
-}
-
-fn lowest_in_group(positions: [(Int, Int)], gap: Int) -> Labels fails OutOfRange {
-  claim succeeds == every position in positions { is_in_range(position) }
-  claim if fails far {
-    positions.find_where(position => not is_in_range(position)) == far.index
-  }
-
-  claim if succeeds {
-    every position in positions { result.has(position) }
-  }
-
-  claim if succeeds { is_labeled(positions, gap, result) }
-
-  points = first_indexes(positions, position => position).keys()
-  groups = separate_groups(points, gap)
-  proof parts_share_the_whole(groups, points)
-  var lowest = Map<(Int, Int), Point>()
-  for at, group in groups {
-    for count, point in group {
-      invariant every done in groups[..at] { points_to_first(lowest, done, done.size) }
-      invariant points_to_first(lowest, group, count)
-
-      lowest[(point.x, point.y)] = group[0]
-    }
-  }
-
-  proof first_points_are_labels(positions, points, groups, lowest, gap)
-  lowest
+  total
 }

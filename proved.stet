@@ -107,8 +107,8 @@ pub fn every_call_for_patches_ends<T: Owned + Copy>(
   claim never panics except [
     add_area,
     "deep recursion",
-    concave.divide,
-    concave.group_items,
+    division.sort_out,
+    division.group_indexes,
     groups.batch_by_outlines,
     region.Run.winding,
   ]
@@ -227,8 +227,8 @@ pub fn every_call_for_limited_patches_ends<T: Owned + Copy>(
   claim never panics except [
     add_area,
     "deep recursion",
-    concave.divide,
-    concave.group_items,
+    division.sort_out,
+    division.group_indexes,
     groups.batch_by_outlines,
     region.Run.winding,
   ]

@@ -1,156 +1,134 @@
-// Why sorting items out by the lowest point in their group keeps the rules for patches. That point
-// is called an item's label.
+// Why sorting items out by their labels keeps the rules for patches.
 part of concave
 
-// No claim depends on what this gives for a position that has no label.
-spec fn label_at(lowest: Labels, position: (Int, Int)) -> Point {
-  lowest.get(position) else placed(position)
-}
+spec fn Shares.member_lists(self) -> [List<T>] { @colonies.map(colony => colony.members) }
 
-spec fn with_label<T: Exact>(
-  items: [T],
-  label: Point,
-  lowest: Labels,
-  position: fn(T) -> (Int, Int),
-) -> [T] {
-  items.filter(item => label_at(lowest, position(item)) == label)
-}
-
-// Whether positions that are within the gap have one label, which is the lowest of those with it.
-spec fn is_labeled(positions: [(Int, Int)], gap: Int, lowest: Labels) -> Bool {
-  opaque
-
-  (every spot in positions {
-    not precedes(placed(spot), label_at(lowest, spot)) and any low in positions {
-      placed(low) == label_at(lowest, spot) and label_at(lowest, low) == label_at(lowest, spot)
-    }
-  })
-    and every a in positions {
-      every b in positions {
-        if is_near(a, b, gap) { label_at(lowest, a) == label_at(lowest, b) }
-      }
-    }
-}
-
-spec fn points_to_first(lowest: Labels, group: [Point], count: Int) -> Bool {
-  every i in 0..min(count, group.size) { lowest.get((group[i].x, group[i].y)) == group[0] }
-}
-
-proof fn first_points_are_labels(
-  positions: [(Int, Int)],
-  points: [Point],
-  groups: [List<Point>],
-  lowest: Labels,
-  gap: Int,
-) {
-  require every spot in positions { is_in_range(spot) and points.has(placed(spot)) }
-  require every point in points { positions.has((point.x, point.y)) }
-  require is_partition(groups, points)
-  require every group in groups {
-    is_ascending(group)
-      and is_closed(group, points, gap)
-      and points_to_first(lowest, group, group.size)
-  }
-
-  claim every spot in positions { lowest.has(spot) }
-  claim is_labeled(positions, gap, lowest)
-
-  parts_share_the_whole(groups, points)
-  prove every point in points {
-    lowest.get((point.x, point.y)) is some(low)
-      and points.has(low)
-      and lowest.get((low.x, low.y)) == low
-      and not precedes(point, low)
-  }
-
-  prove every a in positions {
-    every b in positions {
-      if is_near(a, b, gap) { lowest.get(a) == lowest.get(b) }
-    }
-  } by {
-    if groups.first_where(group => group.has(placed(a))) is some(group) {
-      prove group.has(placed(b))
-    }
-  }
-}
-
-// Whether each label that has enough items is a patch, in order, and the other items are strays.
-spec fn Division.is_sorted_out(
-  self,
-  items: [T],
-  lowest: Labels,
-  least_count: Int,
-  position: fn(T) -> (Int, Int),
-) -> Bool {
-  opaque
-
-  @kept.size == @labels.size
-    and (every i in 0..@kept.size {
-      identical(@kept[i], with_label(items, @labels[i], lowest, position))
-        and @kept[i].size >= max(least_count, 1)
-    })
-    and (every item in items {
-      is_rare(item, items, lowest, least_count, position)
-        or @labels.has(label_at(lowest, position(item)))
-    })
-    and identical(
-      @strays,
-      items.filter(item => is_rare(item, items, lowest, least_count, position)),
-    )
-    and every j in 0..@kept.size {
-      every i in 0..j {
-        @kept[i].size > @kept[j].size
-          or (@kept[i].size == @kept[j].size and precedes(@labels[i], @labels[j]))
-      }
-    }
-}
-
-spec fn is_rare<T: Exact>(
-  item: T,
-  items: [T],
-  lowest: Labels,
-  least_count: Int,
-  position: fn(T) -> (Int, Int),
-) -> Bool {
-  with_label(items, label_at(lowest, position(item)), lowest, position).size < least_count
-}
-
-spec fn Division.keeps_rules(
-  self,
+spec fn keeps_sharing_rules<T: Exact>(
+  kept: [List<T>],
+  strays: [T],
   items: [T],
   gap: Int,
   least_count: Int,
   position: fn(T) -> (Int, Int),
 ) -> Bool {
-  is_shared_out(items, @kept, @strays, position)
-    and is_largest_first(@kept, position)
-    and (every members in @kept {
+  is_shared_out(items, kept, strays, position)
+    and is_largest_first(kept, position)
+    and (every members in kept {
       members.size >= max(least_count, 1)
         and (every member in members { items.has(member) })
         and keeps_neighbors(members, items, gap, position)
     })
-    and every stray in @strays { crowd(stray, items, gap, position) < least_count }
+    and every stray in strays { crowd(stray, items, gap, position) < least_count }
 }
 
 proof fn division_keeps_rules<T: Owned + Copy>(
-  division: Division<T>,
+  kept: [List<T>],
+  strays: [T],
+  divided: Division,
+  items: [T],
+  points: [Point],
+  gap: Int,
+  least_count: Int,
+  position: fn(T) -> (Int, Int),
+) {
+  require points == items.map(item => placed(position(item)))
+  require is_labeled(points, gap, divided.lowest), divided.sorts_out(points, least_count)
+  require are_picked(kept, items, divided.kept), is_picked(strays, items, divided.strays)
+
+  claim keeps_sharing_rules(kept, strays, items, gap, least_count, position)
+
+  picked_items_are_sorted_out(
+    kept,
+    strays,
+    divided,
+    items,
+    least_count,
+    index => label_of_index(divided.lowest, points, index),
+    item => label_at(divided.lowest, placed(position(item))),
+  )
+  sorting_out_keeps_rules(
+    kept, strays, divided.labels, items, divided.lowest, gap, least_count, position,
+  )
+}
+
+// What's true of the indexes is true of the items at them.
+proof fn picked_items_are_sorted_out<T: Owned + Copy>(
+  kept: [List<T>],
+  strays: [T],
+  divided: Division,
+  items: [T],
+  least_count: Int,
+  index_label: fn(Int) -> Point,
+  item_label: fn(T) -> Point,
+) {
+  spec indexes = range_list(0, items.size)
+
+  require every index in 0..items.size { index_label(index) == item_label(items[index]) }
+  require is_sorted_out(
+    divided.kept, divided.strays, divided.labels, indexes, least_count, index_label,
+  )
+  require are_picked(kept, items, divided.kept), is_picked(strays, items, divided.strays)
+
+  claim is_sorted_out(kept, strays, divided.labels, items, least_count, item_label)
+
+  prove every label: Point {
+    is_picked(with_label(items, label, item_label), items, with_label(indexes, label, index_label))
+  } by {
+    filters_agree(
+      items,
+      items.size,
+      index => index_label(index) == label,
+      item => item_label(item) == label,
+    )
+  }
+
+  filters_agree(
+    items,
+    items.size,
+    index => is_rare(index, indexes, least_count, index_label),
+    item => is_rare(item, items, least_count, item_label),
+  )
+}
+
+proof fn filters_agree<T: Owned + Copy>(
+  items: [T],
+  count: Int,
+  keeps_index: fn(Int) -> Bool,
+  keeps: fn(T) -> Bool,
+) {
+  require 0 <= count <= items.size
+  require every index in 0..count { keeps_index(index) == keeps(items[index]) }
+
+  claim is_picked(items[..count].filter(keeps), items, range_list(0, count).filter(keeps_index))
+
+  if count > 0 { filters_agree(items, count - 1, keeps_index, keeps) }
+}
+
+proof fn sorting_out_keeps_rules<T: Owned + Copy>(
+  kept: [List<T>],
+  strays: [T],
+  labels: [Point],
   items: [T],
   lowest: Labels,
   gap: Int,
   least_count: Int,
   position: fn(T) -> (Int, Int),
 ) {
-  require is_labeled(items.map(position), gap, lowest)
-  require division.is_sorted_out(items, lowest, least_count, position)
+  require is_labeled(items.map(item => placed(position(item))), gap, lowest)
+  require is_sorted_out(
+    kept,
+    strays,
+    labels,
+    items,
+    least_count,
+    item => label_at(lowest, placed(position(item))),
+  )
 
-  spec kept = division.kept
-  spec labels = division.labels
-
-  claim division.keeps_rules(items, gap, least_count, position)
+  claim keeps_sharing_rules(kept, strays, items, gap, least_count, position)
 
   prove kept.size == labels.size
   prove every i in 0..kept.size {
-    identical(kept[i], with_label(items, labels[i], lowest, position))
+    identical(kept[i], items_labeled(items, labels[i], lowest, position))
       and kept[i].size >= max(least_count, 1)
   }
 
@@ -161,13 +139,22 @@ proof fn division_keeps_rules<T: Owned + Copy>(
   }
 
   prove every item in items {
-    is_rare(item, items, lowest, least_count, position)
+    is_rare(item, items, least_count, other => label_at(lowest, placed(position(other))))
       == not any members in kept { is_taken(position(item), members, position) }
   }
 
-  prove every stray in division.strays { crowd(stray, items, gap, position) < least_count } by {
+  prove every stray in strays { crowd(stray, items, gap, position) < least_count } by {
     neighbors_share_a_label(stray, items, lowest, gap, position)
   }
+}
+
+spec fn items_labeled<T: Exact>(
+  items: [T],
+  label: Point,
+  lowest: Labels,
+  position: fn(T) -> (Int, Int),
+) -> [T] {
+  with_label(items, label, item => label_at(lowest, placed(position(item))))
 }
 
 spec fn is_patch_of<T: Exact>(
@@ -179,11 +166,12 @@ spec fn is_patch_of<T: Exact>(
   position: fn(T) -> (Int, Int),
 ) -> Bool {
   (every item in items {
-    is_taken(position(item), members, position) == (label_at(lowest, position(item)) == label)
+    is_taken(position(item), members, position)
+      == (label_at(lowest, placed(position(item))) == label)
   })
     and (every member in members {
       items.has(member)
-        and label_at(lowest, position(member)) == label
+        and label_at(lowest, placed(position(member))) == label
         and not precedes(placed(position(member)), label)
     })
     and identical(members, items.filter(item => is_taken(position(item), members, position)))
@@ -199,17 +187,18 @@ proof fn one_label_makes_a_patch<T: Exact>(
   gap: Int,
   position: fn(T) -> (Int, Int),
 ) {
-  require is_labeled(items.map(position), gap, lowest)
-  require identical(members, with_label(items, label, lowest, position)), not members.is_empty()
+  require is_labeled(items.map(item => placed(position(item))), gap, lowest)
+  require identical(members, items_labeled(items, label, lowest, position)), not members.is_empty()
 
   claim is_patch_of(members, label, items, lowest, gap, position)
 
   prove every item in items {
-    is_taken(position(item), members, position) == (label_at(lowest, position(item)) == label)
+    is_taken(position(item), members, position)
+      == (label_at(lowest, placed(position(item))) == label)
   }
 
   prove any low in items {
-    placed(position(low)) == label and label_at(lowest, position(low)) == label
+    placed(position(low)) == label and label_at(lowest, placed(position(low))) == label
   }
 }
 
@@ -220,10 +209,12 @@ proof fn neighbors_share_a_label<T: Exact>(
   gap: Int,
   position: fn(T) -> (Int, Int),
 ) {
-  require is_labeled(items.map(position), gap, lowest), items.has(center)
+  require is_labeled(items.map(item => placed(position(item))), gap, lowest), items.has(center)
 
   claim crowd(center, items, gap, position)
-    <= with_label(items, label_at(lowest, position(center)), lowest, position).size
+    <= items_labeled(items, label_at(lowest, placed(position(center))), lowest, position).size
 
-  prove every item in items { items.map(position).has(position(item)) }
+  prove every item in items {
+    items.map(each => placed(position(each))).has(placed(position(item)))
+  }
 }

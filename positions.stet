@@ -1,0 +1,65 @@
+// Takes a caller's items to points, and an outline of those points back to the items. All the code
+// in between works on Points, which are always in range.
+part of concave
+
+// Returns the point that each item is at. Every call begins here, and nothing else asks for a
+// position or checks one, since the caller's `position` may give a different answer each time.
+fn locate<T>(items: [T], position: fn(T) -> (Int, Int)) -> List<Point> fails OutOfRange {
+  claim succeeds == every item in items { is_in_range(position(item)) }
+  claim if fails far {
+    items.find_where(item => not is_in_range(position(item))) == far.index
+  }
+
+  claim if succeeds { result == items.map(item => placed(position(item))) }
+
+  var points = List<Point>()
+  points.reserve(items.size)
+  for index, item in items {
+    invariant points == items[..index].map(done => placed(position(done)))
+
+    (x, y) = position(item)
+    points.push(point_at(x, y) else fail OutOfRange { index })
+  }
+
+  points
+}
+
+fn point_at(x: Int, y: Int) -> Point? { Point { x: try Coordinate.of(x), y: try Coordinate.of(y) } }
+
+// The distinct points that some items are at, and the index of the first item at each.
+type Sites { sorted: List<Point>, first_at: Map<Point, Size>, given: ProofOnly<List<Point>> }
+  claim is_ascending(@sorted) and has_same_points(@sorted, @given)
+  claim every point in @sorted { @first_at.has(point) }
+  claim every point, index in @first_at { is_first_index(@given, index, point) }
+
+// There's a point for each item, in the items' order.
+fn Sites.of(points: [Point]) -> Sites {
+  claim result.given == points
+
+  var first_at = Map<Point, Size>()
+  for index, point in points { _ = first_at.get_or_insert(point, index) }
+
+  sorted = first_at.keys().sorted()
+  Sites { sorted, first_at, given: proof_only(points) }
+}
+
+// Replaces each of a drawing's points with the first item that's there.
+fn Sites.name<T: Owned + Copy>(self, drawing: Drawing, items: [T]) -> Outline<T> {
+  proved require items.size == @given.size and as_figure(drawing).uses_only(@sorted)
+  claim is_naming_of(result, drawing, items, @given)
+
+  Outline {
+    shape: drawing.shape,
+    boundary: drawing.boundary.map(corner => items[@first_at[corner]]),
+    digs: drawing.digs.map(notch => Dig {
+      from: items[@first_at[notch.base.from]],
+      through: items[@first_at[notch.tip]],
+      to: items[@first_at[notch.base.to]],
+    }),
+    stuck: drawing.stuck.map(edge => Edge {
+      from: items[@first_at[edge.from]],
+      to: items[@first_at[edge.to]],
+    }),
+    twice_area: drawing.twice_area,
+  }
+}
