@@ -2,7 +2,7 @@
 
 pub module
 
-part limits, patches, positions
+part fitting, limits, patches, positions
 part proofs/limits, proofs/naming, proofs/patch_settings, proofs/patches, proofs/settings
 
 import ./drawings { Drawing, draw, draw_flat, draw_polygon, dug_polygon_is_right }

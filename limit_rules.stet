@@ -4,8 +4,8 @@ import ./figure_rules { Figure, is_outline_of }
 import ./plane/geometry { Point }
 import ./rules { is_right_for_items, placed }
 
-// Whether this is the outline at the setting that it reports, and is right about the limit. Every
-// smaller setting that's allowed would be over the limit, and would have more corners too.
+// Whether this is the outline at the setting that it reports, is right about the limit, and has had
+// its setting raised no further than it has to be.
 pub spec fn keeps_limit<T: Owned>(
   fit: LimitedOutline<T>,
   items: [T],
@@ -17,8 +17,7 @@ pub spec fn keeps_limit<T: Owned>(
   corners = fit.outline.boundary.size
   is_right_for_items(fit.outline, items, fit.setting, position)
     and fit.meets_limit == (corners <= corner_limit)
-    and fit.setting >= max_edge
-    and all_exceed(points, max_edge, fit.setting, max(corner_limit, corners))
+    and is_raised_no_further(points, max_edge, fit.setting, corner_limit, corners)
 }
 
 // The same for a patch and its members.
@@ -33,6 +32,18 @@ pub spec fn patch_keeps_limit<T: Owned>(
   LimitedPatch { members, outline, setting, meets_limit } = patch
   fit = LimitedOutline { outline, setting, meets_limit }
   keeps_limit(fit, members, max_edge, corner_limit, position)
+}
+
+// Whether the setting is allowed, and every smaller one that's allowed would be over the limit, and
+// would give more corners than this too.
+pub spec fn is_raised_no_further(
+  points: [Point],
+  max_edge: Int,
+  setting: Int,
+  corner_limit: Int,
+  corners: Int,
+) -> Bool {
+  setting >= max_edge and all_exceed(points, max_edge, setting, max(corner_limit, corners))
 }
 
 // Whether every setting from `from` up to `to`, but not `to` itself, gives more corners than this.

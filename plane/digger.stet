@@ -84,12 +84,12 @@ fn can_start(points: [Point]) -> Bool {
     and points.any(point => span.leftward(point) != 0)
 }
 
-// Digs until every edge that's longer than `max_edge` is stuck, or there are over `most_digs` digs.
-// Those only say when to stop, and must have no say in which dig comes next. That's why a tighter
-// setting can't give a larger area.
+// Digs until every edge that's longer than `max_edge` is stuck, or there are `most_digs` digs in
+// all. Those only say when to stop, and must have no say in which dig comes next. That's why a
+// tighter setting can't give a larger area.
 pub fn Digger.dig_down_to(edit self, max_edge: Int, most_digs: Int = Int.max_value()) {
   claim if (old self).is_bound_for(max_edge) { @is_bound_for(max_edge) }
-  claim not @has_edge_over(max_edge) or @digs.size > most_digs
+  claim not @has_edge_over(max_edge) or @digs.size >= most_digs
   claim @points == old @points and (old @digs).is_prefix_of(@digs)
   claim every dig in @digs { (old @digs).has(dig) or is_too_long(dig.base, max_edge) }
   claim every edge in @stuck { (old @stuck).has(edge) or is_too_long(edge, max_edge) }
@@ -98,7 +98,7 @@ pub fn Digger.dig_down_to(edit self, max_edge: Int, most_digs: Int = Int.max_val
   }
 
   spec before = self
-  while @has_edge_over(max_edge) and @digs.size <= most_digs {
+  while @has_edge_over(max_edge) and @digs.size < most_digs {
     // Each turn adds a corner or a stuck side, and there can't be more of either than of points.
     spec turns_left = 2 * @points.size - @turns_taken()
 

@@ -1,6 +1,16 @@
 // Why the setting that's read off one outline's digs is the best of all the settings.
 part of concave
 
+// Whether this is the drawing at its setting, and no smaller setting would do as well.
+spec fn Fit.is_tightest(self, sorted: [Point], max_edge: Int, corner_limit: Int) -> Bool {
+  is_right_for_points(@drawing, sorted, @setting)
+    and is_raised_no_further(sorted, max_edge, @setting, corner_limit, @drawing.boundary.size)
+}
+
+spec fn Fit.is_within_or_fewest(self, points: [Point], max_edge: Int, corner_limit: Int) -> Bool {
+  @drawing.boundary.size <= corner_limit or is_fewest(points, max_edge, @drawing.boundary.size)
+}
+
 // Whether the length is the smallest setting at which one of the digs' edges isn't too long.
 spec fn is_shortest_length(length: Int, digs: [Notch]) -> Bool {
   every setting: Int {
@@ -8,32 +18,32 @@ spec fn is_shortest_length(length: Int, digs: [Notch]) -> Bool {
   }
 }
 
-// Whether the digger was on its way to `max_edge`. Either it got there within `most_digs` and
+// Whether the digger was on its way to `max_edge`. Either it got there within `allowed_digs` and
 // that's the setting, or the setting is the smallest that would have stopped it in time.
-spec fn stops_in_time(digger: Digger, most_digs: Int, max_edge: Int, setting: Int) -> Bool {
-  most_digs >= 0
+spec fn stops_in_time(digger: Digger, allowed_digs: Int, max_edge: Int, setting: Int) -> Bool {
+  allowed_digs >= 0
     and digger.is_bound_for(max_edge)
     and (every dig in digger.digs { is_too_long(dig.base, max_edge) })
-    and if digger.digs.size <= most_digs {
+    and if digger.digs.size <= allowed_digs {
       digger.is_done_at(max_edge) and setting == max_edge
     } else {
-      is_shortest_length(setting, digger.digs[..most_digs + 1])
+      is_shortest_length(setting, digger.digs[..allowed_digs + 1])
     }
 }
 
 proof fn digs_follow_setting(
   digger: Digger,
   max_edge: Int,
-  most_digs: Int,
+  allowed_digs: Int,
   setting: Int,
   other: Int,
   rival: Digger,
 ) {
-  require stops_in_time(digger, most_digs, max_edge, setting)
+  require stops_in_time(digger, allowed_digs, max_edge, setting)
   require max_edge <= other, rival.points == digger.points, rival.is_done_at(other)
   require every dig in rival.digs { is_too_long(dig.base, other) }
 
-  claim (rival.digs.size <= most_digs) == (setting <= other)
+  claim (rival.digs.size <= allowed_digs) == (setting <= other)
   claim rival.corners.size - rival.digs.size == digger.band.size
 
   tighter_takes_more_turns(digger, rival, max_edge, other)
@@ -61,26 +71,26 @@ proof fn corners_follow_setting(
   sorted: [Point],
   max_edge: Int,
   digger: Digger,
-  most_digs: Int,
+  allowed_digs: Int,
   setting: Int,
   other: Int,
   rival: Figure,
 ) {
-  require digger.points == sorted, stops_in_time(digger, most_digs, max_edge, setting)
+  require digger.points == sorted, stops_in_time(digger, allowed_digs, max_edge, setting)
   require max_edge <= other,
     digging_gives(sorted, other, rival),
     draw_flat(sorted, max_edge) is none
 
   claim rival.corners.size >= digger.band.size
-  claim (rival.corners.size <= digger.band.size + most_digs) == (setting <= other)
+  claim (rival.corners.size <= digger.band.size + allowed_digs) == (setting <= other)
 
   prove every its: Digger {
     if has_finished_with(its, sorted, other, rival) {
       rival.corners.size >= digger.band.size
-        and (rival.corners.size <= digger.band.size + most_digs) == (setting <= other)
+        and (rival.corners.size <= digger.band.size + allowed_digs) == (setting <= other)
     }
   } by {
-    digs_follow_setting(digger, max_edge, most_digs, setting, other, its)
+    digs_follow_setting(digger, max_edge, allowed_digs, setting, other, its)
   }
 }
 
@@ -88,29 +98,30 @@ proof fn setting_is_best(
   sorted: [Point],
   max_edge: Int,
   digger: Digger,
-  most_digs: Int,
+  allowed_digs: Int,
   setting: Int,
   found: Figure,
 ) {
-  require digger.points == sorted, stops_in_time(digger, most_digs, max_edge, setting)
+  require digger.points == sorted, stops_in_time(digger, allowed_digs, max_edge, setting)
   require digging_gives(sorted, setting, found), draw_flat(sorted, max_edge) is none
 
   spec undug = digger.band.size
 
-  claim setting >= max_edge and found.corners.size <= undug + most_digs
-  claim all_exceed(sorted, max_edge, setting, undug + most_digs)
+  claim setting >= max_edge and found.corners.size <= undug + allowed_digs
+  claim all_exceed(sorted, max_edge, setting, undug + allowed_digs)
   claim is_fewest(sorted, max_edge, undug)
 
-  corners_follow_setting(sorted, max_edge, digger, most_digs, setting, setting, found)
+  corners_follow_setting(sorted, max_edge, digger, allowed_digs, setting, setting, found)
   prove every other: Int {
     every rival: Figure {
       if max_edge <= other and is_outline_of(sorted, other, rival) {
-        rival.corners.size >= undug and (other >= setting or rival.corners.size > undug + most_digs)
+        rival.corners.size >= undug
+          and (other >= setting or rival.corners.size > undug + allowed_digs)
       }
     }
   } by {
     sorted_points_are_used(sorted, other, rival)
-    corners_follow_setting(sorted, max_edge, digger, most_digs, setting, other, rival)
+    corners_follow_setting(sorted, max_edge, digger, allowed_digs, setting, other, rival)
   }
 }
 
@@ -126,6 +137,27 @@ proof fn flat_corners_are_fixed(sorted: [Point], max_edge: Int, flat: Drawing) {
   } by {
     sorted_points_are_used(sorted, other, rival)
   }
+}
+
+proof fn naming_keeps_fit<T: Owned + Copy>(
+  named: Outline<T>,
+  fit: Fit,
+  items: [T],
+  sites: Sites,
+  max_edge: Int,
+  corner_limit: Int,
+) {
+  require fit.is_tightest(sites.sorted, max_edge, corner_limit)
+  require is_naming_of(named, fit.drawing, items, sites.given)
+
+  spec corners = named.boundary.size
+
+  claim is_named_outline(named, items, sites.given, fit.setting)
+  claim is_raised_no_further(sites.given, max_edge, fit.setting, corner_limit, corners)
+  claim if is_fewest(sites.sorted, max_edge, corners) { is_fewest(sites.given, max_edge, corners) }
+
+  naming_gives_outline(named, fit.drawing, items, sites, fit.setting)
+  rivals_ignore_order(sites.sorted, sites.given, max_edge, fit.setting, corner_limit, corners)
 }
 
 proof fn rivals_ignore_order(
