@@ -84,19 +84,7 @@ pub fn outline<T: Owned + Copy>(
     is_outline_of(points, max_edge, figure(result, item => placed(position(item))))
   }
 
-  found = outline_located(items, locate(items, position), max_edge)
+  found = Sites.of_items(items, position).outline(items, max_edge)
   proof named_outline_is_right(found, items, points, max_edge, position)
-  found
-}
-
-// Returns the outline of some items, given the point that each is at.
-fn outline_located<T: Owned + Copy>(items: [T], points: [Point], max_edge: Int) -> Outline<T> {
-  proved require items.size == points.size
-  claim is_named_outline(result, items, points, max_edge)
-
-  sites = Sites.of(points)
-  drawing = draw(sites.sorted, max_edge)
-  found = sites.name(drawing, items)
-  proof naming_gives_outline(found, drawing, items, sites, max_edge)
   found
 }

@@ -54,7 +54,7 @@ pub fn limited_outline<T: Owned + Copy>(
     result.meets_limit or is_fewest(points, max_edge, result.outline.boundary.size)
   }
 
-  sites = Sites.of(locate(items, position))
+  sites = Sites.of_items(items, position)
   fit = fit_alone(sites.sorted, max_edge, corner_limit)
   named = sites.name(fit.drawing, items)
   proof naming_keeps_fit(named, fit, items, sites, max_edge, corner_limit)

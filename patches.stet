@@ -110,7 +110,7 @@ pub fn patches<T: Owned + Copy>(
   shares = share_out(items, max_edge, gap, least_count, position)
   found = shares.colonies.map(colony => Patch {
     members: colony.members,
-    outline: outline_located(colony.members, colony.points, max_edge),
+    outline: Sites.of(colony.points).outline(colony.members, max_edge),
   })
 
   prove identical(found.map(patch => patch.members), shares.member_lists())
@@ -166,7 +166,7 @@ fn share_out<T: Owned + Copy>(
   // A setting over the gap would leave outlines larger than the ones that are known not to meet.
   if gap < 0 or gap < max_edge { fail GapTooSmall { gap, max_edge } }
 
-  points = locate(items, position)
+  points = locate_all(items, position)
   divided = divide(points, gap, least_count)
   colonies = divided.kept.map(indexes => Colony {
     members: pick(items, indexes),

@@ -2,9 +2,20 @@
 // in between works on Points, which are always in range.
 part of concave
 
-// Returns the point that each item is at. Every call begins here, and nothing else asks for a
-// position or checks one, since the caller's `position` may give a different answer each time.
-fn locate<T>(items: [T], position: fn(T) -> (Int, Int)) -> List<Point> fails OutOfRange {
+// The one place where a position is checked. A call asks for each item's just once, and brings it
+// straight here, since the caller's `position` may give a different answer each time.
+fn locate(position: (Int, Int), index: Size) -> Point fails OutOfRange {
+  claim succeeds == is_in_range(position)
+  claim if fails far { far.index == index }
+  claim if succeeds { result == placed(position) }
+
+  x = Coordinate.of(position.0) else fail OutOfRange { index }
+  y = Coordinate.of(position.1) else fail OutOfRange { index }
+  Point { x, y }
+}
+
+// Returns the point that each item is at.
+fn locate_all<T>(items: [T], position: fn(T) -> (Int, Int)) -> List<Point> fails OutOfRange {
   claim succeeds == every item in items { is_in_range(position(item)) }
   claim if fails far {
     items.find_where(item => not is_in_range(position(item))) == far.index
@@ -17,14 +28,11 @@ fn locate<T>(items: [T], position: fn(T) -> (Int, Int)) -> List<Point> fails Out
   for index, item in items {
     invariant points == items[..index].map(done => placed(position(done)))
 
-    (x, y) = position(item)
-    points.push(point_at(x, y) else fail OutOfRange { index })
+    points.push(locate(position(item), index))
   }
 
   points
 }
-
-fn point_at(x: Int, y: Int) -> Point? { Point { x: try Coordinate.of(x), y: try Coordinate.of(y) } }
 
 // The distinct points that some items are at, and the index of the first item at each.
 type Sites { sorted: List<Point>, first_at: Map<Point, Size>, given: ProofOnly<List<Point>> }
@@ -39,8 +47,42 @@ fn Sites.of(points: [Point]) -> Sites {
   var first_at = Map<Point, Size>()
   for index, point in points { _ = first_at.get_or_insert(point, index) }
 
-  sorted = first_at.keys().sorted()
-  Sites { sorted, first_at, given: proof_only(points) }
+  Sites { sorted: first_at.keys().sorted(), first_at, given: proof_only(points) }
+}
+
+// The same as `Sites.of(locate_all(items, position))`, but keeps nothing for an item that repeats a
+// position. That halves the time if most of them do.
+fn Sites.of_items<T>(items: [T], position: fn(T) -> (Int, Int)) -> Sites fails OutOfRange {
+  spec points = items.map(item => placed(position(item)))
+
+  claim succeeds == every item in items { is_in_range(position(item)) }
+  claim if fails far {
+    items.find_where(item => not is_in_range(position(item))) == far.index
+  }
+
+  claim if succeeds { result.given == points }
+
+  var first_at = Map<Point, Size>()
+  spec var given = List<Point>()
+  for index, item in items {
+    invariant given == points[..index]
+
+    point = locate(position(item), index)
+    _ = first_at.get_or_insert(point, index)
+    spec given += [point]
+  }
+
+  Sites { sorted: first_at.keys().sorted(), first_at, given: proof_only(given) }
+}
+
+fn Sites.outline<T: Owned + Copy>(self, items: [T], max_edge: Int) -> Outline<T> {
+  proved require items.size == @given.size
+  claim is_named_outline(result, items, @given, max_edge)
+
+  drawing = draw(@sorted, max_edge)
+  found = @name(drawing, items)
+  proof naming_gives_outline(found, drawing, items, self, max_edge)
+  found
 }
 
 // Replaces each of a drawing's points with the first item that's there.
