@@ -61,6 +61,7 @@ fn sort_out(points: [Point], lowest: Labels, least_count: Int) -> Division {
   claim result.sorts_out(points, least_count) and identical(result.lowest, lowest)
 
   indexes = List.filled_by(points.size, index => index)
+  prove indexes == range_list(0, points.size)
   groups = group_indexes(indexes, points, lowest)
   large = groups.entry_list()
     .filter(group => group.value.size >= least_count)
@@ -72,9 +73,21 @@ fn sort_out(points: [Point], lowest: Labels, least_count: Int) -> Division {
     if group.size >= least_count { labels.has(key) }
   }
 
+  strays = indexes.filter(index => groups[lowest[points[index]]].size < least_count)
+  prove every index in indexes {
+    (groups[lowest[points[index]]].size < least_count)
+      == is_rare(index, indexes, least_count, other => label_of_index(lowest, points, other))
+  }
+
+  proof filter_same(
+    indexes,
+    index => groups[lowest[points[index]]].size < least_count,
+    index => is_rare(index, indexes, least_count, other => label_of_index(lowest, points, other)),
+  )
+
   Division {
     kept: large.map(group => group.value),
-    strays: indexes.filter(index => groups[lowest[points[index]]].size < least_count),
+    strays,
     lowest: proof_only(lowest),
     labels: proof_only(labels),
   }
@@ -85,7 +98,7 @@ fn group_indexes(indexes: [Int], points: [Point], lowest: Labels) -> Map<Point, 
   claim every index in indexes { result.has(label_of_index(lowest, points, index)) }
   claim every key, group in result {
     not group.is_empty()
-      and group == indexes.filter(index => label_of_index(lowest, points, index) == key)
+      and group == with_label(indexes, key, index => label_of_index(lowest, points, index))
   }
 
   groups = indexes.group_by(index => lowest[points[index]])

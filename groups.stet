@@ -27,6 +27,9 @@ Place is Bounded {
 // itself.
 type Batch = List<Place>
 
+// A UnionFind can't hold more than this, and nor can the Set that the points come from.
+const max_points = 1 << 32
+
 // The rounds after this many are late ones, and each reaches twice as far as the last. Otherwise a
 // large group could take in one small one each round, and be outlined thousands of times.
 const max_plain_rounds = 20
@@ -41,7 +44,7 @@ internal fn separate_groups(
   gap: Int,
   plain_rounds: Size = max_plain_rounds,
 ) -> List<List<Point>> {
-  proved require points.all_distinct(point => point)
+  proved require points.all_distinct(point => point) and points.size <= max_points
   claim is_partition(result, points)
   claim every group in result { is_ascending(group) and is_closed(group, points, gap) }
 
@@ -89,6 +92,7 @@ fn late_reach(gap: Int, late_round: Int) -> Int? {
 // Groups that meet are in one batch. In a late round, so is any group that a chain of steps no
 // longer than `reach` leads to from them.
 fn plan_round(groups: [Group], reach: Int?) -> List<Batch> {
+  proved require groups.size <= max_points
   claim is_partition(result, every_place(groups))
 
   batches = batch_by_outlines(groups)
@@ -150,13 +154,22 @@ fn links_from_meetings(batches: [Batch], groups: [Group], reach: Int) -> List<Li
 
   linked = chains(batch_at.keys(), reach)
   proof parts_share_the_whole(linked, batch_at.keys())
-  linked
-    .map(chain => chain.map(point => batch_at[point]))
-    .filter(link => link.any(at => batches[at].size > 1))
+  var links = List<List<Size>>()
+  for chain in linked {
+    invariant every link in links {
+      every at in link { at < batches.size }
+    }
+
+    passed = chain.map(point => batch_at[point])
+    if passed.any(at => batches[at].size > 1) { links.push(passed) }
+  }
+
+  links
 }
 
 // Merges the batches whose indexes are in one link, directly or through other links.
 fn merge_linked(batches: [Batch], links: [List<Size>]) -> List<Batch> {
+  proved require batches.size <= max_points
   proved require every link in links {
     every at in link { at < batches.size }
   }

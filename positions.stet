@@ -37,8 +37,7 @@ fn locate_all<T>(items: [T], position: fn(T) -> (Int, Int)) -> List<Point> fails
 // The distinct points that some items are at, and the index of the first item at each.
 type Sites { sorted: List<Point>, first_at: Map<Point, Size>, given: ProofOnly<List<Point>> }
   claim is_ascending(@sorted) and has_same_points(@sorted, @given)
-  claim every point in @sorted { @first_at.has(point) }
-  claim every point, index in @first_at { is_first_index(@given, index, point) }
+  claim has_first_indexes(@first_at, @given)
 
 // There's a point for each item, in the items' order.
 fn Sites.of(points: [Point]) -> Sites {
@@ -65,7 +64,7 @@ fn Sites.of_items<T>(items: [T], position: fn(T) -> (Int, Int)) -> Sites fails O
   var first_at = Map<Point, Size>()
   spec var given = List<Point>()
   for index, item in items {
-    invariant given == points[..index]
+    invariant given == points[..index] and has_first_indexes(first_at, given)
 
     point = locate(position(item), index)
     _ = first_at.get_or_insert(point, index)

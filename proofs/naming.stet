@@ -8,6 +8,12 @@ spec fn is_first_index(points: [Point], index: Int, point: Point) -> Bool {
     and every earlier in 0..index { points[earlier] != point }
 }
 
+// Whether the map has just these points, each with the first index that it's at.
+spec fn has_first_indexes(first_at: Map<Point, Size>, points: [Point]) -> Bool {
+  (every point in points { first_at.has(point) })
+    and every point, index in first_at { is_first_index(points, index, point) }
+}
+
 // Whether this is the first of the items that are at the point.
 spec fn stands_for<T>(item: T, point: Point, items: [T], points: [Point]) -> Bool {
   any index in 0..items.size {
