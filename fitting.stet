@@ -41,6 +41,7 @@ fn fit_among(scatter: Scatter, points: [Point], max_edge: Int, corner_limit: Int
   digger.dig_down_to(scatter.gap)
   proof looser_is_on_the_way(digger, max_edge, scatter.gap)
 
+  // A limit that fell between two settings would get the looser one, which has too few digs.
   needed_digs = round_up_to_a_setting(scatter.digs_to_clear(digger.digs), digger.digs)
   needed_corners = digger.hull_size() + needed_digs
   fit_polygon(digger, points, max_edge, max(corner_limit, needed_corners))

@@ -104,19 +104,7 @@ pub fn limited_patches<T: Owned + Copy>(
   shares = share_out(items, max_edge, gap, least_count, position)
   scatter = Scatter.of(shares.points, gap)
   found = shares.colonies.map(colony => fit_colony(colony, scatter, max_edge, corner_limit))
-  prove identical(found.map(patch => patch.members), shares.member_lists())
-  prove every at in 0..found.size {
-    patch_keeps_limit(found[at], max_edge, corner_limit, position)
-  } by {
-    named_outline_is_right(
-      found[at].outline,
-      found[at].members,
-      shares.colonies[at].points,
-      found[at].setting,
-      position,
-    )
-  }
-
+  proof fitted_patches_keep_limit(found, shares, max_edge, corner_limit, position)
   twice_area = total_area(found, patch => patch.outline.twice_area)
   LimitedPatches { patches: found, strays: shares.strays, twice_area }
 }
@@ -128,12 +116,7 @@ fn fit_colony<T: Owned + Copy>(
   corner_limit: Int,
 ) -> LimitedPatch<T> {
   proved require colony.members.size == colony.points.size and scatter.gap >= max_edge
-  claim identical(result.members, colony.members)
-  claim is_named_outline(result.outline, colony.members, colony.points, result.setting)
-  claim result.meets_limit == (result.outline.boundary.size <= corner_limit)
-  claim is_raised_no_further(
-    colony.points, max_edge, result.setting, corner_limit, result.outline.boundary.size,
-  )
+  claim is_fit_of_colony(result, colony, max_edge, corner_limit)
 
   sites = Sites.of(colony.points)
   fit = fit_among(scatter, sites.sorted, max_edge, corner_limit)

@@ -6,8 +6,8 @@ import ./division {
   with_label,
 }
 import ./patch_rules {
-  are_picked, crowd, is_division_of, is_largest_first, is_shared_out, is_taken, keeps_neighbors,
-  is_picked,
+  are_picked, crowd, is_division_of, is_largest_first, is_picked, is_shared_out, is_taken,
+  keeps_neighbors,
 }
 import ./plane/terms { precedes }
 
@@ -113,19 +113,7 @@ pub fn patches<T: Owned + Copy>(
     outline: Sites.of(colony.points).outline(colony.members, max_edge),
   })
 
-  prove identical(found.map(patch => patch.members), shares.member_lists())
-  prove every at in 0..found.size {
-    is_right_for_items(found[at].outline, found[at].members, max_edge, position)
-  } by {
-    named_outline_is_right(
-      found[at].outline,
-      found[at].members,
-      shares.colonies[at].points,
-      max_edge,
-      position,
-    )
-  }
-
+  proof named_patches_are_right(found, shares, max_edge, position)
   twice_area = total_area(found, patch => patch.outline.twice_area)
   Patches { patches: found, strays: shares.strays, twice_area }
 }
@@ -157,11 +145,7 @@ fn share_out<T: Owned + Copy>(
       and is_division_of(result.member_lists(), result.strays, items, gap, least_count, position)
   }
 
-  claim if succeeds {
-    every colony in result.colonies {
-      colony.points == colony.members.map(member => placed(position(member)))
-    }
-  }
+  claim if succeeds { result.is_located(position) }
 
   // A setting over the gap would leave outlines larger than the ones that are known not to meet.
   if gap < 0 or gap < max_edge { fail GapTooSmall { gap, max_edge } }

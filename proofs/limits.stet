@@ -183,3 +183,44 @@ proof fn rivals_ignore_order(
     }
   }
 }
+
+spec fn is_fit_of_colony<T: Owned>(
+  patch: LimitedPatch<T>,
+  colony: Colony<T>,
+  max_edge: Int,
+  corner_limit: Int,
+) -> Bool {
+  corners = patch.outline.boundary.size
+  identical(patch.members, colony.members)
+    and is_named_outline(patch.outline, colony.members, colony.points, patch.setting)
+    and patch.meets_limit == (corners <= corner_limit)
+    and is_raised_no_further(colony.points, max_edge, patch.setting, corner_limit, corners)
+}
+
+proof fn fitted_patches_keep_limit<T: Owned + Copy>(
+  found: [LimitedPatch<T>],
+  shares: Shares<T>,
+  max_edge: Int,
+  corner_limit: Int,
+  position: fn(T) -> (Int, Int),
+) {
+  require shares.is_located(position), found.size == shares.colonies.size
+  require every at in 0..found.size {
+    is_fit_of_colony(found[at], shares.colonies[at], max_edge, corner_limit)
+  }
+
+  claim identical(found.map(patch => patch.members), shares.member_lists())
+  claim every patch in found { patch_keeps_limit(patch, max_edge, corner_limit, position) }
+
+  prove every at in 0..found.size {
+    patch_keeps_limit(found[at], max_edge, corner_limit, position)
+  } by {
+    named_outline_is_right(
+      found[at].outline,
+      found[at].members,
+      shares.colonies[at].points,
+      found[at].setting,
+      position,
+    )
+  }
+}

@@ -3,6 +3,47 @@ part of concave
 
 spec fn Shares.member_lists(self) -> [List<T>] { @colonies.map(colony => colony.members) }
 
+spec fn Shares.is_located(self, position: fn(T) -> (Int, Int)) -> Bool {
+  every colony in @colonies {
+    colony.points == colony.members.map(member => placed(position(member)))
+  }
+}
+
+proof fn named_patches_are_right<T: Owned + Copy>(
+  found: [Patch<T>],
+  shares: Shares<T>,
+  max_edge: Int,
+  position: fn(T) -> (Int, Int),
+) {
+  require shares.is_located(position), found.size == shares.colonies.size
+  require every at in 0..found.size {
+    identical(found[at].members, shares.colonies[at].members)
+      and is_named_outline(
+        found[at].outline,
+        shares.colonies[at].members,
+        shares.colonies[at].points,
+        max_edge,
+      )
+  }
+
+  claim identical(found.map(patch => patch.members), shares.member_lists())
+  claim every patch in found {
+    is_right_for_items(patch.outline, patch.members, max_edge, position)
+  }
+
+  prove every at in 0..found.size {
+    is_right_for_items(found[at].outline, found[at].members, max_edge, position)
+  } by {
+    named_outline_is_right(
+      found[at].outline,
+      found[at].members,
+      shares.colonies[at].points,
+      max_edge,
+      position,
+    )
+  }
+}
+
 spec fn keeps_sharing_rules<T: Exact>(
   kept: [List<T>],
   strays: [T],
