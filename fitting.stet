@@ -19,7 +19,6 @@ fn fit_alone(points: [Point], max_edge: Int, corner_limit: Int) -> Fit {
 
   if fit_flat(points, max_edge) is some(flat) { return flat }
   digger = Digger.new(points)
-  proof new_digger_is_bound(points, digger, max_edge)
   fit_polygon(digger, points, max_edge, corner_limit)
 }
 

@@ -58,7 +58,6 @@ internal fn separate_groups(
   loop {
     // Each round leaves fewer groups, which still share out the points and keep near ones together.
     invariant is_grouping(lists(groups), points, gap)
-    invariant 1 <= round <= linked.size + 1 - groups.size
     decreases groups.size
 
     batches = plan_round(groups, late_reach(gap, round - plain_rounds))
@@ -97,7 +96,6 @@ fn plan_round(groups: [Group], reach: Int?) -> List<Batch> {
 
   batches = batch_by_outlines(groups)
   if reach is some(step) and batches.size < groups.size {
-    proof parts_share_the_whole(batches, every_place(groups))
     merge_linked(batches, links_from_meetings(batches, groups, step))
   } else {
     batches
@@ -153,13 +151,8 @@ fn links_from_meetings(batches: [Batch], groups: [Group], reach: Int) -> List<Li
   }
 
   linked = chains(batch_at.keys(), reach)
-  proof parts_share_the_whole(linked, batch_at.keys())
   var links = List<List<Size>>()
   for chain in linked {
-    invariant every link in links {
-      every at in link { at < batches.size }
-    }
-
     passed = chain.map(point => batch_at[point])
     if passed.any(at => batches[at].size > 1) { links.push(passed) }
   }

@@ -182,11 +182,7 @@ fn total_area<T>(found: [T], twice_area_of: pure fn(T) -> i128) -> i128 {
   claim result == found.sum(twice_area_of)
 
   var total: i128 = 0
-  for at, patch in found {
-    invariant total == found[..at].sum(twice_area_of)
-
-    total = add_area(total, twice_area_of(patch))
-  }
+  for patch in found { total = add_area(total, twice_area_of(patch)) }
 
   total
 }

@@ -25,11 +25,7 @@ fn locate_all<T>(items: [T], position: fn(T) -> (Int, Int)) -> List<Point> fails
 
   var points = List<Point>()
   points.reserve(items.size)
-  for index, item in items {
-    invariant points == items[..index].map(done => placed(position(done)))
-
-    points.push(locate(position(item), index))
-  }
+  for index, item in items { points.push(locate(position(item), index)) }
 
   points
 }

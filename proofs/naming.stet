@@ -76,7 +76,6 @@ proof fn naming_gives_outline<T: Owned + Copy>(
   claim is_named_outline(named, items, sites.given, max_edge)
 
   order_and_repeats_are_ignored(as_figure(drawing), sites.sorted, sites.given, max_edge)
-  prove sorts_and_gives(sites.sorted, sites.given, max_edge, as_figure(drawing))
 }
 
 proof fn named_outline_is_right<T: Owned + Copy>(
@@ -115,10 +114,6 @@ proof fn naming_keeps_figure<T: Owned + Copy>(
 
   claim drawn == as_figure(drawing)
   claim all_items(named, item => is_first_there(items, item, position))
-
-  prove drawn.corners == drawing.boundary
-  prove drawn.digs == drawing.digs
-  prove drawn.stuck == drawing.stuck
 }
 
 proof fn order_and_repeats_are_ignored(

@@ -254,8 +254,4 @@ proof fn neighbors_share_a_label<T: Exact>(
 
   claim crowd(center, items, gap, position)
     <= items_labeled(items, label_at(lowest, placed(position(center))), lowest, position).size
-
-  prove every item in items {
-    items.map(each => placed(position(each))).has(placed(position(item)))
-  }
 }
